@@ -1,0 +1,37 @@
+// The captures, which all connections share. A capture is what one phone sent on one connection.
+import shared_state { SharedState, Table, Visitor }
+import ./names { Name }
+
+const max_captures = 10_000
+
+pub locked port Shared = SharedState<State>
+
+pub type Status = live | disconnected
+
+pub data Capture { phone: Name, status: Status = :live }
+
+pub type State { captures: Table<Int, Capture> = Table(), last_id: Int = 0 }
+  claim @captures.size() <= max_captures
+
+fn State.visit_tables(edit self, edit visitor: Visitor) { @captures.visit(edit visitor) }
+
+pub fn new() -> SharedState<State> { shared_state.new(State {}, State.visit_tables) }
+
+// Returns the new capture's id, or none if there's no room. An id is never used again.
+pub fn State.start(edit self, phone: Name) -> Int? {
+  if @captures.size() >= max_captures { return none }
+  @last_id += 1
+  @captures.put(@last_id, Capture { phone })
+  @last_id
+}
+
+// Does nothing if the capture has already ended, so a cleanup can repeat it.
+pub fn State.end(edit self, id: Int, take status: Status) {
+  edit capture = @captures.get_to_edit(id) else return
+  if capture.status is :live { capture.status = status }
+}
+
+// Returns the captures with their ids, oldest first.
+pub fn State.all(self) -> List<(Int, Capture)> {
+  @captures.keys().sorted().map(id => (id, @captures.at(id)))
+}

@@ -1,0 +1,56 @@
+// Reads a connection's commands, which are lines of text, and answers them.
+import net
+import shared_state
+import tasks
+import server/listener
+import ./names { Name }
+import ./phone
+import ./reports
+import ./state { Shared }
+
+const max_line_size = 256
+
+pub const options: listener.Options = listener.Options {
+  shutdown_timeout: 4s,
+  files_per_connection: 0,
+}
+
+type Command = capture(phone: Name) | ask(Question)
+type Question = captures
+
+fn parse_command(line: [u8]) -> Command? {
+  match (try line.utf8()).words().list() {
+    ["capture", name] => :capture(try names.parse(name))
+    ["captures"] => :ask(:captures)
+    else => none
+  }
+}
+
+pub fn handle_connection(edit connection: listener.Connection) {
+  loop {
+    connection.mark_idle()
+    line = connection.read_line(max_line_size)
+    match parse_command(line) {
+      some(:capture(name)) => return phone.record(edit connection, name)
+      some(:ask(question)) => connection.send("{answer(question)}\n")
+      // This closes the connection, since the client may be speaking some other protocol.
+      none => return connection.send("error: not a command\n")
+    }
+  }
+}
+
+// Each line of an answer ends with a newline, and none is blank.
+fn answer(question: Question) -> Text {
+  match question {
+    :captures => reports.captures(shared_state.read(Shared, state => state.all()))
+  }
+}
+
+// The listener calls this whenever a connection ends, unless handle_connection returned normally.
+pub fn send_goodbye(socket: net.Conn, reason: listener.EndReason) {
+  match reason {
+    :full => _ = Net.write(socket, "error: the server is full\n")
+    :too_long => _ = Net.write(socket, "error: not a command\n")
+    :draining | :idle | :stopped(_) | :closed | :aborted => {}
+  }
+}
