@@ -1,0 +1,117 @@
+// The life of one request, from when it's queued until all of its sectors have completed.
+//
+// A request is in service while any of it is on the device, and otherwise it waits. It counts
+// sectors and not pieces, so merges and splits don't concern it.
+import ./device { Device }
+import ./units { Culprit, Nanos, Sectors, Time, unknown }
+
+pub type Operation = read | write
+
+// What a request asks for, and who asked.
+pub data Job { activity: Culprit, operation: Operation, sectors: Sectors }
+
+// A request that has finished.
+pub type Life {
+  pub readonly job: Job,
+  pub readonly queued_at: Time,
+  pub readonly finished_at: Time,
+  pub readonly service: Nanos,
+  pub readonly waits: List<Nanos>,  // by culprit
+}
+  // The attributed waits and the service time add up exactly to the total duration.
+  claim @waits.sum() + @service == @finished_at - @queued_at
+
+pub fn Life.duration(self) -> Nanos { @finished_at - @queued_at }
+
+pub fn Life.wait(self) -> Nanos {
+  claim result == @waits.sum()
+
+  @duration() - @service
+}
+
+// Gives up on saying who the request waited for.
+pub fn Life.blame_unknown(edit self) {
+  var waits: List<Nanos> = [0, 0]
+  waits[unknown] = @wait()
+  @waits = waits
+}
+
+pub type Request {
+  pub readonly job: Job,
+  pub readonly queued_at: Time,
+  pub readonly remaining: Size,      // sectors that haven't completed
+  pub readonly on_device: Size = 0,  // those of them that have been dispatched
+  service: Nanos = 0,                // up to `served_until`
+  served_until: Time = 0,
+  // The waits, by culprit. The device's totals are subtracted when a wait begins and added when it
+  // ends, which leaves what was charged in between.
+  balances: List<Int>,
+} where on_device <= remaining
+  claim if @on_device == 0 and @remaining > 0 {
+    @balances.sum() + @service == -@queued_at
+  } else {
+    @balances.sum() + @service == @served_until - @queued_at
+  }
+
+pub fn Request.new(job: Job, device: Device) -> Request {
+  claim result.job == job and result.queued_at == device.now and result.remaining == job.sectors
+
+  var balances = List<Int>()
+  subtract_totals(edit balances, device.charged)
+  Request { job, queued_at: device.now, remaining: job.sectors, balances }
+}
+
+pub fn Request.dispatch(edit self, sectors: Sectors, device: Device) {
+  require sectors <= @remaining - @on_device
+
+  if @on_device == 0 {
+    add_totals(edit @balances, device.charged)
+    @served_until = device.now
+  }
+
+  @on_device += sectors
+}
+
+// Returns the request's life if that has ended it.
+pub fn Request.complete(edit self, sectors: Sectors, device: Device) -> Life? {
+  require sectors <= @on_device
+
+  // A request finishes when its last sector completes, and no sooner.
+  claim @remaining == old @remaining - sectors
+  claim (result is not none) == (@remaining == 0)
+  claim if result is some(life) {
+    life.job == @job and life.queued_at == @queued_at and life.finished_at == device.now
+  }
+
+  @service += device.now - @served_until
+  @served_until = device.now
+  @on_device -= sectors
+  @remaining -= sectors
+  if @remaining == 0 {
+    waits = @balances.map(balance => Nanos.of(balance) else panic("the device's totals only grow"))
+    return Life {
+      job: @job,
+      queued_at: @queued_at,
+      finished_at: device.now,
+      service: @service,
+      waits,
+    }
+  }
+
+  if @on_device == 0 { subtract_totals(edit @balances, device.charged) }
+  none
+}
+
+fn add_totals(edit balances: List<Int>, totals: [Nanos]) {
+  claim balances.sum() == (old balances).sum() + totals.sum()
+
+  balances.grow_to(totals.size, 0)
+  for culprit, total in totals { balances[culprit] += total }
+}
+
+fn subtract_totals(edit balances: List<Int>, totals: [Nanos]) {
+  claim balances.sum() == (old balances).sum() - totals.sum()
+
+  balances.grow_to(totals.size, 0)
+  for culprit, total in totals { balances[culprit] -= total }
+}
