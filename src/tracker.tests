@@ -1,0 +1,84 @@
+const camera = 2
+const backup = 3
+const photo = Job { activity: camera, operation: :read, sectors: 8 }
+const archive = Job { activity: backup, operation: :write, sectors: 24 }
+
+// Dispatches a piece now, and completes it at the given time.
+fn Tracker.serve(edit self, tag: Tag, until: Time) -> List<Life> {
+  @dispatch(tag)
+  @advance(until)
+  @complete(tag)
+}
+
+test "a read waits for the write ahead of it" {
+  var tracker = Tracker()
+  tracker.queue(1, 0, archive)
+  tracker.advance(10)
+  tracker.queue(2, 0, photo)
+  tracker.advance(12)
+  expect tracker.serve(1, 100).map(life => life.job) == [archive]
+
+  [life] = tracker.serve(2, 105) else panic("one request should have finished")
+  expect life.waits == [2, 0, 0, 88] and life.service == 5
+}
+
+test "merged requests finish together, even though one's tag has been reused" {
+  var tracker = Tracker()
+  tracker.queue(1, 0, photo)
+  tracker.advance(5)
+  tracker.queue(2, 0, photo)
+  tracker.merge(2, 1, :back)
+  tracker.queue(2, 0, archive)
+  expect tracker.serve(1, 20).map(life => life.duration()) == [20, 15]
+  expect tracker.serve(2, 30).map(life => life.job) == [archive]
+  expect tracker.open() == 0
+}
+
+test "a split request finishes with its last piece, whichever that is" {
+  (first, last) = each((1, 2), (2, 1))
+  var tracker = Tracker()
+  tracker.queue(1, 0, archive)
+  tracker.split(1, 2, 8)
+  expect tracker.serve(u32(first), 10).is_empty()
+  expect tracker.serve(u32(last), 30).map(life => life.finished_at) == [30]
+}
+
+test "a request that was merged and split off again doesn't wait for the other piece" {
+  var tracker = Tracker()
+  tracker.queue(1, 0, archive)
+  tracker.queue(2, 0, photo)
+  tracker.merge(2, 1, :front)
+  tracker.split(1, 2, 12)
+  expect tracker.serve(1, 10).map(life => life.job) == [photo]
+  expect tracker.serve(2, 20).map(life => life.job) == [archive]
+}
+
+test "events that contradict what's known are refused" {
+  var tracker = Tracker()
+  tracker.advance(10)
+  tracker.queue(1, 0, photo)
+  tracker.queue(2, 0, photo)
+  tracker.dispatch(2)
+  expect tracker.advance(9) fails :time_went_back
+  expect tracker.queue(1, 0, photo) fails :tag_in_use(1)
+  expect tracker.split(1, 2, 4) fails :tag_in_use(2)
+  expect tracker.split(1, 3, 8) fails :split_outside(1)
+  expect tracker.split(2, 3, 4) fails :on_device(2)
+  expect tracker.merge(1, 1, :back) fails :merged_into_itself(1)
+  expect tracker.merge(1, 2, :back) fails :on_device(2)
+  expect tracker.merge(2, 1, :back) fails :on_device(2)
+  expect tracker.dispatch(2) fails :on_device(2)
+  expect tracker.complete(1) fails :not_on_device(1)
+}
+
+test "what's in flight is limited, and a completion makes room" {
+  var tracker = Tracker()
+  tracker.queue(0, 0, photo)
+  tracker.split(0, 1, 4)
+  for tag in 2..65_536 { tracker.queue(u32(tag), 0, photo) }
+
+  expect tracker.queue(70_000, 0, photo) fails :too_much_in_flight
+  expect tracker.split(2, 70_000, 4) fails :too_much_in_flight
+  _ = tracker.serve(0, 10)
+  tracker.queue(70_000, 0, photo)
+}
