@@ -2,12 +2,16 @@
 //
 // A tag names a piece until that completes or is merged into another, and may then be reused at
 // once. So requests have ids of their own, and one can outlive the tag that it was queued with.
+//
+// A tag that isn't known belongs to a *stray*, which was queued before the capture began or before
+// the latest loss of events ended. Nobody knows its owner or its size.
 import ./device { Device }
 import ./pieces { Part, Piece, RequestId, Side }
 import ./requests { Job, Life, Request }
 import ./units { Sectors, Time }
 
 // This bounds a phone's memory. Each request takes one, and each split inside a request adds one.
+// So does a stray while it's on the device.
 const max_parts = 65_536
 
 pub type Tag = u32
@@ -15,7 +19,6 @@ pub type Tag = u32
 // Why an event can't be followed. The tracker shouldn't be given any more after one of these.
 pub type Refusal =
   | time_went_back
-  | unknown_tag(Tag)
   | tag_in_use(Tag)
   | on_device(Tag)
   | not_on_device(Tag)
@@ -26,24 +29,51 @@ pub type Refusal =
 pub type Tracker {
   device: Device = Device(),
   pieces: Map<Tag, Piece> = Map(),
-  part_count: Size = 0,  // in all of the pieces
-  requests: Map<RequestId, Request> = Map(),
+  part_count: Size = 0,                       // in all of the pieces
+  requests: Map<RequestId, Request> = Map(),  // those that haven't finished or been excluded
+  strays_on_device: Set<Tag> = Set(),
+  lost_until: Time = 0,    // when the latest loss ended
+  unseen_until: Time = 0,  // when something last completed that wasn't seen being dispatched
   pub readonly queued: Size = 0,
   pub readonly finished: Size = 0,
+  pub readonly excluded: Size = 0,
+  pub readonly stray_completions: Size = 0,
 }
   // Every request is counted exactly once.
-  claim @queued == @finished + @requests.size
+  claim @queued == @finished + @excluded + @requests.size
   claim every id, _ in @requests { id < @queued }
+  // No request that's still followed spans a loss.
+  claim @lost_until <= @device.now
+  claim every _, request in @requests { request.queued_at >= @lost_until }
 
 pub fn Tracker.new() -> Tracker { Tracker {} }
 
-// How many requests have been queued and haven't finished.
+// How many requests have been queued and haven't finished or been excluded.
 pub fn Tracker.open(self) -> Size { @requests.size }
 
 // Call this with each event's time, before the method for the event.
 pub fn Tracker.advance(edit self, to: Time) {
   if to < @device.now { fail Refusal.time_went_back }
   @device.advance(to)
+}
+
+// Handles a loss of events that ended at the given time. Call it in place of `advance`.
+//
+// Any tag may have been completed and reused meanwhile, so all that's in flight is forgotten.
+pub fn Tracker.lose(edit self, until: Time) {
+  claim fails == (until < old @device.now)
+  claim if succeeds {
+    @lost_until == until and @requests.size == 0 and @excluded == old @excluded + old @requests.size
+  }
+
+  @advance(until)
+  @excluded += @requests.size
+  @requests.clear()
+  @pieces.clear()
+  @part_count = 0
+  @strays_on_device.clear()
+  @device.clear()
+  @lost_until = until
 }
 
 pub fn Tracker.queue(edit self, tag: Tag, queue: u8, job: Job) {
@@ -64,16 +94,33 @@ pub fn Tracker.merge(edit self, tag: Tag, into: Tag, side: Side) {
   @check_is_waiting(tag)
   @check_is_waiting(into)
 
-  piece = @pieces.swap_remove(tag) else panic("it's waiting")
-  @pieces[into].merge(piece, side)
+  if @pieces.has(tag) and @pieces.has(into) {
+    piece = @pieces.swap_remove(tag) else panic("it's there")
+    @pieces[into].merge(piece, side)
+  } else {
+    // Whatever joins a stray becomes one, since a later split couldn't be placed in it.
+    @exclude(tag)
+    @exclude(into)
+  }
+}
+
+// Forgets a waiting piece, and excludes its requests. Their other pieces are still followed, since
+// those will occupy the device.
+fn Tracker.exclude(edit self, tag: Tag) {
+  piece = @pieces.swap_remove(tag) else return
+  @part_count -= piece.parts.size
+  for part in piece.parts {
+    if @requests.swap_remove(part.request) is not none { @excluded += 1 }
+  }
 }
 
 // Leaves `tag` with its first `kept` sectors, and gives the rest to `new_tag`.
 pub fn Tracker.split(edit self, tag: Tag, new_tag: Tag, kept: Sectors) {
   @check_is_waiting(tag)
   @check_is_free(new_tag)
+  if new_tag == tag { fail Refusal.tag_in_use(tag) }
   @check_has_room()
-  edit piece = @pieces[tag]
+  edit piece = @pieces.get(tag) else return  // Both halves of a stray are strays.
   if kept >= piece.sectors() { fail Refusal.split_outside(tag) }
 
   parts_before = piece.parts.size
@@ -84,27 +131,45 @@ pub fn Tracker.split(edit self, tag: Tag, new_tag: Tag, kept: Sectors) {
 
 pub fn Tracker.dispatch(edit self, tag: Tag) {
   @check_is_waiting(tag)
+  if not @pieces.has(tag) { return @dispatch_stray(tag) }
 
   edit piece = @pieces[tag]
   piece.is_on_device = true
   for part in piece.parts {
     @device.occupy(part.activity, part.sectors)
-    @requests[part.request].dispatch(part.sectors, @device)
+    if edit @requests.get(part.request) is some(request) { request.dispatch(part.sectors, @device) }
   }
+}
+
+fn Tracker.dispatch_stray(edit self, tag: Tag) {
+  @check_has_room()
+  @strays_on_device.add(tag)
+  @device.add_stray()
 }
 
 // Frees the tag, and returns the lives of the requests that have no other piece left.
 pub fn Tracker.complete(edit self, tag: Tag) -> List<Life> {
   claim if succeeds { @finished == old @finished + result.size }
+  claim if succeeds {
+    every life in result { life.queued_at >= @lost_until }
+  }
 
-  piece = @pieces.swap_remove(tag) else fail Refusal.unknown_tag(tag)
+  piece = @pieces.swap_remove(tag) else {
+    @complete_stray(tag)
+    return []
+  }
+
   if not piece.is_on_device { fail Refusal.not_on_device(tag) }
 
   @part_count -= piece.parts.size
   var lives = List<Life>()
   for part in piece.parts {
     @device.vacate(part.activity, part.sectors)
-    life = @requests[part.request].complete(part.sectors, @device) else continue
+    edit request = @requests.get(part.request) else continue  // It has been excluded.
+    var life = request.complete(part.sectors, @device) else continue
+
+    // It shared the device with work that wasn't seen, so its wait was charged to the wrong people.
+    if life.queued_at < @unseen_until { life.blame_unknown() }
     @requests.swap_remove(part.request)
     @finished += 1
     lives.push(life)
@@ -113,15 +178,25 @@ pub fn Tracker.complete(edit self, tag: Tag) -> List<Life> {
   lives
 }
 
+fn Tracker.complete_stray(edit self, tag: Tag) {
+  @stray_completions += 1
+  if @strays_on_device.has(tag) {
+    @strays_on_device.swap_remove(tag)
+    @device.remove_stray()
+  } else {
+    @unseen_until = @device.now
+  }
+}
+
 fn Tracker.check_is_free(self, tag: Tag) {
-  if @pieces.has(tag) { fail Refusal.tag_in_use(tag) }
+  if @pieces.has(tag) or @strays_on_device.has(tag) { fail Refusal.tag_in_use(tag) }
 }
 
 fn Tracker.check_is_waiting(self, tag: Tag) {
-  piece = @pieces.get(tag) else fail Refusal.unknown_tag(tag)
-  if piece.is_on_device { fail Refusal.on_device(tag) }
+  is_on_device = @pieces.get(tag)?.is_on_device else @strays_on_device.has(tag)
+  if is_on_device { fail Refusal.on_device(tag) }
 }
 
 fn Tracker.check_has_room(self) {
-  if @part_count >= max_parts { fail Refusal.too_much_in_flight }
+  if @part_count + @strays_on_device.size >= max_parts { fail Refusal.too_much_in_flight }
 }

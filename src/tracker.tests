@@ -82,3 +82,62 @@ test "what's in flight is limited, and a completion makes room" {
   _ = tracker.serve(0, 10)
   tracker.queue(70_000, 0, photo)
 }
+
+test "a loss excludes what's in flight, and its tags can be used again" {
+  var tracker = Tracker()
+  tracker.queue(1, 0, archive)
+  tracker.split(1, 2, 8)
+  tracker.dispatch(1)
+  tracker.queue(3, 0, photo)
+  tracker.lose(50)
+  expect tracker.excluded == 2
+
+  expect tracker.serve(2, 60).is_empty() and tracker.serve(3, 70).is_empty()
+  tracker.queue(1, 0, photo)
+  tracker.advance(75)
+  expect tracker.serve(1, 80).map(life => life.waits) == [[5, 0, 0, 0]]
+  expect tracker.excluded == 2 and tracker.finished == 1 and tracker.stray_completions == 2
+}
+
+test "a wait behind a stray is charged to the unknown" {
+  var tracker = Tracker()
+  tracker.queue(1, 0, photo)
+  tracker.advance(5)
+  tracker.split(8, 9, 100)
+  _ = tracker.serve(9, 30)
+  expect tracker.serve(1, 40).map(life => life.waits) == [[5, 25, 0]]
+}
+
+test "a completion that wasn't seen being dispatched shows that the device wasn't idle" {
+  var tracker = Tracker()
+  tracker.lose(10)
+  tracker.queue(1, 0, photo)
+  tracker.advance(900)
+  expect tracker.complete(9).is_empty()
+  tracker.queue(2, 0, photo)
+  expect tracker.serve(1, 910).map(life => life.waits) == [[0, 890]]
+  expect tracker.serve(2, 920).map(life => life.waits) == [[0, 0, 10]]
+}
+
+test "a request that merges with a stray is excluded once, and its other piece is still blamed" {
+  var tracker = Tracker()
+  tracker.queue(1, 0, archive)
+  tracker.split(1, 2, 8)
+  tracker.split(2, 3, 8)
+  tracker.merge(1, 8, :back)
+  tracker.merge(9, 2, :front)
+  expect tracker.excluded == 1
+
+  tracker.queue(1, 0, photo)
+  expect tracker.serve(3, 10).is_empty()
+  expect tracker.serve(1, 20).map(life => life.waits) == [[0, 0, 0, 10]]
+}
+
+test "a stray on the device keeps its tag, and takes room" {
+  var tracker = Tracker()
+  for tag in 0..65_536 { tracker.dispatch(u32(tag)) }
+
+  expect tracker.dispatch(70_000) fails :too_much_in_flight
+  expect tracker.dispatch(1) fails :on_device(1)
+  expect tracker.queue(1, 0, photo) fails :tag_in_use(1)
+}
