@@ -5,6 +5,7 @@
 //
 // A tag that isn't known belongs to a *stray*, which was queued before the capture began or before
 // the latest loss of events ended. Nobody knows its owner or its size.
+import ./depths { Depths }
 import ./device { Device }
 import ./pieces { Part, Piece, RequestId, Side }
 import ./requests { Job, Life, Request }
@@ -28,12 +29,14 @@ pub type Refusal =
 
 pub type Tracker {
   device: Device = Device(),
+  has_begun: Bool = false,  // whether any event has given the time
   pieces: Map<Tag, Piece> = Map(),
   part_count: Size = 0,                       // in all of the pieces
   requests: Map<RequestId, Request> = Map(),  // those that haven't finished or been excluded
   strays_on_device: Set<Tag> = Set(),
   lost_until: Time = 0,    // when the latest loss ended
   unseen_until: Time = 0,  // when something last completed that wasn't seen being dispatched
+  pub readonly depths: Depths = Depths(),
   pub readonly queued: Size = 0,
   pub readonly finished: Size = 0,
   pub readonly excluded: Size = 0,
@@ -54,6 +57,8 @@ pub fn Tracker.open(self) -> Size { @requests.size }
 // Call this with each event's time, before the method for the event.
 pub fn Tracker.advance(edit self, to: Time) {
   if to < @device.now { fail Refusal.time_went_back }
+  if @has_begun { @depths.observe(to - @device.now) }
+  @has_begun = true
   @device.advance(to)
 }
 
@@ -66,13 +71,16 @@ pub fn Tracker.lose(edit self, until: Time) {
     @lost_until == until and @requests.size == 0 and @excluded == old @excluded + old @requests.size
   }
 
-  @advance(until)
+  if until < @device.now { fail Refusal.time_went_back }
+  @has_begun = true
+  @device.advance(until)
   @excluded += @requests.size
   @requests.clear()
   @pieces.clear()
   @part_count = 0
   @strays_on_device.clear()
   @device.clear()
+  @depths.clear()
   @lost_until = until
 }
 
@@ -84,6 +92,7 @@ pub fn Tracker.queue(edit self, tag: Tag, queue: u8, job: Job) {
   part = Part { request: id, activity: job.activity, sectors: job.sectors }
   @pieces[tag] = Piece { queue, parts: [part] }
   @part_count += 1
+  @depths.add(queue, waiting: 1)
   @requests[id] = Request(job, @device)
   @queued += 1
 }
@@ -96,6 +105,7 @@ pub fn Tracker.merge(edit self, tag: Tag, into: Tag, side: Side) {
 
   if @pieces.has(tag) and @pieces.has(into) {
     piece = @pieces.swap_remove(tag) else panic("it's there")
+    @depths.add(piece.queue, waiting: -1)
     @pieces[into].merge(piece, side)
   } else {
     // Whatever joins a stray becomes one, since a later split couldn't be placed in it.
@@ -109,6 +119,7 @@ pub fn Tracker.merge(edit self, tag: Tag, into: Tag, side: Side) {
 fn Tracker.exclude(edit self, tag: Tag) {
   piece = @pieces.swap_remove(tag) else return
   @part_count -= piece.parts.size
+  @depths.add(piece.queue, waiting: -1)
   for part in piece.parts {
     if @requests.swap_remove(part.request) is not none { @excluded += 1 }
   }
@@ -126,6 +137,7 @@ pub fn Tracker.split(edit self, tag: Tag, new_tag: Tag, kept: Sectors) {
   parts_before = piece.parts.size
   rest = piece.split(kept)
   @part_count += piece.parts.size + rest.parts.size - parts_before
+  @depths.add(rest.queue, waiting: 1)
   @pieces[new_tag] = rest
 }
 
@@ -135,6 +147,7 @@ pub fn Tracker.dispatch(edit self, tag: Tag) {
 
   edit piece = @pieces[tag]
   piece.is_on_device = true
+  @depths.add(piece.queue, waiting: -1, on_device: 1)
   for part in piece.parts {
     @device.occupy(part.activity, part.sectors)
     if edit @requests.get(part.request) is some(request) { request.dispatch(part.sectors, @device) }
@@ -162,6 +175,7 @@ pub fn Tracker.complete(edit self, tag: Tag) -> List<Life> {
   if not piece.is_on_device { fail Refusal.not_on_device(tag) }
 
   @part_count -= piece.parts.size
+  @depths.add(piece.queue, on_device: -1)
   var lives = List<Life>()
   for part in piece.parts {
     @device.vacate(part.activity, part.sectors)

@@ -141,3 +141,22 @@ test "a stray on the device keeps its tag, and takes room" {
   expect tracker.dispatch(1) fails :on_device(1)
   expect tracker.queue(1, 0, photo) fails :tag_in_use(1)
 }
+
+test "depths count pieces, from the first event on, and leave out the time of a loss" {
+  var tracker = Tracker()
+  tracker.advance(1000)
+  tracker.queue(1, 0, archive)
+  tracker.queue(2, 1, archive)
+  tracker.merge(2, 1, :back)
+  tracker.split(1, 2, 8)
+  tracker.split(2, 3, 8)
+  _ = tracker.serve(1, 1010)
+  tracker.lose(5000)
+  tracker.advance(5010)
+
+  depths = tracker.depths
+  expect depths.observed == 20
+  expect depths.queues.values().map(depth => (depth.waiting.peak, depth.on_device.peak))
+    == [(3, 1), (1, 0)]
+  expect depths.queues.values().map(depth => depths.mean(depth.waiting)) == [100, 0]
+}
