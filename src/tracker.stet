@@ -7,7 +7,7 @@
 // the latest loss of events ended. Nobody knows its owner or its size.
 import ./depths { Depths }
 import ./device { Device }
-import ./pieces { Part, Piece, RequestId, Side }
+import ./pieces { Part, Piece, RequestId, Side, sectors_of }
 import ./requests { Job, Life, Request }
 import ./units { Sectors, Time }
 
@@ -48,6 +48,16 @@ pub type Tracker {
   // No request that's still followed spans a loss.
   claim @lost_until <= @device.now
   claim every _, request in @requests { request.queued_at >= @lost_until }
+  // What's left of a request is exactly what the pieces hold of it, and they hold something.
+  claim every id, request in @requests { 0 < request.remaining == held(@pieces, id) }
+  claim every id: Int {
+    if id >= @queued { held(@pieces, id) == 0 }
+  }
+
+// How many of a request's sectors the pieces hold.
+spec fn held(pieces: Map<Tag, Piece>, request: Int) -> Int {
+  pieces.values().sum(piece => sectors_of(piece.parts, request))
+}
 
 pub fn Tracker.new() -> Tracker { Tracker {} }
 
@@ -167,17 +177,34 @@ pub fn Tracker.complete(edit self, tag: Tag) -> List<Life> {
     every life in result { life.queued_at >= @lost_until }
   }
 
+  // A request finishes when no piece holds any of it, and no sooner.
+  claim every id, _ in old @requests { @requests.has(id) == (held(@pieces, id) > 0) }
+
+  if @pieces.get(tag) is some(piece) and not piece.is_on_device { fail Refusal.not_on_device(tag) }
   piece = @pieces.swap_remove(tag) else {
     @complete_stray(tag)
     return []
   }
 
-  if not piece.is_on_device { fail Refusal.not_on_device(tag) }
-
   @part_count -= piece.parts.size
   @depths.add(piece.queue, on_device: -1)
   var lives = List<Life>()
-  for part in piece.parts {
+  for at, part in piece.parts {
+    invariant every id, request in @requests {
+      0 < request.remaining == held(@pieces, id) + sectors_of(piece.parts[at..], id)
+    }
+
+    invariant every id, _ in old @requests { @requests.has(id) or held(@pieces, id) == 0 }
+
+    prove every id: Int {
+      held(@pieces, id) >= 0 and sectors_of(piece.parts[at + 1..], id) >= 0
+    }
+
+    prove every id: Int {
+      sectors_of(piece.parts[at..], id)
+        == sectors_of(piece.parts[at + 1..], id) + if part.request == id { part.sectors } else { 0 }
+    }
+
     @device.vacate(part.activity, part.sectors)
     edit request = @requests.get(part.request) else continue  // It has been excluded.
     var life = request.complete(part.sectors, @device) else continue
