@@ -1,5 +1,34 @@
 // The activities that a phone has declared.
 import ./names { Name }
+import ./units { Culprit, unknown }
+
+// This bounds a phone's memory, since each request in flight keeps a time for every activity.
+const max_activities = 256
+
+const first_culprit = unknown + 1
 
 // An app that moves to the background becomes another activity with the same name.
 pub data Activity { name: Name, is_foreground: Bool }
+
+pub type ActivityRefusal = undeclared_activity(u16) | too_many_activities
+
+// Like tags, the ids on the wire may be reused. An activity's number as a culprit is its own.
+pub type Activities { pub readonly all: List<Activity> = [], by_id: Map<u16, Culprit> = Map() }
+
+pub fn Activities.new() -> Activities { Activities {} }
+
+pub fn Activities.declare(edit self, id: u16, activity: Activity) {
+  position = @all.find(activity) else @all.size
+  if position >= max_activities { fail ActivityRefusal.too_many_activities }
+  if position == @all.size { @all.push(activity) }
+  @by_id[id] = first_culprit + position
+}
+
+pub fn Activities.culprit(self, id: u16) -> Culprit {
+  @by_id.get(id) else fail ActivityRefusal.undeclared_activity(id)
+}
+
+// Looks a culprit up in `Activities.all`. It's none for `idle` and `unknown`.
+pub fn activity_of(all: [Activity], culprit: Culprit) -> read Activity? {
+  if culprit < first_culprit { none } else { all[culprit - first_culprit] }
+}

@@ -172,7 +172,7 @@ fn Tracker.dispatch_stray(edit self, tag: Tag) {
 
 // Frees the tag, and returns the lives of the requests that have no other piece left.
 pub fn Tracker.complete(edit self, tag: Tag) -> List<Life> {
-  claim if succeeds { @finished == old @finished + result.size }
+  claim @finished == old @finished + if succeeds { result.size } else { 0 }
   claim if succeeds {
     every life in result { life.queued_at >= @lost_until }
   }

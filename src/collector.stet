@@ -1,0 +1,103 @@
+// Applies one phone's records, and keeps what they show.
+import ./activities { Activities, Activity, activity_of }
+import ./depths { Depths }
+import ./requests { Job }
+import ./statistics { Statistics }
+import ./tracker { Tag, Tracker }
+import ./units { Time }
+import ./wire { Event }
+
+pub data Counts {
+  events: Size = 0,
+  queued: Size = 0,
+  measured: Size = 0,
+  excluded: Size = 0,
+  unfinished: Size = 0,
+  losses: Size = 0,
+  events_lost: i128 = 0,
+  stray_completions: Size = 0,
+}
+
+// All that engineers can read of a capture, as it was after some event.
+pub data Findings {
+  counts: Counts = Counts {},
+  activities: List<Activity> = [],
+  depths: Depths = Depths(),
+  statistics: Statistics = Statistics(),
+}
+
+pub type Collector {
+  activities: Activities = Activities(),
+  tracker: Tracker = Tracker(),
+  statistics: Statistics = Statistics(),
+  events: Size = 0,
+  losses: Size = 0,
+  events_lost: i128 = 0,
+}
+  // The statistics have as many requests as have finished, and so none that was excluded.
+  claim @statistics.requests() == @tracker.finished
+
+pub fn Collector.new() -> Collector { Collector {} }
+
+pub fn Collector.declare(edit self, id: u16, activity: Activity) {
+  @activities.declare(id, activity)
+}
+
+pub fn Collector.apply(edit self, time: Time, event: Event) {
+  // A loss excludes every request in flight, and adds nothing to the statistics.
+  claim if succeeds and event is :loss(_) {
+    @tracker.open() == 0
+      and @tracker.excluded == old @tracker.excluded + old @tracker.open()
+      and identical(@statistics, old @statistics)
+  }
+
+  if event is not :loss(_) { @tracker.advance(time) }
+  match event {
+    :queue(tag, queue, activity_id, operation, sectors) => {
+      activity = @activities.culprit(activity_id)
+      @tracker.queue(tag, queue, Job { activity, operation, sectors })
+    }
+    :merge(tag, into, side) => @tracker.merge(tag, into, side)
+    :split(tag, new_tag, kept) => @tracker.split(tag, new_tag, kept)
+    :dispatch(tag) => @tracker.dispatch(tag)
+    :complete(tag) => @complete(tag)
+    :loss(events) => {
+      @tracker.lose(time)
+      @losses += 1
+      @events_lost += events
+    }
+    :tick => {}
+  }
+
+  @events += 1
+}
+
+fn Collector.complete(edit self, tag: Tag) {
+  lives = @tracker.complete(tag)
+  for at, life in lives {
+    invariant @statistics.requests() + lives.size - at == @tracker.finished
+
+    owner = activity_of(@activities.all, life.job.activity) else panic("it was declared")
+    @statistics.add(life, owner.is_foreground)
+  }
+}
+
+pub fn Collector.findings(self) -> Findings {
+  // Every request that was queued is counted exactly once.
+  claim result.counts.queued
+    == result.counts.measured + result.counts.excluded + result.counts.unfinished
+  claim result.statistics.requests() == result.counts.measured
+
+  counts = Counts {
+    events: @events,
+    queued: @tracker.queued,
+    measured: @tracker.finished,
+    excluded: @tracker.excluded,
+    unfinished: @tracker.open(),
+    losses: @losses,
+    events_lost: @events_lost,
+    stray_completions: @tracker.stray_completions,
+  }
+
+  Findings { counts, activities: @activities.all, depths: @tracker.depths, statistics: @statistics }
+}

@@ -1,0 +1,59 @@
+const mail = Activity { name: "mail", is_foreground: true }
+const mail_sync = Activity { name: "mail", is_foreground: false }
+
+fn Collector.serve(edit self, tag: u32, from: Time, until: Time) {
+  @apply(from, :dispatch(tag))
+  @apply(until, :complete(tag))
+}
+
+test "a request keeps the activity that its id stood for when it was queued" {
+  var collector = Collector()
+  collector.declare(7, mail)
+  collector.apply(0, :queue(1, 0, 7, :read, 8))
+  collector.declare(7, mail_sync)
+  collector.apply(0, :queue(2, 0, 7, :read, 8))
+  collector.declare(9, mail)
+  collector.serve(2, 0, 10)
+  collector.serve(1, 10, 11)
+
+  findings = collector.findings()
+  expect findings.activities == [mail, mail_sync]
+  expect findings.statistics.foreground_reads.waits == [0, 0, 0, 10]
+}
+
+test "requests that span a loss are counted, and aren't in the statistics" {
+  var collector = Collector()
+  collector.declare(1, mail)
+  collector.apply(0, :queue(1, 0, 1, :read, 8))
+  collector.apply(0, :queue(2, 0, 1, :read, 8))
+  collector.serve(1, 1, 3)
+  collector.apply(500, :loss(12))
+  collector.serve(2, 600, 700)
+  collector.apply(700, :queue(2, 0, 1, :read, 8))
+
+  findings = collector.findings()
+  expect findings.statistics.foreground_reads.duration == 3
+  expect findings.depths.observed == 203
+  expect findings.counts == Counts {
+    events: 8,
+    queued: 3,
+    measured: 1,
+    excluded: 1,
+    unfinished: 1,
+    losses: 1,
+    events_lost: 12,
+    stray_completions: 1,
+  }
+}
+
+test "activities have to be declared, and only new ones count toward the limit" {
+  var collector = Collector()
+  expect collector.apply(0, :queue(1, 0, 5, :read, 8)) fails :undeclared_activity(5)
+
+  for number in 0..256 {
+    collector.declare(1, Activity { name: "a{number}", is_foreground: true })
+  }
+
+  expect collector.declare(2, mail) fails :too_many_activities
+  collector.declare(2, Activity { name: "a255", is_foreground: true })
+}
