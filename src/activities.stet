@@ -12,6 +12,15 @@ pub data Activity { name: Name, is_foreground: Bool }
 
 pub type ActivityRefusal = undeclared_activity(u16) | too_many_activities
 
+pub ActivityRefusal is Shown {
+  fn text(self) -> Text {
+    match self {
+      :undeclared_activity(id) => "activity {id} hasn't been declared"
+      :too_many_activities => "there are more than {max_activities} activities"
+    }
+  }
+}
+
 // Like tags, the ids on the wire may be reused. An activity's number as a culprit is its own.
 pub type Activities { pub readonly all: List<Activity> = [], by_id: Map<u16, Culprit> = Map() }
 

@@ -1,6 +1,9 @@
 // These tests run the real main on a simulated network and clock.
 import tasks
 import server/scenarios { checkpoint, close, send_sigterm, wait, write_bytes }
+import ./activities { Activity }
+import ./encoding { encode }
+import ./wire { Event, Record }
 
 fn with_server(scenario: fn()) {
   scenarios.run(main, settings: ["--listen", "127.0.0.1:8090"], scenario)
@@ -11,11 +14,40 @@ fn send(connection: Str, bytes: [u8]) -> Text {
   write_bytes(connection, bytes, 1s).bytes().utf8_lossy()
 }
 
-// Returns the rows of an answer without its heading, and with one space between columns.
+// Returns the lines of an answer, with one space between columns.
 fn ask(question: Str) -> List<Text> {
   answer = send("engineer", "{question}\n")
   expect answer.ends_with("\n\n")
-  answer.trim().lines()[1..].map(line => line.words().list().join(" "))
+  answer.trim().lines().map(line => line.words().list().join(" "))
+}
+
+fn at(ms: Int, event: Event) -> Record { :event(ms * 1_000_000, event) }
+
+// A camera's read is stuck behind a backup's split write, and then behind an update.
+fn slow_launch() -> List<Record> {
+  [
+    :declare(1, Activity { name: "camera", is_foreground: true }),
+    :declare(2, Activity { name: "backup", is_foreground: false }),
+    :declare(3, Activity { name: "update", is_foreground: false }),
+    at(1000, :queue(1, 0, 2, :write, 512)),
+    at(1000, :split(1, 2, 256)),
+    at(1000, :dispatch(1)),
+    at(1100, :queue(3, 1, 1, :read, 8)),
+    at(1100, :queue(4, 1, 1, :read, 8)),
+    at(1100, :merge(4, 3, :back)),
+    at(1200, :queue(4, 0, 3, :write, 768)),
+    at(1400, :complete(1)),
+    at(1400, :dispatch(2)),
+    at(1400, :dispatch(4)),
+    at(1800, :complete(2)),
+    at(1800, :complete(4)),
+    at(1850, :dispatch(3)),
+    at(2000, :complete(3)),
+  ]
+}
+
+fn whole_capture(records: [Record]) -> List<u8> {
+  concat(["capture pixel\n", encode(records), encode([:end])])
 }
 
 test "a capture is listed, and is live until its phone disconnects" with scenarios {
@@ -24,7 +56,7 @@ test "a capture is listed, and is live until its phone disconnects" with scenari
     expect send("b", "capture pixel\n") == "capture 2\n"
     close("a")
     wait(1s)
-    expect ask("captures") == ["1 pixel disconnected", "2 pixel live"]
+    expect ask("captures")[1..] == ["1 pixel disconnected", "2 pixel live"]
   })
 }
 
@@ -51,5 +83,97 @@ test "a shutdown doesn't wait for a quiet phone" with scenarios {
     send_sigterm()
     expect since.exit_codes() == [0]
     expect checkpoint().at - since.at < 1000
+  })
+}
+
+test "a stream is summarized once it has ended" with scenarios {
+  with_server(() => {
+    reply = write_bytes("a", whole_capture(slow_launch()), 1s)
+    expect reply.bytes() == "capture 1\nok 18 records\n" and reply.is_closed()
+    expect ask("summary 1") == [
+      "phone pixel",
+      "status ended",
+      "events 14",
+      "observed_ms 1000.000000",
+      "requests 4",
+      "measured 4",
+      "excluded 0",
+      "unfinished 0",
+      "losses 0",
+      "events_lost 0",
+      "stray_completions 0",
+      "foreground_reads 2",
+      "foreground_read_wait_ms 1500.000000",
+    ]
+    expect ask("summary 2") == ["error: no such capture"]
+  })
+}
+
+test "a stream may arrive a byte at a time" with scenarios {
+  with_server(() => {
+    bytes = whole_capture(slow_launch())
+    _ = send("a", bytes)
+    for byte in bytes { _ = write_bytes("b", [byte], 10ms) }
+
+    expect ask("summary 2") == ask("summary 1")
+  })
+}
+
+test "a capture can be read while it's live, and after it's cut off inside a record"
+    with scenarios {
+  with_server(() => {
+    bytes = encode(slow_launch())
+    _ = send("a", concat(["capture pixel\n", bytes[..bytes.size - 3]]))
+    expect Set.of(ask("summary 1")).has_all(Set.of(["status live", "measured 2", "unfinished 2"]))
+    close("a")
+    wait(1s)
+    expect Set.of(ask("summary 1")).has_all(Set.of(["status disconnected", "measured 2"]))
+  })
+}
+
+test "a bad record ends its capture, and what came before it is kept" with scenarios {
+  with_server(() => {
+    (bad, reason) = each(
+      (encode([at(1999, :tick)]), "time went back"),
+      (encode([at(1999, :loss(1))]), "time went back"),
+      (encode([at(2000, :queue(1, 0, 9, :read, 8))]), "activity 9 hasn't been declared"),
+      (concat([[1], "Z"]), "kind 90 isn't known"),
+      (List.filled(1, u8(0)), "the size is wrong"),
+    )
+    stream = concat(["capture pixel\n", encode(slow_launch()), bad, encode([at(3000, :tick)])])
+    reply = write_bytes("a", stream, 1s)
+    expect reply.bytes() == "capture 1\nerror: record 18: {reason}\n" and reply.is_closed()
+    expect ask("summary 1")[1..3] == ["status refused record 18: {reason}", "events 14"]
+  })
+}
+
+test "phones that use the same tags at the same time don't affect each other" with scenarios {
+  with_server(() => {
+    _ = send("alone", whole_capture(slow_launch()))
+    simulate(only: [], () => {
+      _ = tasks.map_index(3, i => {
+        name = "phone-{i}"
+        _ = send(name, "capture pixel\n")
+        for records in slow_launch().chunks(5) { _ = write_bytes(name, encode(records), 10ms) }
+
+        send(name, encode([:end]))
+      })
+    })
+
+    for id in 2..=4 { expect ask("summary {id}") == ask("summary 1") }
+  })
+}
+
+test "ticks keep a quiet phone connected" with scenarios {
+  with_server(() => {
+    _ = send("a", "capture pixel\n")
+    for minute in 0..4 {
+      wait(45s)
+      _ = send("a", encode([at(minute, :tick)]))
+    }
+
+    expect ask("summary 1").has("status live")
+    wait(70s)
+    expect send("other", "captures\n").contains("disconnected")
   })
 }

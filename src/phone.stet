@@ -1,9 +1,12 @@
 // Handles a connection once a phone has started a capture on it.
 import shared_state
+import tasks
 import server/config
 import server/listener
+import ./collector { Collector }
 import ./names { Name }
 import ./state { Shared, Status }
+import ./wire
 
 // The right to write to a capture. However its connection ends, the capture stops being live.
 unique type Recording { id: Int } cleanup disconnect(id)
@@ -19,12 +22,59 @@ fn start(phone: Name) -> Recording? {
   Recording { id: try shared_state.change(Shared, (state, _) => state.start(phone)) }
 }
 
+fn Recording.publish(self, collector: Collector) {
+  findings = Frozen.of(collector.findings())
+  shared_state.change(Shared, (state, _) => state.publish(@id, findings))
+}
+
 pub fn record(edit connection: listener.Connection, phone: Name) {
   recording = start(phone) else return connection.send("error: no room for another capture\n")
   connection.send("capture {recording.id}\n")
+
+  var stream = Stream {}
   loop {
+    ending = stream.apply_buffered(edit connection)
+    recording.publish(stream.collector)
+    match ending {
+      none => {}
+      some(:ended) => {
+        end(recording.id, :ended)
+        return connection.send("ok {stream.records} records\n")
+      }
+      some(:refused(reason)) => {
+        end(recording.id, :refused(reason))
+        return connection.send("error: {reason}\n")
+      }
+    }
+
     connection.mark_idle()
     connection.fill_buffer()
-    connection.skip(connection.buffered().size)
   }
+}
+
+// The connection owns its collector, so a phone's events are followed without a lock, and a panic
+// there can't affect another phone.
+type Stream { collector: Collector = Collector(), records: Size = 0 }
+
+type Ending = ended | refused(reason: Text)
+
+// Applies the records that have fully arrived. Returns none if the stream goes on after them.
+fn Stream.apply_buffered(edit self, edit connection: listener.Connection) -> Ending? {
+  while wire.first_record(connection.buffered()) is some(bytes) {
+    @records += 1
+    {
+      match wire.decode(bytes) {
+        :declare(id, activity) => @collector.declare(id, activity)
+        :event(time, event) => @collector.apply(time, event)
+        :end => return :ended
+      }
+    } catch e {
+      return :refused("record {@records}: {e}")
+    }
+
+    connection.skip(1 + bytes.size)
+    if not tasks.yield_now() { fail listener.EndReason.aborted }
+  }
+
+  none
 }

@@ -1,14 +1,19 @@
 // The captures, which all connections share. A capture is what one phone sent on one connection.
 import shared_state { SharedState, Table, Visitor }
+import ./collector { Findings }
 import ./names { Name }
 
 const max_captures = 10_000
 
 pub locked port Shared = SharedState<State>
 
-pub type Status = live | disconnected
+pub type Status = live | ended | disconnected | refused(reason: Text)
 
-pub data Capture { phone: Name, status: Status = :live }
+pub data Capture {
+  phone: Name,
+  status: Status = :live,
+  findings: Frozen<Findings> = Frozen.of(Findings {}),
+}
 
 pub type State { captures: Table<Int, Capture> = Table(), last_id: Int = 0 }
   claim @captures.size() <= max_captures
@@ -25,11 +30,17 @@ pub fn State.start(edit self, phone: Name) -> Int? {
   @last_id
 }
 
+pub fn State.publish(edit self, id: Int, take findings: Frozen<Findings>) {
+  @captures.at_to_edit(id).findings = findings
+}
+
 // Does nothing if the capture has already ended, so a cleanup can repeat it.
 pub fn State.end(edit self, id: Int, take status: Status) {
   edit capture = @captures.get_to_edit(id) else return
   if capture.status is :live { capture.status = status }
 }
+
+pub fn State.capture(self, id: Int) -> Capture? { @captures.get(id) }
 
 // Returns the captures with their ids, oldest first.
 pub fn State.all(self) -> List<(Int, Capture)> {

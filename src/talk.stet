@@ -5,7 +5,7 @@ import tasks
 import server/listener
 import ./names { Name }
 import ./phone
-import ./reports
+import ./reports { Report }
 import ./state { Shared }
 
 const max_line_size = 256
@@ -16,15 +16,18 @@ pub const options: listener.Options = listener.Options {
 }
 
 type Command = capture(phone: Name) | ask(Question)
-type Question = captures
+type Question = captures | report(Report, capture_id: Int)
 
 fn parse_command(line: [u8]) -> Command? {
   match (try line.utf8()).words().list() {
     ["capture", name] => :capture(try names.parse(name))
     ["captures"] => :ask(:captures)
+    ["summary", id] => :ask(:report(:summary, try parse_id(id)))
     else => none
   }
 }
+
+fn parse_id(word: Str) -> Int? { Int.of(try word.parse_digits(10)) }
 
 pub fn handle_connection(edit connection: listener.Connection) {
   loop {
@@ -43,6 +46,10 @@ pub fn handle_connection(edit connection: listener.Connection) {
 fn answer(question: Question) -> Text {
   match question {
     :captures => reports.captures(shared_state.read(Shared, state => state.all()))
+    :report(report, id) => {
+      capture = shared_state.read(Shared, state => state.capture(id))
+      reports.lay_out(report, capture else return "error: no such capture\n")
+    }
   }
 }
 

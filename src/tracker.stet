@@ -27,6 +27,20 @@ pub type Refusal =
   | split_outside(Tag)
   | too_much_in_flight
 
+pub Refusal is Shown {
+  fn text(self) -> Text {
+    match self {
+      :time_went_back => "time went back"
+      :tag_in_use(tag) => "tag {tag} is in use"
+      :on_device(tag) => "tag {tag} is already on the device"
+      :not_on_device(tag) => "tag {tag} hasn't been dispatched"
+      :merged_into_itself(tag) => "tag {tag} can't merge into itself"
+      :split_outside(tag) => "tag {tag} is too small to split there"
+      :too_much_in_flight => "more than {max_parts} requests and pieces are in flight"
+    }
+  }
+}
+
 pub type Tracker {
   device: Device = Device(),
   has_begun: Bool = false,  // whether any event has given the time

@@ -20,6 +20,17 @@ pub type Event =
 
 pub type Malformed = unknown_kind(u8) | wrong_size | out_of_range(field: Text) | bad_name
 
+pub Malformed is Shown {
+  fn text(self) -> Text {
+    match self {
+      :unknown_kind(kind) => "kind {kind} isn't known"
+      :wrong_size => "the size is wrong"
+      :out_of_range(field) => "{field} is out of range"
+      :bad_name => "the name isn't valid"
+    }
+  }
+}
+
 // Returns the first record in a buffer, without its size byte, or none if it hasn't all arrived.
 pub fn first_record(buffer: [u8]) -> [u8]? {
   claim never panics
