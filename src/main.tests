@@ -177,3 +177,60 @@ test "ticks keep a quiet phone connected" with scenarios {
     expect send("other", "captures\n").contains("disconnected")
   })
 }
+
+test "the reports show who kept the foreground reads waiting" with scenarios {
+  with_server(() => {
+    _ = send("a", whole_capture(slow_launch()))
+    expect ask("blame 1") == [
+      "waited_for wait_ms share",
+      "bg:backup 800.000000 53.3%",
+      "bg:update 600.000000 40.0%",
+      "idle 100.000000 6.7%",
+    ]
+    expect ask("delays 1")[1..] == [
+      "fg:camera read bg:backup 800.000000 53.3%",
+      "fg:camera read bg:update 600.000000 40.0%",
+      "fg:camera read idle 100.000000 6.7%",
+      "bg:update write bg:backup 200.000000 100.0%",
+    ]
+    expect ask("totals 1")[1..] == [
+      "fg:camera read 2 1500.000000 300.000000 1800.000000 750.000000",
+      "bg:update write 1 200.000000 400.000000 600.000000 200.000000",
+      "bg:backup write 1 0.000000 800.000000 800.000000 0.000000",
+    ]
+
+    times = "1100.000000 750.000000 150.000000 900.000000"
+    photo = "fg:camera read {times} bg:backup=400.000000 bg:update=300.000000 idle=50.000000"
+    update = "bg:update write 1200.000000 200.000000 400.000000 600.000000 bg:backup=200.000000"
+    expect ask("worst 1")[1..] == [photo, photo]
+    expect ask("worst 1 all")[1..] == [photo, photo, update]
+    expect ask("depths 1")[1..] == ["0 0 2 0.60 0 2 1.20", "1 0 2 0.75 0 1 0.15"]
+  })
+}
+
+test "a request that spans a loss is in no table, and its successor blames the unknown"
+    with scenarios {
+  with_server(() => {
+    after_loss: List<Record> = [
+      at(5000, :loss(40)),
+      at(5000, :dispatch(3)),
+      at(5000, :queue(1, 0, 1, :read, 8)),
+      at(5010, :complete(3)),
+      at(5010, :dispatch(1)),
+      at(5011, :complete(1)),
+    ]
+    _ = send("a", whole_capture(slow_launch()[..12] + after_loss))
+    expect ask("summary 1")[4..8] == ["requests 5", "measured 1", "excluded 4", "unfinished 0"]
+    expect ask("delays 1")[1..] == ["fg:camera read unknown 10.000000 100.0%"]
+    expect ask("totals 1").size == 2 and ask("worst 1 all").size == 2
+  })
+}
+
+test "a capture in which no time has passed has empty tables" with scenarios {
+  with_server(() => {
+    _ = send("a", whole_capture(slow_launch()[..4]))
+    for report in ["blame", "delays", "totals", "worst"] { expect ask("{report} 1").size == 1 }
+
+    expect ask("depths 1")[1..] == ["0 1 1 - 0 0 -"]
+  })
+}

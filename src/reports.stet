@@ -1,8 +1,14 @@
 // Lays out what engineers read.
 import unicode
+import ./activities { activity_of }
+import ./collector { Findings }
+import ./depths { Depths, Gauge }
+import ./requests { Operation }
 import ./state { Capture }
+import ./statistics { Totals, Worst }
+import ./units { Culprit, idle }
 
-pub type Report = summary
+pub type Report = summary | blame | delays | totals | worst_foreground_reads | worst | depths
 
 pub fn captures(all: [(Int, Capture)]) -> Text {
   var rows: List<List<Text>> = [["capture", "phone", "status"]]
@@ -12,8 +18,15 @@ pub fn captures(all: [(Int, Capture)]) -> Text {
 }
 
 pub fn lay_out(report: Report, capture: Capture) -> Text {
+  findings = capture.findings.value
   match report {
     :summary => summary(capture)
+    :blame => blame(findings)
+    :delays => delays(findings)
+    :totals => totals_table(findings)
+    :worst_foreground_reads => worst(findings, findings.statistics.worst_foreground_reads)
+    :worst => worst(findings, findings.statistics.worst)
+    :depths => depths_table(findings.depths)
   }
 }
 
@@ -39,6 +52,119 @@ fn summary(capture: Capture) -> Text {
     ],
     [],
   )
+}
+
+// Who kept foreground reads waiting.
+fn blame(findings: Findings) -> Text {
+  reads = findings.statistics.foreground_reads
+  var rows: List<List<Text>> = [["waited_for", "wait_ms", "share"]]
+  for (culprit, wait) in ranked(reads.waits) {
+    rows.push([label(findings, culprit), milliseconds(wait), percent(wait, reads.wait())])
+  }
+
+  unicode.format_table(rows, [:left, :right, :right])
+}
+
+// Who delayed whom.
+fn delays(findings: Findings) -> Text {
+  var rows: List<List<Text>> = [["activity", "operation", "waited_for", "wait_ms", "share"]]
+  for ((activity, operation), totals) in by_longest_total_wait(findings) {
+    for (culprit, wait) in ranked(totals.waits) {
+      rows.push([
+        label(findings, activity),
+        operation.name,
+        label(findings, culprit),
+        milliseconds(wait),
+        percent(wait, totals.wait()),
+      ])
+    }
+  }
+
+  unicode.format_table(rows, [:left, :left, :left, :right, :right])
+}
+
+fn totals_table(findings: Findings) -> Text {
+  var rows: List<List<Text>> = [
+    ["activity", "operation", "requests", "wait_ms", "service_ms", "total_ms", "longest_wait_ms"],
+  ]
+  for ((activity, operation), totals) in by_longest_total_wait(findings) {
+    rows.push([
+      label(findings, activity),
+      operation.name,
+      "{totals.requests}",
+      milliseconds(totals.wait()),
+      milliseconds(totals.service),
+      milliseconds(totals.duration),
+      milliseconds(totals.longest_wait),
+    ])
+  }
+
+  unicode.format_table(rows, [:left, :left, :right, :right, :right, :right, :right])
+}
+
+fn worst(findings: Findings, list: Worst) -> Text {
+  var rows: List<List<Text>> = [
+    ["activity", "operation", "queued_at_ms", "wait_ms", "service_ms", "total_ms", "waited_for"],
+  ]
+  for life in list.lives {
+    shares = ranked(life.waits.map(wait => i128(wait)))
+      .map(((culprit, wait)) => "{label(findings, culprit)}={milliseconds(wait)}")
+    rows.push([
+      label(findings, life.job.activity),
+      life.job.operation.name,
+      milliseconds(life.queued_at),
+      milliseconds(life.wait()),
+      milliseconds(life.service),
+      milliseconds(life.duration()),
+      shares.join(" "),
+    ])
+  }
+
+  unicode.format_table(rows, [:left, :left, :right, :right, :right, :right])
+}
+
+fn depths_table(depths: Depths) -> Text {
+  var rows: List<List<Text>> = [["queue", "waiting", "peak", "mean", "on_device", "peak", "mean"]]
+  for queue in depths.queues.keys().sorted() {
+    depth = depths.queues[queue]
+    cells = [depth.waiting, depth.on_device].flat_map(gauge => gauge_cells(depths, gauge))
+    rows.push(["{queue}"] + cells)
+  }
+
+  unicode.format_table(rows, [:right; 7])
+}
+
+fn gauge_cells(depths: Depths, gauge: Gauge) -> List<Text> {
+  mean = depths.mean(gauge).map(mean => "{mean / 100}.{(mean % 100).zero_pad(2)}")
+  ["{gauge.level}", "{gauge.peak}", mean else "-"]
+}
+
+fn by_longest_total_wait(findings: Findings) -> List<((Culprit, Operation), Totals)> {
+  all = findings.statistics.totals.map((key, totals) => (key, totals))
+  all.sorted_by(((_, totals)) => -totals.wait())
+}
+
+// Returns the culprits that were waited for at all, with the longest wait first.
+fn ranked(waits: [i128]) -> List<(Culprit, i128)> {
+  var found = List<(Culprit, i128)>()
+  for culprit, wait in waits {
+    if wait > 0 { found.push((culprit, wait)) }
+  }
+
+  found.sorted_by(((_, wait)) => -wait)
+}
+
+fn label(findings: Findings, culprit: Culprit) -> Text {
+  activity = activity_of(findings.activities, culprit) else {
+    return if culprit == idle { "idle" } else { "unknown" }
+  }
+
+  if activity.is_foreground { "fg:{activity.name}" } else { "bg:{activity.name}" }
+}
+
+fn percent(part: i128, whole: i128) -> Text {
+  tenths = part.mul_div(1000, whole, :half_even) else panic("the part is positive, so the whole is")
+  "{tenths / 10}.{tenths % 10}%"
 }
 
 // Shows every nanosecond, so that the printed times add up exactly too.

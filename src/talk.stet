@@ -23,6 +23,12 @@ fn parse_command(line: [u8]) -> Command? {
     ["capture", name] => :capture(try names.parse(name))
     ["captures"] => :ask(:captures)
     ["summary", id] => :ask(:report(:summary, try parse_id(id)))
+    ["blame", id] => :ask(:report(:blame, try parse_id(id)))
+    ["delays", id] => :ask(:report(:delays, try parse_id(id)))
+    ["totals", id] => :ask(:report(:totals, try parse_id(id)))
+    ["worst", id] => :ask(:report(:worst_foreground_reads, try parse_id(id)))
+    ["worst", id, "all"] => :ask(:report(:worst, try parse_id(id)))
+    ["depths", id] => :ask(:report(:depths, try parse_id(id)))
     else => none
   }
 }
