@@ -234,3 +234,24 @@ test "a capture in which no time has passed has empty tables" with scenarios {
     expect ask("depths 1")[1..] == ["0 1 1 - 0 0 -"]
   })
 }
+
+test "a forgotten capture is gone, its phone is told, and its id isn't reused" with scenarios {
+  with_server(() => {
+    _ = send("a", "capture pixel\n")
+    expect ask("forget 1") == ["ok"]
+    expect ask(each("forget 1", "summary 1")) == ["error: no such capture"]
+    expect send("b", "capture pixel\n") == "capture 2\n"
+
+    reply = write_bytes("a", encode(slow_launch()), 1s)
+    expect reply.bytes() == "error: the capture was forgotten\n" and reply.is_closed()
+    expect ask("captures")[1..] == ["2 pixel live"]
+  })
+}
+
+test "of engineers who forget a capture at once, one succeeds" with scenarios {
+  with_server(() => {
+    _ = send("a", whole_capture(slow_launch()))
+    replies = simulate(only: [], () => tasks.map_index(3, i => send("engineer-{i}", "forget 1\n")))
+    expect replies.count(reply => reply == "ok\n\n") == 1
+  })
+}

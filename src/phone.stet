@@ -22,7 +22,8 @@ fn start(phone: Name) -> Recording? {
   Recording { id: try shared_state.change(Shared, (state, _) => state.start(phone)) }
 }
 
-fn Recording.publish(self, collector: Collector) {
+// Returns false if the capture has been forgotten.
+fn Recording.publish(self, collector: Collector) -> Bool {
   findings = Frozen.of(collector.findings())
   shared_state.change(Shared, (state, _) => state.publish(@id, findings))
 }
@@ -34,7 +35,10 @@ pub fn record(edit connection: listener.Connection, phone: Name) {
   var stream = Stream {}
   loop {
     ending = stream.apply_buffered(edit connection)
-    recording.publish(stream.collector)
+    if not recording.publish(stream.collector) {
+      return connection.send("error: the capture was forgotten\n")
+    }
+
     match ending {
       none => {}
       some(:ended) => {

@@ -30,8 +30,18 @@ pub fn State.start(edit self, phone: Name) -> Int? {
   @last_id
 }
 
-pub fn State.publish(edit self, id: Int, take findings: Frozen<Findings>) {
-  @captures.at_to_edit(id).findings = findings
+// Returns false if the capture has been forgotten.
+pub fn State.publish(edit self, id: Int, take findings: Frozen<Findings>) -> Bool {
+  edit capture = @captures.get_to_edit(id) else return false
+  capture.findings = findings
+  true
+}
+
+// Returns false if there's no such capture.
+pub fn State.forget(edit self, id: Int) -> Bool {
+  if not @captures.has(id) { return false }
+  @captures.remove(id)
+  true
 }
 
 // Does nothing if the capture has already ended, so a cleanup can repeat it.
@@ -45,4 +55,13 @@ pub fn State.capture(self, id: Int) -> Capture? { @captures.get(id) }
 // Returns the captures with their ids, oldest first.
 pub fn State.all(self) -> List<(Int, Capture)> {
   @captures.keys().sorted().map(id => (id, @captures.at(id)))
+}
+
+test "forgetting a capture makes room for another" {
+  var state = State {}
+  for _ in 0..10_000 { expect state.start("pixel") is not none }
+
+  expect state.start("pixel") is none
+  expect state.forget(5)
+  expect state.start("pixel") == 10_001
 }

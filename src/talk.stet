@@ -9,26 +9,28 @@ import ./reports { Report }
 import ./state { Shared }
 
 const max_line_size = 256
+const no_such_capture = "error: no such capture\n"
 
 pub const options: listener.Options = listener.Options {
   shutdown_timeout: 4s,
   files_per_connection: 0,
 }
 
-type Command = capture(phone: Name) | ask(Question)
-type Question = captures | report(Report, capture_id: Int)
+type Command = capture(phone: Name) | engineer(Request)
+type Request = captures | report(Report, capture_id: Int) | forget(capture_id: Int)
 
 fn parse_command(line: [u8]) -> Command? {
   match (try line.utf8()).words().list() {
     ["capture", name] => :capture(try names.parse(name))
-    ["captures"] => :ask(:captures)
-    ["summary", id] => :ask(:report(:summary, try parse_id(id)))
-    ["blame", id] => :ask(:report(:blame, try parse_id(id)))
-    ["delays", id] => :ask(:report(:delays, try parse_id(id)))
-    ["totals", id] => :ask(:report(:totals, try parse_id(id)))
-    ["worst", id] => :ask(:report(:worst_foreground_reads, try parse_id(id)))
-    ["worst", id, "all"] => :ask(:report(:worst, try parse_id(id)))
-    ["depths", id] => :ask(:report(:depths, try parse_id(id)))
+    ["captures"] => :engineer(:captures)
+    ["summary", id] => :engineer(:report(:summary, try parse_id(id)))
+    ["blame", id] => :engineer(:report(:blame, try parse_id(id)))
+    ["delays", id] => :engineer(:report(:delays, try parse_id(id)))
+    ["totals", id] => :engineer(:report(:totals, try parse_id(id)))
+    ["worst", id] => :engineer(:report(:worst_foreground_reads, try parse_id(id)))
+    ["worst", id, "all"] => :engineer(:report(:worst, try parse_id(id)))
+    ["depths", id] => :engineer(:report(:depths, try parse_id(id)))
+    ["forget", id] => :engineer(:forget(try parse_id(id)))
     else => none
   }
 }
@@ -41,7 +43,7 @@ pub fn handle_connection(edit connection: listener.Connection) {
     line = connection.read_line(max_line_size)
     match parse_command(line) {
       some(:capture(name)) => return phone.record(edit connection, name)
-      some(:ask(question)) => connection.send("{answer(question)}\n")
+      some(:engineer(request)) => connection.send("{answer(request)}\n")
       // This closes the connection, since the client may be speaking some other protocol.
       none => return connection.send("error: not a command\n")
     }
@@ -49,12 +51,16 @@ pub fn handle_connection(edit connection: listener.Connection) {
 }
 
 // Each line of an answer ends with a newline, and none is blank.
-fn answer(question: Question) -> Text {
-  match question {
+fn answer(request: Request) -> Text {
+  match request {
     :captures => reports.captures(shared_state.read(Shared, state => state.all()))
     :report(report, id) => {
       capture = shared_state.read(Shared, state => state.capture(id))
-      reports.lay_out(report, capture else return "error: no such capture\n")
+      reports.lay_out(report, capture else return no_such_capture)
+    }
+    :forget(id) => {
+      was_there = shared_state.change(Shared, (state, _) => state.forget(id))
+      if was_there { "ok\n" } else { no_such_capture }
     }
   }
 }
