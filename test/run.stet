@@ -1,8 +1,181 @@
-// Checks the built server, for what a simulation can't show: real sockets, speed and memory.
+// Checks the built server at its largest sizes, over real sockets.
+import error
 import exec
 import net
 import settings
+import tasks
 import unix
+
+const max_activities = 256
+const max_in_flight = 65_536
+
+// The records that a phone sends. Its clock goes on by a microsecond after each event.
+type Trace { bytes: List<u8> = [], records: Int = 0, now: u64 = 0 }
+
+fn Trace.add(edit self, record: [u8]) {
+  @bytes.push(u8(record.size))
+  @bytes.extend(record)
+  @records += 1
+}
+
+fn Trace.event(edit self, kind: Str, fields: [u8]) {
+  @add(concat([kind, @now.le_bytes(), fields]))
+  @now += 1000
+}
+
+fn word(number: Int) -> [u8; 4] { u32(number).le_bytes() }
+
+// Makes a read if the tag is even, and a write if it's odd.
+fn Trace.queue(edit self, tag: Int, activity: Int) {
+  @event("Q", concat([
+    word(tag),
+    [u8(tag % 256)],
+    u16(activity).le_bytes(),
+    [u8(tag % 2)],
+    word(8),
+  ]))
+}
+
+fn Trace.serve(edit self, tag: Int) {
+  @event("D", word(tag))
+  @event("C", word(tag))
+}
+
+// Only the first activity is in the foreground.
+fn with_activities(count: Int) -> Trace {
+  var trace = Trace {}
+  for id in 0..count {
+    name = "app-{id}".pad_end(64, '.')
+    trace.add(concat(["A", u16(id).le_bytes(), [if id == 0 { 1 } else { 0 }], name]))
+  }
+
+  trace
+}
+
+// A million events, in which each read waits 4 µs for a write, and 3 µs for an idle device.
+fn steady() -> Trace {
+  var trace = with_activities(30)
+  for round in 0..100_000 {
+    trace.queue(1, 1 + round % 29)
+    trace.queue(0, 0)
+    trace.event("X", concat([word(1), word(2), word(4)]))
+    trace.event("D", word(1))
+    trace.event("D", word(2))
+    trace.event("T", [])
+    trace.event("C", word(1))
+    trace.event("C", word(2))
+    trace.serve(0)
+  }
+
+  trace
+}
+
+// As many requests as fit all wait at once, and every activity delays every other.
+fn crowded() -> Trace {
+  var trace = with_activities(max_activities)
+  for tag in 0..max_activities { trace.queue(tag, tag) }
+
+  for tag in 0..max_activities { trace.serve(tag) }
+
+  for tag in 0..max_in_flight { trace.queue(tag, tag / 2 % max_activities) }
+
+  for tag in 0..max_in_flight { trace.serve(tag) }
+
+  trace
+}
+
+// Nearly as many requests as fit are merged into one piece, which is split and merged repeatedly.
+fn one_huge_piece() -> Trace {
+  var trace = with_activities(1)
+  trace.queue(0, 0)
+  for _ in 2..max_in_flight {
+    trace.queue(2, 0)
+    trace.event("F", concat([word(2), word(0)]))
+  }
+
+  for _ in 0..1000 {
+    trace.event("X", concat([word(0), word(2), word(8)]))
+    trace.event("M", concat([word(2), word(0)]))
+  }
+
+  trace.serve(0)
+  trace
+}
+
+fn read_until(client: net.Conn, ending: Str) -> Text {
+  var bytes = List<u8>()
+  while not bytes.ends_with(ending) {
+    bytes.append(client.next() else panic("it closed after: {bytes.utf8_lossy()}"))
+  }
+
+  bytes.utf8_lossy()
+}
+
+// Sends a whole capture, and returns its id.
+fn upload(port: net.Port, trace: Trace) -> Int {
+  client = net.connect("127.0.0.1", port)
+  client.add("capture pixel\n")
+  id = read_until(client, "\n").trim().trim_prefix("capture ").to_int() else panic("no capture")
+  client.add(trace.bytes)
+  client.add([1, 'E'])
+  reply = read_until(client, "\n")
+  if reply != "ok {trace.records + 1} records\n" { panic("the capture failed: {reply}") }
+  id
+}
+
+// Returns the lines of an answer, with one space between columns.
+fn ask(port: net.Port, request: Str) -> List<Text> {
+  client = net.connect("127.0.0.1", port)
+  client.add("{request}\n")
+  read_until(client, "\n\n").trim().lines().map(line => line.words().list().join(" "))
+}
+
+fn check_line(port: net.Port, request: Str, line: Str) {
+  if not ask(port, request).has(line) { panic("`{request}` doesn't have `{line}`") }
+}
+
+fn check_size(port: net.Port, request: Str, rows: Int) {
+  found = ask(port, request).size - 1
+  if found != rows { panic("`{request}` has {found} rows") }
+}
+
+fn timed(what: Str, work: fn() fails error.Error) {
+  start = Clock.monotonic()
+  work()
+  Console.print("{what}: {(Clock.monotonic() - start).ms()} ms")
+}
+
+fn check_phones_at_once(port: net.Port) {
+  trace = steady()
+  for id in tasks.map_index(8, _ => upload(port, trace)) {
+    check_line(port, "summary {id}", "measured 200000")
+    check_line(port, "summary {id}", "foreground_read_wait_ms 700.000000")
+    check_line(port, "blame {id}", "idle 300.000000 42.9%")
+  }
+}
+
+fn check_largest_tables(port: net.Port) {
+  id = upload(port, crowded())
+  check_line(port, "summary {id}", "measured {max_in_flight + max_activities}")
+  check_size(port, "blame {id}", max_activities + 1)
+  check_size(port, "delays {id}", 2 * max_activities * (max_activities + 1))
+  check_size(port, "totals {id}", 2 * max_activities)
+  check_size(port, "worst {id} all", 20)
+  check_size(port, "depths {id}", 256)
+}
+
+fn check_largest_piece(port: net.Port) {
+  check_line(port, "summary {upload(port, one_huge_piece())}", "measured {max_in_flight - 1}")
+}
+
+fn check_most_captures(port: net.Port) {
+  for _ in ask(port, "captures").size - 1..10_000 { _ = upload(port, Trace {}) }
+
+  check_size(port, "captures", 10_000)
+  client = net.connect("127.0.0.1", port)
+  client.add("capture pixel\n")
+  if read_until(client, "\n") != "error: no room for another capture\n" { panic("it had room") }
+}
 
 fn main() {
   program = Env.get("PROGRAM") else panic("PROGRAM isn't set")
@@ -12,15 +185,10 @@ fn main() {
     else panic("the server didn't start")
   if Exec.stream(server, :output)?.next() is none { panic("the server didn't start") }
 
-  var clients = List<net.Conn>(), ids = List<Int>()
-  for _ in 0..100 { clients.push(net.connect("127.0.0.1", port)) }
-  for client in clients { client.add("capture pixel\n".bytes) }
-  for client in clients {
-    reply = (client.next() else []).utf8_lossy()
-    ids.push(reply.trim().trim_prefix("capture ").to_int() else panic("no capture"))
-  }
-
-  if ids.sorted() != List.filled_by(100, i => i + 1) { panic("wrong ids") }
+  timed("eight phones at once", () => check_phones_at_once(port))
+  timed("the largest tables", () => check_largest_tables(port))
+  timed("the largest piece", () => check_largest_piece(port))
+  timed("the most captures", () => check_most_captures(port))
 
   // On Windows, :term is a kill.
   stopped = exec.stop(server, :term, 10s)
