@@ -58,5 +58,7 @@ pub fn Piece.split(edit self, kept: Sectors) -> Piece {
     rest[0].sectors -= left_to_keep
   }
 
+  // Otherwise each small piece that's split off a large one would keep the large one's memory.
+  @parts.shrink_to_fit()
   Piece { queue: @queue, parts: rest }
 }

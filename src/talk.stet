@@ -14,6 +14,9 @@ const no_such_capture = "error: no such capture\n"
 pub const options: listener.Options = listener.Options {
   shutdown_timeout: 4s,
   files_per_connection: 0,
+  // A busy phone takes a few MB. One at every limit can take 300 MB while its requests wait.
+  memory_per_connection: 4 << 20,
+  limits: tasks.Limits { cpu: :per_slice(10s), memory: 384 << 20 },
 }
 
 type Command = capture(phone: Name) | engineer(Request)

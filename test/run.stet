@@ -102,6 +102,22 @@ fn one_huge_piece() -> Trace {
   trace
 }
 
+// A large piece is split into its requests one at a time, and they all stay in flight.
+fn peeled(requests: Int) -> Trace {
+  var trace = with_activities(1)
+  trace.queue(0, 0)
+  for _ in 1..requests {
+    trace.queue(2, 0)
+    trace.event("M", concat([word(2), word(0)]))
+  }
+
+  for tag in 1..requests {
+    trace.event("X", concat([word(tag - 1), word(tag), word(8)]))
+  }
+
+  trace
+}
+
 fn read_until(client: net.Conn, ending: Str) -> Text {
   var bytes = List<u8>()
   while not bytes.ends_with(ending) {
@@ -166,6 +182,7 @@ fn check_largest_tables(port: net.Port) {
 
 fn check_largest_piece(port: net.Port) {
   check_line(port, "summary {upload(port, one_huge_piece())}", "measured {max_in_flight - 1}")
+  check_line(port, "summary {upload(port, peeled(12_000))}", "unfinished 12000")
 }
 
 fn check_most_captures(port: net.Port) {
