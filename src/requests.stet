@@ -21,7 +21,11 @@ pub type Life {
   // The attributed waits and the service time add up exactly to the total duration.
   claim @waits.sum() + @service == @finished_at - @queued_at
 
-pub fn Life.duration(self) -> Nanos { @finished_at - @queued_at }
+pub fn Life.duration(self) -> Nanos {
+  claim result == @waits.sum() + @service
+
+  @finished_at - @queued_at
+}
 
 pub fn Life.wait(self) -> Nanos {
   claim result == @waits.sum()

@@ -186,6 +186,13 @@ fn Tracker.dispatch_stray(edit self, tag: Tag) {
 
 // Frees the tag, and returns the lives of the requests that have no other piece left.
 pub fn Tracker.complete(edit self, tag: Tag) -> List<Life> {
+  // A completion is only refused for a piece that's waiting, and it removes just that piece.
+  claim fails == ((old @pieces).get(tag) is some(before) and not before.is_on_device)
+  claim if succeeds { not @pieces.has(tag) }
+  claim every other: Tag {
+    other == tag or @pieces.get(other) == (old @pieces).get(other)
+  }
+
   claim @finished == old @finished + if succeeds { result.size } else { 0 }
   claim if succeeds {
     every life in result { life.queued_at >= @lost_until }
