@@ -21,3 +21,38 @@ SPEC.md is a brief, so these were decided without the owner.
 4. No request vanishes or is counted twice, however soon its tag is reused.
 5. An activity is only blamed for time when it was on the device.
 6. Nothing that one phone sends changes another phone's results.
+
+## Other rules
+Tags and requests:
+- A capture covers one device. All of a phone's queues feed it, and they share one set of tags.
+- Only pieces that are waiting can be merged or split. A merged piece is in the queue of the tag that
+  remains, and a split leaves both pieces in the same queue.
+- Merged requests are still measured separately, each from when it was queued. If they're split
+  again, each only depends on the pieces that hold its own sectors.
+- A request that's in flight when its capture ends is counted as unfinished, and isn't measured.
+
+Losses:
+- A loss forgets every tag, since any of them may have been reused meanwhile.
+- A tag that isn't known is a *stray*, and is never an error. Its request began before the capture,
+  or before a loss ended. `excluded` counts only requests that were seen being queued, and
+  `stray_completions` counts the strays that complete, so a request can show in both.
+- A request that's merged with a stray is excluded too, since a later split couldn't be placed.
+- While a stray is on the device, all waiting is charged to `unknown`, since its size isn't known.
+- If a stray completes without having been seen dispatched, the device was busier than it looked.
+  Each request that was queued earlier and is still in flight then has its whole wait charged to
+  `unknown`. One that has already finished isn't revised.
+- Depths leave out strays and the time of a loss, so they can be too low just after one. They do
+  include the time before the loss of a request that it excluded.
+
+Blame:
+- An activity can be blamed for its own waits, and foreground work can be blamed too.
+- An activity is its name together with whether it's in the foreground. Its id may be declared again
+  at any time, which only affects later requests.
+- Between two events, each activity's share is within a nanosecond of exact.
+- A request that didn't wait isn't listed among the worst. A tie goes to the one that finished first.
+
+Captures:
+- A phone that reconnects starts a new capture. A capture's number is never used again until the
+  server restarts.
+- When there's no room, a new capture is refused, and no old one is dropped.
+- Forgetting a live capture disconnects its phone when that next sends something.

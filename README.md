@@ -1,4 +1,97 @@
 # Storage Wait Attribution
 
 A server that collects storage request events from test phones, and shows which background work kept
-foreground reads waiting.
+foreground reads waiting. It follows each request through merges, splits and reused tags, and shares
+its waiting time among the activities that occupied the device.
+
+## Running it
+
+    stet build
+    tmp/main --listen 127.0.0.1:9000
+
+Phones and engineers use the same port. There's no sign-in, so listen only on a network that you
+trust. Captures are kept in memory, and are gone after a restart.
+
+demo/phone.py plays a phone whose camera opens slowly, and demo/ask.py sends one request:
+
+    $ demo/phone.py 127.0.0.1 9000
+    capture 1
+    ok 21 records
+    $ demo/ask.py 127.0.0.1 9000 blame 1
+    waited_for      wait_ms  share
+    bg:update   1035.000000  52.3%
+    bg:backup    935.000000  47.2%
+    idle          10.000000   0.5%
+    $ demo/ask.py 127.0.0.1 9000 worst 1
+    activity   operation  queued_at_ms     wait_ms  service_ms     total_ms  waited_for
+    fg:camera  read        1100.000000  995.000000    5.000000  1000.000000  bg:update=517.500000 bg:backup=472.500000 idle=5.000000
+    fg:camera  read        1110.000000  985.000000    5.000000   990.000000  bg:update=517.500000 bg:backup=462.500000 idle=5.000000
+
+## What engineers can ask
+
+A *capture* is what one phone sent on one connection, and can be read while it's still arriving. A
+request is a line of text, and its answer ends with a blank line. Any other line closes the
+connection.
+
+| Request | Answer |
+|-|-|
+| `captures` | Each capture's number, phone and status: `live`, `ended`, `disconnected` or `refused` |
+| `summary N` | How many requests were measured, excluded by a loss or left unfinished |
+| `blame N` | Who kept foreground reads waiting |
+| `delays N` | Who delayed whom, for every activity's reads and writes |
+| `totals N` | Every activity's wait, service time and total duration |
+| `worst N` | The 20 foreground reads that waited longest, and who they waited for |
+| `worst N all` | The same, among all requests |
+| `depths N` | For each queue, the pieces waiting and on the device: now, at the peak and on average |
+| `forget N` | Removes the capture |
+
+A request is in *service* while any of it is on the device, and *waits* for the rest of its life.
+Each moment of a wait is shared among the activities on the device, by their sectors there. It goes
+to `idle` if nothing was seen on the device, and to `unknown` if work was there whose events were
+lost. NOTES.md has the details.
+
+## What a phone sends
+
+A phone sends the line `capture NAME`, and is told `capture N`, which it needn't wait for. From then
+on it sends binary records, in order of time. A record is a byte with the size of the rest, an ASCII
+letter for its kind, and these fields in little-endian order.
+
+| Kind | Fields | Meaning |
+|-|-|-|
+| `A` | activity u16, foreground u8, name | Declares an activity, before its first request |
+| `Q` | time u64, tag u32, queue u8, activity u16, write u8, sectors u32 | A request is queued |
+| `M` | time u64, tag u32, into u32 | `tag` is merged onto the back of `into`, which frees `tag` |
+| `F` | time u64, tag u32, into u32 | The same, onto the front |
+| `X` | time u64, tag u32, new tag u32, sectors u32 | `tag` keeps its first sectors, and the new tag gets the rest |
+| `D` | time u64, tag u32 | `tag` is dispatched to the device |
+| `C` | time u64, tag u32 | `tag` completes, which frees it |
+| `L` | time u64, events u32 | Events were lost between the previous one and this time |
+| `T` | time u64 | Time has passed. A quiet phone sends this, since a minute's silence disconnects it |
+| `E` | | The capture ends |
+
+A time is in nanoseconds on the phone's own clock, below 2^63. `foreground` and `write` are 0 or 1,
+and `sectors` is at least 1. Send a flush or a discard as a write. A name is 1 to 64 bytes of
+printable ASCII, with no spaces.
+
+The server answers `E` with `ok N records`, and closes. If a record is malformed or contradicts the
+earlier ones, it answers `error: record N: reason` and closes, and keeps what came before. A capture
+can have 256 activities, and 65,536 requests and pieces in flight. The server keeps 10,000 captures.
+
+## What's proved
+
+- A request's attributed waits and service time add up exactly to its duration, and so do the totals.
+- A request finishes exactly when no piece holds any of it. Merges and splits never add or lose a
+  sector of a request that's being followed.
+- A loss excludes and counts every request in flight. No request that was queued before the loss
+  ended can finish after it, and only those that finish are counted in the statistics.
+- Every queued request is counted once, as measured, excluded or unfinished.
+- Each nanosecond of the device's time is charged once, and never to an activity that has no sectors
+  recorded there. Keeping that record is only tested.
+- No bytes can make the record decoder panic.
+
+It's checked at run time that no share of a request's wait is negative.
+
+The rest is only tested. Who gets which share of a request's wait, which piece holds which sectors,
+and the handling of unknown tags are compared with a slow model that follows every sector. Example
+tests cover the wire format, the depths, the worst waits, the printed tables and phones that stream
+at once. test/run.stet runs the built server at its limits.
