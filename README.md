@@ -83,7 +83,7 @@ can have 256 activities, and 65,536 requests and pieces in flight. The server ke
 - A request finishes exactly when no piece holds any of it. Merges and splits never add or lose a
   sector of a request that's being followed.
 - A loss excludes and counts every request in flight. No request that was queued before the loss
-  ended can finish after it, and only those that finish are counted in the statistics.
+  ended can finish after it, and the statistics count as many requests as have finished.
 - Every queued request is counted once, as measured, excluded or unfinished.
 - Each nanosecond of the device's time is charged once, and never to an activity that has no sectors
   recorded there. Keeping that record is only tested.
