@@ -44,6 +44,9 @@ pub fn Collector.declare(edit self, id: u16, activity: Activity) {
 }
 
 pub fn Collector.apply(edit self, time: Time, event: Event) {
+  // A refused event leaves no trace, not even of its time.
+  claim if fails { identical(self, old self) }
+
   // A loss excludes every request in flight, and adds nothing to the statistics.
   claim if succeeds and event is :loss(_) {
     @tracker.open() == 0
@@ -51,6 +54,7 @@ pub fn Collector.apply(edit self, time: Time, event: Event) {
       and identical(@statistics, old @statistics)
   }
 
+  @check(time, event)
   if event is not :loss(_) { @tracker.advance(time) }
   match event {
     :queue(tag, queue, activity_id, operation, sectors) => {
@@ -70,6 +74,21 @@ pub fn Collector.apply(edit self, time: Time, event: Event) {
   }
 
   @events += 1
+}
+
+fn Collector.check(self, time: Time, event: Event) {
+  @tracker.check_time(time)
+  match event {
+    :queue(tag, _, activity_id, _, _) => {
+      _ = @activities.culprit(activity_id)
+      @tracker.check_queue(tag)
+    }
+    :merge(tag, into, _) => @tracker.check_merge(tag, into)
+    :split(tag, new_tag, kept) => @tracker.check_split(tag, new_tag, kept)
+    :dispatch(tag) => @tracker.check_dispatch(tag)
+    :complete(tag) => @tracker.check_complete(tag)
+    :loss(_) | :tick => {}
+  }
 }
 
 fn Collector.complete(edit self, tag: Tag) {

@@ -147,6 +147,24 @@ test "a bad record ends its capture, and what came before it is kept" with scena
   })
 }
 
+test "a refused record's time doesn't dilute the depths" with scenarios {
+  with_server(() => {
+    bad: Event = each(
+      :queue(3, 0, 1, :read, 8),
+      :queue(9, 0, 9, :read, 8),
+      :merge(3, 3, :back),
+      :split(3, 9, 16),
+      :dispatch(2),
+      :complete(3),
+    )
+    _ = send("a", whole_capture(slow_launch()[..13]))
+    reply = send("b", whole_capture(slow_launch()[..13] + [at(9_000_000, bad)]))
+    expect reply.contains("error: record 14")
+    expect ask("summary 2")[2..] == ask("summary 1")[2..]
+    expect ask("depths 2") == ask("depths 1")
+  })
+}
+
 test "phones that use the same tags at the same time don't affect each other" with scenarios {
   with_server(() => {
     _ = send("alone", whole_capture(slow_launch()))

@@ -17,7 +17,7 @@ const max_parts = 65_536
 
 pub type Tag = u32
 
-// Why an event can't be followed. The tracker shouldn't be given any more after one of these.
+// Why an event can't be followed.
 pub type Refusal =
   | time_went_back
   | tag_in_use(Tag)
@@ -80,7 +80,7 @@ pub fn Tracker.open(self) -> Size { @requests.size }
 
 // Call this with each event's time, before the method for the event.
 pub fn Tracker.advance(edit self, to: Time) {
-  if to < @device.now { fail Refusal.time_went_back }
+  @check_time(to)
   if @has_begun { @depths.observe(to - @device.now) }
   @has_begun = true
   @device.advance(to)
@@ -95,7 +95,7 @@ pub fn Tracker.lose(edit self, until: Time) {
     @lost_until == until and @requests.size == 0 and @excluded == old @excluded + old @requests.size
   }
 
-  if until < @device.now { fail Refusal.time_went_back }
+  @check_time(until)
   @has_begun = true
   @device.advance(until)
   @excluded += @requests.size
@@ -109,8 +109,7 @@ pub fn Tracker.lose(edit self, until: Time) {
 }
 
 pub fn Tracker.queue(edit self, tag: Tag, queue: u8, job: Job) {
-  @check_is_free(tag)
-  @check_has_room()
+  @check_queue(tag)
 
   id = @queued
   part = Part { request: id, activity: job.activity, sectors: job.sectors }
@@ -123,9 +122,7 @@ pub fn Tracker.queue(edit self, tag: Tag, queue: u8, job: Job) {
 
 // Joins the piece `tag` to one end of the piece `into`, which frees `tag`.
 pub fn Tracker.merge(edit self, tag: Tag, into: Tag, side: Side) {
-  if tag == into { fail Refusal.merged_into_itself(tag) }
-  @check_is_waiting(tag)
-  @check_is_waiting(into)
+  @check_merge(tag, into)
 
   if @pieces.has(tag) and @pieces.has(into) {
     piece = @pieces.swap_remove(tag) else panic("it's there")
@@ -151,12 +148,8 @@ fn Tracker.exclude(edit self, tag: Tag) {
 
 // Leaves `tag` with its first `kept` sectors, and gives the rest to `new_tag`.
 pub fn Tracker.split(edit self, tag: Tag, new_tag: Tag, kept: Sectors) {
-  @check_is_waiting(tag)
-  @check_is_free(new_tag)
-  if new_tag == tag { fail Refusal.tag_in_use(tag) }
-  @check_has_room()
+  @check_split(tag, new_tag, kept)
   edit piece = @pieces.get(tag) else return  // Both halves of a stray are strays.
-  if kept >= piece.sectors() { fail Refusal.split_outside(tag) }
 
   parts_before = piece.parts.size
   rest = piece.split(kept)
@@ -166,7 +159,7 @@ pub fn Tracker.split(edit self, tag: Tag, new_tag: Tag, kept: Sectors) {
 }
 
 pub fn Tracker.dispatch(edit self, tag: Tag) {
-  @check_is_waiting(tag)
+  @check_dispatch(tag)
   if not @pieces.has(tag) { return @dispatch_stray(tag) }
 
   edit piece = @pieces[tag]
@@ -179,7 +172,6 @@ pub fn Tracker.dispatch(edit self, tag: Tag) {
 }
 
 fn Tracker.dispatch_stray(edit self, tag: Tag) {
-  @check_has_room()
   @strays_on_device.add(tag)
   @device.add_stray()
 }
@@ -201,7 +193,7 @@ pub fn Tracker.complete(edit self, tag: Tag) -> List<Life> {
   // A request finishes when no piece holds any of it, and no sooner.
   claim every id, _ in old @requests { @requests.has(id) == (held(@pieces, id) > 0) }
 
-  if @pieces.get(tag) is some(piece) and not piece.is_on_device { fail Refusal.not_on_device(tag) }
+  @check_complete(tag)
   piece = @pieces.swap_remove(tag) else {
     @complete_stray(tag)
     return []
@@ -248,6 +240,40 @@ fn Tracker.complete_stray(edit self, tag: Tag) {
   } else {
     @unseen_until = @device.now
   }
+}
+
+// Each of these fails if its event would be refused, so that a caller can ask before time passes.
+
+pub fn Tracker.check_time(self, time: Time) {
+  if time < @device.now { fail Refusal.time_went_back }
+}
+
+pub fn Tracker.check_queue(self, tag: Tag) {
+  @check_is_free(tag)
+  @check_has_room()
+}
+
+pub fn Tracker.check_merge(self, tag: Tag, into: Tag) {
+  if tag == into { fail Refusal.merged_into_itself(tag) }
+  @check_is_waiting(tag)
+  @check_is_waiting(into)
+}
+
+pub fn Tracker.check_split(self, tag: Tag, new_tag: Tag, kept: Sectors) {
+  @check_is_waiting(tag)
+  @check_is_free(new_tag)
+  if new_tag == tag { fail Refusal.tag_in_use(tag) }
+  @check_has_room()
+  if @pieces.get(tag) is some(piece) and kept >= piece.sectors() { fail Refusal.split_outside(tag) }
+}
+
+pub fn Tracker.check_dispatch(self, tag: Tag) {
+  @check_is_waiting(tag)
+  if not @pieces.has(tag) { @check_has_room() }
+}
+
+pub fn Tracker.check_complete(self, tag: Tag) {
+  if @pieces.get(tag) is some(piece) and not piece.is_on_device { fail Refusal.not_on_device(tag) }
 }
 
 fn Tracker.check_is_free(self, tag: Tag) {
