@@ -1,47 +1,54 @@
-// Compares the tracker with a slow model, which follows every sector and charges every waiting
-// request as time passes. The model calls nothing of the tracker's.
-import random
-import ./requests { Job, Life }
-import ./tracker { Tracker }
+// A slow model of one capture, which follows every sector and charges every waiting request as time
+// passes. It takes the same records as the server, and calls none of the server's code.
+import ./requests { Operation }
+import ./wire { Event, Record }
 
-type SmallTag = u32 where it < 5
-type SmallSize = Int where 1 <= it <= 6
-type Activity = Int where 2 <= it <= 4
+// There's room for `idle`, `unknown` and four activities.
+pub const max_culprits = 6
 
-type Step =
-  | pass(span: u8)
-  | lose(span: u8)
-  | queue(tag: SmallTag, activity: Activity, sectors: SmallSize)
-  | merge(tag: SmallTag, into: SmallTag, at_front: Bool)
-  | split(tag: SmallTag, new_tag: SmallTag, kept: SmallSize)
-  | dispatch(tag: SmallTag)
-  | complete(tag: SmallTag)
-
-data Outcome { queued_at: Int, finished_at: Int = 0, service: Int = 0, waits: List<Int> }
-
-data ModelRequest {
+pub data Outcome {
   activity: Int,
-  outcome: Outcome,
-  is_open: Bool = true,
-  met_unseen_work: Bool = false,
+  operation: Operation,
+  queued_at: Int,
+  finished_at: Int = 0,
+  service: Int = 0,
+  waits: List<Int> = List.filled(max_culprits, 0),
 }
 
-// `sectors` has the request that each sector belongs to, and is empty for a stray on the device.
-data ModelPiece { sectors: List<Int>, is_on_device: Bool = false }
+pub data ModelRequest { outcome: Outcome, is_open: Bool = true, met_unseen_work: Bool = false }
 
-data Model {
+// `sectors` has the request that each sector belongs to, and is empty for a stray on the device.
+pub data ModelPiece { queue: u8 = 0, sectors: List<Int>, is_on_device: Bool = false }
+
+// How many pieces there were after each event, and how long that lasted.
+pub data Sample { level: Int, span: Int = 0 }
+pub data History { waiting: List<Sample> = [], on_device: List<Sample> = [] }
+
+pub data Model {
   now: Int = 0,
+  culprits: List<Text> = ["idle", "unknown"],
+  culprit_by_id: Map<u16, Int> = Map(),
   requests: List<ModelRequest> = [],
   pieces: Map<u32, ModelPiece> = Map(),
+  finished: List<Outcome> = [],
+  histories: Map<u8, History> = Map(),  // by queue
+  observed: Int = 0,
+  events: Int = 0,
   excluded: Int = 0,
+  losses: List<Int> = [],
+  stray_completions: Int = 0,
 }
 
 fn Model.is_on_device(self, tag: u32) -> Bool { @pieces.get(tag)?.is_on_device else false }
 
-fn Model.allows(self, step: Step) -> Bool {
-  match step {
-    :pass(_) | :lose(_) => true
-    :queue(tag, _, _) => not @pieces.has(tag)
+pub fn Model.open(self) -> Int { @requests.count(request => request.is_open) }
+
+pub fn Model.allows(self, record: Record) -> Bool {
+  :event(time, event) = record else return true
+  if time < @now { return false }
+  match event {
+    :tick | :loss(_) => true
+    :queue(tag, _, id, _, _) => @culprit_by_id.has(id) and not @pieces.has(tag)
     :merge(tag, into, _) => tag != into and not @is_on_device(tag) and not @is_on_device(into)
     :split(tag, new_tag, kept) => {
       fits = not @pieces.has(tag) or kept < @pieces[tag].sectors.size
@@ -52,27 +59,99 @@ fn Model.allows(self, step: Step) -> Bool {
   }
 }
 
+// Takes a record that `allows` accepts.
+pub fn Model.apply(edit self, record: Record) {
+  match record {
+    :declare(id, activity) => {
+      label = if activity.is_foreground { "fg:{activity.name}" } else { "bg:{activity.name}" }
+      @culprits.push_unique(label)
+      @culprit_by_id[id] = @culprits.find(label) else panic("it was just added")
+    }
+    :event(time, event) => {
+      if @events > 0 and event is not :loss(_) { @pass(time - @now) }
+      @now = time
+      @events += 1
+      @follow(event)
+      @sample_depths()
+    }
+    :end => {}
+  }
+}
+
 fn Model.pass(edit self, span: Int) {
   busy = @pieces.values().filter(piece => piece.is_on_device)
   served = busy.flat_map(piece => piece.sectors)
-  owners = served.map(id => @requests[id].activity)
-  shares = if busy.is_empty() {
-    [span, 0, 0, 0, 0]
+  owners = served.map(id => @requests[id].outcome.activity)
+  var shares = List.filled(max_culprits, 0)
+  if busy.is_empty() {
+    shares[0] = span
   } else if busy.any(piece => piece.sectors.is_empty()) {
-    [0, span, 0, 0, 0]
+    shares[1] = span
   } else {
-    due = List.filled_by(6, next => span * owners.count(owner => owner < next) / owners.size)
-    [0, 0, due[3], due[4] - due[3], span - due[4]]
+    for culprit in 0..max_culprits {
+      due = span * owners.count(owner => owner <= culprit) / owners.size
+      shares[culprit] = due - shares.sum()
+    }
   }
 
-  @now += span
-  for id in 0..@requests.size {
-    edit outcome = @requests[id].outcome
+  for id, edit request in @requests {
+    if not request.is_open { continue }
     if served.has(id) {
-      outcome.service += span
+      request.outcome.service += span
     } else {
-      for culprit in 0..5 { outcome.waits[culprit] += shares[culprit] }
+      for culprit, share in shares { request.outcome.waits[culprit] += share }
     }
+  }
+
+  @observed += span
+  for _, edit history in @histories {
+    history.waiting[history.waiting.size - 1].span = span
+    history.on_device[history.on_device.size - 1].span = span
+  }
+}
+
+fn Model.sample_depths(edit self) {
+  for queue, edit history in @histories {
+    known = @pieces.values().filter(piece => piece.queue == queue and not piece.sectors.is_empty())
+    history.waiting.push(Sample { level: known.count(piece => not piece.is_on_device) })
+    history.on_device.push(Sample { level: known.count(piece => piece.is_on_device) })
+  }
+}
+
+fn Model.follow(edit self, event: Event) {
+  match event {
+    :tick => {}
+    :loss(events) => {
+      @losses.push(events)
+      @exclude(List.filled_by(@requests.size, id => id))
+      @pieces.clear()
+    }
+    :queue(tag, queue, id, operation, sectors) => {
+      @pieces[tag] = ModelPiece { queue, sectors: List.filled(sectors, Int(@requests.size)) }
+      outcome = Outcome { activity: @culprit_by_id[id], operation, queued_at: @now }
+      @requests.push(ModelRequest { outcome })
+      if not @histories.has(queue) { @histories[queue] = History {} }
+    }
+    :merge(tag, into, side) => {
+      joiner = @pieces.swap_remove(tag) else ModelPiece { sectors: [] }
+      host = @pieces.swap_remove(into) else ModelPiece { sectors: [] }
+      sectors = match side {
+        :front => joiner.sectors + host.sectors
+        :back => host.sectors + joiner.sectors
+      }
+
+      if joiner.sectors.is_empty() or host.sectors.is_empty() {
+        @exclude(sectors)
+      } else {
+        @pieces[into] = ModelPiece { queue: host.queue, sectors }
+      }
+    }
+    :split(tag, new_tag, kept) => if @pieces.has(tag) {
+      sectors = @pieces[tag].sectors.split_off(kept)
+      @pieces[new_tag] = ModelPiece { queue: @pieces[tag].queue, sectors }
+    }
+    :dispatch(tag) => @pieces.get_or_insert(tag, ModelPiece { sectors: [] }).is_on_device = true
+    :complete(tag) => @complete(tag)
   }
 }
 
@@ -83,141 +162,38 @@ fn Model.exclude(edit self, ids: [Int]) {
   }
 }
 
-fn Model.complete(edit self, tag: u32) -> List<Outcome> {
+fn Model.complete(edit self, tag: u32) {
   piece = @pieces.swap_remove(tag) else {
+    @stray_completions += 1
     for edit request in @requests {
       if request.outcome.queued_at < @now { request.met_unseen_work = true }
     }
 
-    return []
-  }
-
-  var finished = List<Outcome>()
-  for id in piece.sectors {
-    edit request = @requests[id]
-    if not request.is_open or @pieces.any((_, other) => other.sectors.has(id)) { continue }
-    request.is_open = false
-    request.outcome.finished_at = @now
-    if request.met_unseen_work {
-      request.outcome.waits = [0, request.outcome.waits.sum(), 0, 0, 0]
-    }
-
-    finished.push(request.outcome)
-  }
-
-  finished
-}
-
-fn Model.take_step(edit self, step: Step) -> List<Outcome> {
-  match step {
-    :pass(span) => @pass(span)
-    :lose(span) => {
-      @now += span
-      @exclude(List.filled_by(@requests.size, id => id))
-      @pieces.clear()
-    }
-    :queue(tag, activity, sectors) => {
-      @pieces[tag] = ModelPiece { sectors: List.filled(sectors, Int(@requests.size)) }
-      outcome = Outcome { queued_at: @now, waits: [0, 0, 0, 0, 0] }
-      @requests.push(ModelRequest { activity, outcome })
-    }
-    :merge(tag, into, at_front) => {
-      joiner: List<Int> = @pieces.swap_remove(tag)?.sectors else []
-      host: List<Int> = @pieces.swap_remove(into)?.sectors else []
-      sectors = if at_front { joiner + host } else { host + joiner }
-      if joiner.is_empty() or host.is_empty() {
-        @exclude(sectors)
-      } else {
-        @pieces[into] = ModelPiece { sectors }
-      }
-    }
-    :split(tag, new_tag, kept) => if @pieces.has(tag) {
-      sectors = @pieces[tag].sectors.split_off(kept)
-      @pieces[new_tag] = ModelPiece { sectors }
-    }
-    :dispatch(tag) => @pieces.get_or_insert(tag, ModelPiece { sectors: [] }).is_on_device = true
-    :complete(tag) => return @complete(tag)
-  }
-
-  []
-}
-
-fn take_step(edit tracker: Tracker, step: Step, now: Int) -> List<Life> {
-  match step {
-    :pass(span) => tracker.advance(now + span)
-    :lose(span) => tracker.lose(now + span)
-    :queue(tag, activity, sectors) => {
-      tracker.queue(tag, 0, Job { activity, operation: :read, sectors })
-    }
-    :merge(tag, into, at_front) => tracker.merge(tag, into, if at_front { :front } else { :back })
-    :split(tag, new_tag, kept) => tracker.split(tag, new_tag, kept)
-    :dispatch(tag) => tracker.dispatch(tag)
-    :complete(tag) => return tracker.complete(tag)
-  }
-
-  []
-}
-
-fn outcome_of(life: Life) -> Outcome {
-  waits = List.filled_by(5, culprit => Int(life.waits.get(culprit) else 0))
-  Outcome { queued_at: life.queued_at, finished_at: life.finished_at, service: life.service, waits }
-}
-
-fn compare(edit tracker: Tracker, edit model: Model, step: Step) {
-  if not model.allows(step) {
-    var scratch = copy tracker
-    expect take_step(edit scratch, step, model.now) fails _
     return
   }
 
-  outcomes = take_step(edit tracker, step, model.now).map(life => outcome_of(life))
-  expected = model.take_step(step)
-  expect outcomes.size == expected.size
-  for one in expected {
-    expect outcomes.count(other => other == one) == expected.count(other => other == one)
-  }
+  if piece.sectors.is_empty() { @stray_completions += 1 }
 
-  expect tracker.excluded == model.excluded
-  expect tracker.open() == model.requests.count(request => request.is_open)
+  // Requests that share a piece finish in the order of their last sectors.
+  for at, id in piece.sectors {
+    edit request = @requests[id]
+    has_more = piece.sectors[at + 1..].has(id) or @pieces.any((_, other) => other.sectors.has(id))
+    if has_more or not request.is_open { continue }
+    request.is_open = false
+    request.outcome.finished_at = @now
+    if request.met_unseen_work {
+      wait = request.outcome.waits.sum()
+      request.outcome.waits = List.filled(max_culprits, 0)
+      request.outcome.waits[1] = wait
+    }
 
-  known = model.pieces.values().filter(piece => not piece.sectors.is_empty())
-  depths = tracker.depths.queues.values()
-  expect depths.sum(depth => depth.on_device.level) == known.count(piece => piece.is_on_device)
-  expect depths.sum(depth => depth.waiting.level) == known.count(piece => not piece.is_on_device)
-}
-
-test "the tracker agrees with the model on any events" (steps: List<Step>) {
-  var tracker = Tracker(), model = Model {}
-  for step in steps { compare(edit tracker, edit model, step) }
-}
-
-// Returns a step on which losses and strays are rare, so that requests live to be merged and split.
-fn likely_step(edit rng: random.Rng, model: Model) -> Step {
-  any_tag = u32(rng.below(5))
-  known = model.pieces.keys()
-  tag = if rng.below(40) == 0 or known.is_empty() { any_tag } else { known[rng.below(known.size)] }
-  other = if rng.below(40) == 0 or known.is_empty() {
-    any_tag
-  } else {
-    known[rng.below(known.size)]
-  }
-
-  match rng.below(200) {
-    0 => :lose(u8(rng.below(100)))
-    1..=40 => :pass(u8(rng.below(100)))
-    41..=80 => :queue(any_tag, 2 + rng.below(3), 1 + rng.below(6))
-    81..=115 => :merge(tag, other, rng.below(2) == 0)
-    116..=150 => :split(tag, any_tag, 1 + rng.below(6))
-    151..=170 => :dispatch(tag)
-    else => :complete(tag)
+    @finished.push(request.outcome)
   }
 }
 
-test "the tracker agrees with the model on a long stream" {
-  var rng = random.new(u64(each(0..40))), tracker = Tracker(), model = Model {}
-  for _ in 0..1500 {
-    compare(edit tracker, edit model, likely_step(edit rng, model))
-  }
-
-  expect tracker.finished > 50
+// Returns the level now, at its peak, and on average in hundredths.
+pub fn Model.depth(self, samples: [Sample]) -> (Int, Int, Int?) {
+  levels = samples.map(sample => sample.level)
+  area = samples.sum(sample => sample.level * sample.span)
+  (levels[levels.size - 1], levels.max() else 0, area.mul_div(100, @observed, :half_even))
 }

@@ -1,0 +1,81 @@
+// Compares each request's life and each queue's depths with the model's, after every event.
+import random
+import ./drawn { Step, likely_step, opening, record_of }
+import ./model { Model, Outcome, max_culprits }
+import ./requests { Job, Life }
+import ./tracker { Tracker }
+import ./units { Time }
+import ./wire { Event }
+
+// The tracker doesn't know of declarations, so the model says which activity an id stands for.
+fn follow(edit tracker: Tracker, time: Time, event: Event, model: Model) -> List<Life> {
+  if event is not :loss(_) { tracker.advance(time) }
+  match event {
+    :queue(tag, queue, id, operation, sectors) => {
+      tracker.queue(tag, queue, Job { activity: model.culprit_by_id[id], operation, sectors })
+    }
+    :merge(tag, into, side) => tracker.merge(tag, into, side)
+    :split(tag, new_tag, kept) => tracker.split(tag, new_tag, kept)
+    :dispatch(tag) => tracker.dispatch(tag)
+    :complete(tag) => return tracker.complete(tag)
+    :loss(_) => tracker.lose(time)
+    :tick => {}
+  }
+
+  []
+}
+
+fn outcome_of(life: Life) -> Outcome {
+  Outcome {
+    activity: life.job.activity,
+    operation: life.job.operation,
+    queued_at: life.queued_at,
+    finished_at: life.finished_at,
+    service: life.service,
+    waits: List.filled_by(max_culprits, culprit => Int(life.waits.get(culprit) else 0)),
+  }
+}
+
+fn compare(edit tracker: Tracker, edit model: Model, step: Step) {
+  record = record_of(step, model)
+  :event(time, event) = record else return model.apply(record)
+  if event is :queue(_, _, id, _, _) and not model.culprit_by_id.has(id) { return }
+  if not model.allows(record) {
+    var scratch = copy tracker
+    expect follow(edit scratch, time, event, model) fails _
+    return
+  }
+
+  finished_before = model.finished.size
+  lives = follow(edit tracker, time, event, model)
+  model.apply(record)
+  expect lives.map(life => outcome_of(life)) == model.finished[finished_before..]
+  expect tracker.excluded == model.excluded and tracker.open() == model.open()
+  expect tracker.stray_completions == model.stray_completions
+
+  depths = tracker.depths
+  expect depths.observed == model.observed and depths.queues.size == model.histories.size
+  for queue, history in model.histories {
+    waiting = depths.queues[queue].waiting
+    on_device = depths.queues[queue].on_device
+    expect (waiting.level, waiting.peak, depths.mean(waiting)) == model.depth(history.waiting)
+    expect (on_device.level, on_device.peak, depths.mean(on_device))
+      == model.depth(history.on_device)
+  }
+}
+
+test "the tracker agrees with the model on any events" (steps: List<Step>) {
+  var tracker = Tracker(), model = Model {}
+  for step in opening + steps { compare(edit tracker, edit model, step) }
+}
+
+test "the tracker agrees with the model on a long stream" {
+  var rng = random.new(u64(each(0..40))), tracker = Tracker(), model = Model {}
+  for step in opening { compare(edit tracker, edit model, step) }
+
+  for _ in 0..1500 {
+    compare(edit tracker, edit model, likely_step(edit rng, model))
+  }
+
+  expect tracker.finished > 50
+}
