@@ -1,8 +1,13 @@
 // These tests run the real main on a simulated network and clock.
+import random
+import sim
 import tasks
 import server/scenarios { checkpoint, close, send_sigterm, wait, write_bytes }
 import ./activities { Activity }
+import ./drawn { likely_step, opening, record_of }
 import ./encoding { encode }
+import ./model { Model }
+import ./model_reports as expected
 import ./wire { Event, Record }
 
 fn with_server(scenario: fn()) {
@@ -18,7 +23,7 @@ fn send(connection: Str, bytes: [u8]) -> Text {
 fn ask(question: Str) -> List<Text> {
   answer = send("engineer", "{question}\n")
   expect answer.ends_with("\n\n")
-  answer.trim().lines().map(line => line.words().list().join(" "))
+  expected.lines_of(answer)
 }
 
 fn at(ms: Int, event: Event) -> Record { :event(ms * 1_000_000, event) }
@@ -179,6 +184,54 @@ test "phones that use the same tags at the same time don't affect each other" wi
     })
 
     for id in 2..=4 { expect ask("summary {id}") == ask("summary 1") }
+  })
+}
+
+// Returns records that the server should accept, and the model that has followed them.
+fn drawn_capture(seed: u64) -> (List<Record>, Model) {
+  var rng = random.new(seed), records = List<Record>(), model = Model {}
+  for at in 0..600 {
+    record = record_of(opening.get(at) else likely_step(edit rng, model), model)
+    if not model.allows(record) { continue }
+    model.apply(record)
+    records.push(record)
+  }
+
+  (records, model)
+}
+
+fn expect_reports(id: Int, model: Model, phone: Str, status: Str) {
+  expect ask("summary {id}") == expected.summary(model, phone, status)
+  expect ask("blame {id}") == expected.blame(model)
+  expect ask("delays {id}") == expected.delays(model)
+  expect ask("totals {id}") == expected.totals(model)
+  expect ask("worst {id}") == expected.worst(model, expected.foreground_reads(model))
+  expect ask("worst {id} all") == expected.worst(model, model.finished)
+  expect ask("depths {id}") == expected.depths(model)
+}
+
+test "phones that stream different records at once each get the model's reports" with scenarios {
+  captures = [drawn_capture(1), drawn_capture(2), drawn_capture(3)]
+
+  // They have the same name. One ends, one is refused and one stays live.
+  endings: List<List<u8>> = [encode([:end]), encode([at(0, :tick)]), []]
+  statuses = ["ended", "refused record {captures[1].0.size + 1}: time went back", "live"]
+  with_server(() => {
+    for i in 0..3 {
+      expect send("phone-{i}", "capture pixel\n") == "capture {i + 1}\n"
+    }
+
+    // The server yields after each record, and the simulation may resume it this late each time.
+    sim.set_max_delay(1ms)
+    simulate(only: [], () => {
+      _ = tasks.map_index(3, i => {
+        stream = encode(captures[i].0) + endings[i]
+        for bytes in stream.chunks(1000) { _ = write_bytes("phone-{i}", bytes, 10ms) }
+      })
+    })
+
+    wait(2s)
+    for i, (_, model) in captures { expect_reports(i + 1, model, "pixel", statuses[i]) }
   })
 }
 

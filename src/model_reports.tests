@@ -1,0 +1,124 @@
+// What the model says that engineers should read. It works each answer out afresh from the finished
+// requests, and puts one space between columns.
+import ./model { Model, Outcome, max_culprits }
+
+// Returns the lines of one of the server's answers, in the same form.
+pub fn lines_of(answer: Str) -> List<Text> {
+  answer.trim().lines().map(line => line.words().list().join(" "))
+}
+
+pub fn summary(model: Model, phone: Str, status: Str) -> List<Text> {
+  reads = foreground_reads(model)
+  [
+    "phone {phone}",
+    "status {status}",
+    "events {model.events}",
+    "observed_ms {ms(model.observed)}",
+    "requests {model.requests.size}",
+    "measured {model.finished.size}",
+    "excluded {model.excluded}",
+    "unfinished {model.open()}",
+    "losses {model.losses.size}",
+    "events_lost {model.losses.sum()}",
+    "stray_completions {model.stray_completions}",
+    "foreground_reads {reads.size}",
+    "foreground_read_wait_ms {ms(total_wait(reads))}",
+  ]
+}
+
+pub fn blame(model: Model) -> List<Text> {
+  ["waited_for wait_ms share"] + shares(model, foreground_reads(model))
+}
+
+pub fn delays(model: Model) -> List<Text> {
+  var lines: List<Text> = ["activity operation waited_for wait_ms share"]
+  for group in groups(model) {
+    for share in shares(model, group) { lines.push("{owner(model, group[0])} {share}") }
+  }
+
+  lines
+}
+
+pub fn totals(model: Model) -> List<Text> {
+  var lines: List<Text> = [
+    "activity operation requests wait_ms service_ms total_ms longest_wait_ms",
+  ]
+  for group in groups(model) {
+    longest = group.map(one => one.waits.sum()).max() else panic("no group is empty")
+    lines.push("{owner(model, group[0])} {group.size} {times(group)} {ms(longest)}")
+  }
+
+  lines
+}
+
+pub fn worst(model: Model, among: [Outcome]) -> List<Text> {
+  var lines: List<Text> = ["activity operation queued_at_ms wait_ms service_ms total_ms waited_for"]
+  sorted = among.filter(one => one.waits.sum() > 0).sorted_by(one => -one.waits.sum())
+  for one in sorted.first_items(20) {
+    waits = waited_for(model, [one]).map(((culprit, wait)) => "{culprit}={ms(wait)}")
+    lines.push("{owner(model, one)} {ms(one.queued_at)} {times([one])} {waits.join(" ")}")
+  }
+
+  lines
+}
+
+pub fn depths(model: Model) -> List<Text> {
+  var lines: List<Text> = ["queue waiting peak mean on_device peak mean"]
+  for queue in model.histories.keys().sorted() {
+    history = model.histories[queue]
+    var line = "{queue}"
+    for (level, peak, mean) in [model.depth(history.waiting), model.depth(history.on_device)] {
+      line.add(" {level} {peak} {mean.map(hundredths => decimal(hundredths, 2)) else "-"}")
+    }
+
+    lines.push(line)
+  }
+
+  lines
+}
+
+pub fn foreground_reads(model: Model) -> List<Outcome> {
+  model.finished.filter(one => owner(model, one).starts_with("fg:") and one.operation is :read)
+}
+
+fn owner(model: Model, one: Outcome) -> Text {
+  "{model.culprits[one.activity]} {one.operation.name}"
+}
+
+fn total_wait(group: [Outcome]) -> Int { group.sum(one => one.waits.sum()) }
+
+fn times(group: [Outcome]) -> Text {
+  service = group.sum(one => one.service)
+  duration = group.sum(one => one.finished_at - one.queued_at)
+  "{ms(total_wait(group))} {ms(service)} {ms(duration)}"
+}
+
+// Each activity's reads and its writes, with the longest total wait first.
+fn groups(model: Model) -> List<List<Outcome>> {
+  by_owner = model.finished.group_by(one => owner(model, one))
+  by_owner.values().sorted_by(group => -total_wait(group))
+}
+
+fn waited_for(model: Model, group: [Outcome]) -> List<(Text, Int)> {
+  var found = List<(Text, Int)>()
+  for culprit in 0..max_culprits {
+    wait = group.sum(one => one.waits[culprit])
+    if wait != 0 { found.push((model.culprits[culprit], wait)) }
+  }
+
+  found.sorted_by(((_, wait)) => -wait)
+}
+
+fn shares(model: Model, group: [Outcome]) -> List<Text> {
+  waited_for(model, group).map(((culprit, wait)) => {
+    tenths = wait.mul_div(1000, total_wait(group), :half_even) else panic("someone waited")
+    "{culprit} {ms(wait)} {decimal(tenths, 1)}%"
+  })
+}
+
+fn ms(nanos: Int) -> Text { decimal(nanos, 6) }
+
+fn decimal(number: Int, places: Int) -> Text {
+  digits = number.zero_pad(places + 1)
+  "{digits[..digits.size - places]}.{digits[digits.size - places..]}"
+}
