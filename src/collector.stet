@@ -44,7 +44,8 @@ pub fn Collector.declare(edit self, id: u16, activity: Activity) {
 }
 
 pub fn Collector.apply(edit self, time: Time, event: Event) {
-  // A refused event leaves no trace, not even of its time.
+  // An event is only refused by `check`, and then leaves no trace, not even of its time.
+  claim succeeds == ((old self).check(time, event) returns _)
   claim if fails { identical(self, old self) }
 
   // A loss excludes every request in flight, and adds nothing to the statistics.

@@ -22,6 +22,8 @@ pub spec fn sectors_of(parts: [Part], request: Int) -> Int {
 pub fn Piece.sectors(self) -> Int { @parts.sum(part => part.sectors) }
 
 pub fn Piece.merge(edit self, other: Piece, side: Side) {
+  claim @parts == if side is :front { other.parts + old @parts } else { old @parts + other.parts }
+
   // No request gains or loses a sector.
   claim every id: Int {
     sectors_of(@parts, id) == sectors_of(old @parts, id) + sectors_of(other.parts, id)
@@ -37,6 +39,7 @@ pub fn Piece.merge(edit self, other: Piece, side: Side) {
 pub fn Piece.split(edit self, kept: Sectors) -> Piece {
   require kept < @sectors()
   claim @parts.sum(part => part.sectors) == kept
+  claim 0 <= @parts.size + result.parts.size - old @parts.size <= 1
 
   // No request gains or loses a sector.
   claim every id: Int {

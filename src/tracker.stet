@@ -45,7 +45,7 @@ pub type Tracker {
   device: Device = Device(),
   has_begun: Bool = false,  // whether any event has given the time
   pieces: Map<Tag, Piece> = Map(),
-  part_count: Size = 0,                       // in all of the pieces
+  part_count: Size = 0,
   requests: Map<RequestId, Request> = Map(),  // those that haven't finished or been excluded
   strays_on_device: Set<Tag> = Set(),
   lost_until: Time = 0,    // when the latest loss ended
@@ -67,10 +67,23 @@ pub type Tracker {
   claim every id: Int {
     if id >= @queued { held(@pieces, id) == 0 }
   }
+  // The count that limits a phone is of what it has in flight now, and stays within the limit.
+  claim @part_count == parts_in(@pieces)
+  claim @part_count + @strays_on_device.size <= max_parts
+
+spec fn parts_in(pieces: Map<Tag, Piece>) -> Int { pieces.values().sum(piece => piece.parts.size) }
 
 // How many of a request's sectors the pieces hold.
 spec fn held(pieces: Map<Tag, Piece>, request: Int) -> Int {
   pieces.values().sum(piece => sectors_of(piece.parts, request))
+}
+
+spec fn Tracker.is_full(self) -> Bool { parts_in(@pieces) + @strays_on_device.size == 65_536 }
+
+spec fn Tracker.is_in_use(self, tag: Tag) -> Bool { @pieces.has(tag) or @strays_on_device.has(tag) }
+
+spec fn Tracker.is_on_device(self, tag: Tag) -> Bool {
+  if @pieces.get(tag) is some(piece) { piece.is_on_device } else { @strays_on_device.has(tag) }
 }
 
 pub fn Tracker.new() -> Tracker { Tracker {} }
@@ -172,6 +185,8 @@ pub fn Tracker.dispatch(edit self, tag: Tag) {
 }
 
 fn Tracker.dispatch_stray(edit self, tag: Tag) {
+  proved require not @is_in_use(tag) and not @is_full()
+
   @strays_on_device.add(tag)
   @device.add_stray()
 }
@@ -245,21 +260,34 @@ fn Tracker.complete_stray(edit self, tag: Tag) {
 // Each of these fails if its event would be refused, so that a caller can ask before time passes.
 
 pub fn Tracker.check_time(self, time: Time) {
+  claim fails == (time < @device.now)
+
   if time < @device.now { fail Refusal.time_went_back }
 }
 
 pub fn Tracker.check_queue(self, tag: Tag) {
+  claim fails == (@is_in_use(tag) or @is_full())
+
   @check_is_free(tag)
   @check_has_room()
 }
 
 pub fn Tracker.check_merge(self, tag: Tag, into: Tag) {
+  claim fails == (tag == into or @is_on_device(tag) or @is_on_device(into))
+
   if tag == into { fail Refusal.merged_into_itself(tag) }
   @check_is_waiting(tag)
   @check_is_waiting(into)
 }
 
 pub fn Tracker.check_split(self, tag: Tag, new_tag: Tag, kept: Sectors) {
+  claim fails
+    == (tag == new_tag
+      or @is_on_device(tag)
+      or @is_in_use(new_tag)
+      or @is_full()
+      or (@pieces.get(tag) is some(piece) and kept >= piece.parts.sum(part => part.sectors)))
+
   @check_is_waiting(tag)
   @check_is_free(new_tag)
   if new_tag == tag { fail Refusal.tag_in_use(tag) }
@@ -268,11 +296,15 @@ pub fn Tracker.check_split(self, tag: Tag, new_tag: Tag, kept: Sectors) {
 }
 
 pub fn Tracker.check_dispatch(self, tag: Tag) {
+  claim fails == (@is_on_device(tag) or (not @pieces.has(tag) and @is_full()))
+
   @check_is_waiting(tag)
   if not @pieces.has(tag) { @check_has_room() }
 }
 
 pub fn Tracker.check_complete(self, tag: Tag) {
+  claim fails == (@pieces.has(tag) and not @is_on_device(tag))
+
   if @pieces.get(tag) is some(piece) and not piece.is_on_device { fail Refusal.not_on_device(tag) }
 }
 

@@ -83,6 +83,22 @@ test "what's in flight is limited, and a completion makes room" {
   tracker.queue(70_000, 0, photo)
 }
 
+test "requests that have been excluded take no room" {
+  is_by_loss = each(true, false)
+  var tracker = Tracker()
+  for tag in 0..65_536 { tracker.queue(u32(tag), 0, photo) }
+
+  if is_by_loss {
+    tracker.lose(10)
+  } else {
+    for tag in 0..65_536 { tracker.merge(u32(tag), 70_000, :back) }
+  }
+
+  for tag in 0..65_536 { tracker.queue(u32(tag), 0, photo) }
+
+  expect tracker.excluded == 65_536 and tracker.open() == 65_536
+}
+
 test "a loss excludes what's in flight, and its tags can be used again" {
   var tracker = Tracker()
   tracker.queue(1, 0, archive)
