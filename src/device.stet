@@ -2,7 +2,7 @@
 //
 // Each culprit has a running total, so a request's share of the blame for any stretch of time is
 // the difference between two readings. An event then costs the same however many requests wait.
-import ./units { Culprit, Nanos, Sectors, Time, idle, unknown }
+import ./units { Culprit, Nanos, Sectors, Time, entry, idle, unknown }
 
 pub type Device {
   pub readonly now: Time = 0,
@@ -12,12 +12,18 @@ pub type Device {
 } where loads.size == charged.size and charged.size >= 2
   // Every nanosecond is charged exactly once.
   claim @charged.sum() == @now
+  // Nothing is charged unless time passes.
+  claim every method except [advance] {
+    @now == old @now
+      and every culprit: Int { entry(@charged, culprit) == entry(old @charged, culprit) }
+  }
 
 pub fn Device.new() -> Device { Device {} }
 
 pub fn Device.advance(edit self, to: Time) {
   require to >= @now
   claim @now == to and @charged.size == old @charged.size
+  claim @loads == old @loads and @strays == old @strays
   claim every culprit, time in @charged { time >= (old @charged)[culprit] }
 
   // An activity is only blamed while it's on the device, and idleness only while nothing is.
@@ -27,6 +33,11 @@ pub fn Device.advance(edit self, to: Time) {
 
   claim if @loads[idle] == 0 and (@strays > 0 or @loads.sum() > 0) {
     @charged[idle] == (old @charged)[idle]
+  }
+
+  // The time goes to `unknown` if a stray is there, to `idle` if nothing is, and else by sectors.
+  claim every culprit, time in @charged {
+    is_due(old self, culprit, time - (old @charged)[culprit], to - old @now)
   }
 
   span = to - @now
@@ -40,6 +51,17 @@ pub fn Device.advance(edit self, to: Time) {
   }
 
   @now = to
+}
+
+// Whether a share of a span is the culprit's due, given what's on the device.
+pub spec fn is_due(device: Device, culprit: Int, share: Int, span: Int) -> Bool {
+  if device.strays > 0 {
+    share == if culprit == unknown { span } else { 0 }
+  } else if device.loads.sum() == 0 {
+    share == if culprit == idle { span } else { 0 }
+  } else {
+    is_fair(share, span, entry(device.loads, culprit), device.loads.sum())
+  }
 }
 
 // Adds a span to the totals, in proportion to the loads. It rounds the running sum and not each
@@ -80,6 +102,11 @@ spec fn is_fair(share: Int, span: Int, load: Int, whole: Int) -> Bool {
 }
 
 pub fn Device.occupy(edit self, activity: Culprit, sectors: Sectors) {
+  claim every culprit: Int {
+    entry(@loads, culprit)
+      == entry(old @loads, culprit) + if culprit == activity { sectors } else { 0 }
+  }
+
   if activity >= @loads.size {
     @loads.grow_to(activity + 1, 0)
     @charged.grow_to(activity + 1, 0)
@@ -88,7 +115,14 @@ pub fn Device.occupy(edit self, activity: Culprit, sectors: Sectors) {
   @loads[activity] += sectors
 }
 
-pub fn Device.vacate(edit self, activity: Culprit, sectors: Sectors) { @loads[activity] -= sectors }
+pub fn Device.vacate(edit self, activity: Culprit, sectors: Sectors) {
+  claim every culprit: Int {
+    entry(@loads, culprit)
+      == entry(old @loads, culprit) - if culprit == activity { sectors } else { 0 }
+  }
+
+  @loads[activity] -= sectors
+}
 
 pub fn Device.add_stray(edit self) { @strays += 1 }
 
@@ -96,6 +130,8 @@ pub fn Device.remove_stray(edit self) { @strays -= 1 }
 
 // Forgets what's on the device.
 pub fn Device.clear(edit self) {
+  claim @strays == 0 and every culprit: Int { entry(@loads, culprit) == 0 }
+
   for edit load in @loads { load = 0 }
 
   @strays = 0

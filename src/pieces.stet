@@ -19,9 +19,14 @@ pub spec fn sectors_of(parts: [Part], request: Int) -> Int {
   parts.sum(part => if part.request == request { part.sectors } else { 0 })
 }
 
+pub spec fn sectors_for(parts: [Part], activity: Int) -> Int {
+  parts.sum(part => if part.activity == activity { part.sectors } else { 0 })
+}
+
 pub fn Piece.sectors(self) -> Int { @parts.sum(part => part.sectors) }
 
 pub fn Piece.merge(edit self, other: Piece, side: Side) {
+  claim @is_on_device == old @is_on_device and @queue == old @queue
   claim @parts == if side is :front { other.parts + old @parts } else { old @parts + other.parts }
 
   // No request gains or loses a sector.
@@ -39,6 +44,8 @@ pub fn Piece.merge(edit self, other: Piece, side: Side) {
 pub fn Piece.split(edit self, kept: Sectors) -> Piece {
   require kept < @sectors()
   claim @parts.sum(part => part.sectors) == kept
+  claim @is_on_device == old @is_on_device and not result.is_on_device
+  claim @queue == old @queue and result.queue == @queue
   claim 0 <= @parts.size + result.parts.size - old @parts.size <= 1
 
   // No request gains or loses a sector.

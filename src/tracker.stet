@@ -7,9 +7,9 @@
 // the latest loss of events ended. Nobody knows its owner or its size.
 import ./depths { Depths }
 import ./device { Device }
-import ./pieces { Part, Piece, RequestId, Side, sectors_of }
+import ./pieces { Part, Piece, RequestId, Side, sectors_for, sectors_of }
 import ./requests { Job, Life, Request }
-import ./units { Sectors, Time }
+import ./units { Sectors, Time, entry }
 
 // This bounds a phone's memory. Each request takes one, and each split inside a request adds one.
 // So does a stray while it's on the device.
@@ -70,6 +70,15 @@ pub type Tracker {
   // The count that limits a phone is of what it has in flight now, and stays within the limit.
   claim @part_count == parts_in(@pieces)
   claim @part_count + @strays_on_device.size <= max_parts
+  // The device's record is exactly of the pieces and strays that are on it.
+  claim every activity: Int { entry(@device.loads, activity) == load(@pieces, activity) }
+  claim @device.strays == @strays_on_device.size
+
+// How many sectors an activity has on the device.
+spec fn load(pieces: Map<Tag, Piece>, activity: Int) -> Int {
+  pieces.values()
+    .sum(piece => if piece.is_on_device { sectors_for(piece.parts, activity) } else { 0 })
+}
 
 spec fn parts_in(pieces: Map<Tag, Piece>) -> Int { pieces.values().sum(piece => piece.parts.size) }
 
@@ -151,6 +160,8 @@ pub fn Tracker.merge(edit self, tag: Tag, into: Tag, side: Side) {
 // Forgets a waiting piece, and excludes its requests. Their other pieces are still followed, since
 // those will occupy the device.
 fn Tracker.exclude(edit self, tag: Tag) {
+  proved require not @is_on_device(tag)
+
   piece = @pieces.swap_remove(tag) else return
   @part_count -= piece.parts.size
   @depths.add(piece.queue, waiting: -1)
@@ -178,7 +189,12 @@ pub fn Tracker.dispatch(edit self, tag: Tag) {
   edit piece = @pieces[tag]
   piece.is_on_device = true
   @depths.add(piece.queue, waiting: -1, on_device: 1)
-  for part in piece.parts {
+  for at, part in piece.parts {
+    invariant every activity: Int {
+      entry(@device.loads, activity)
+        == load(old @pieces, activity) + sectors_for(piece.parts[..at], activity)
+    }
+
     @device.occupy(part.activity, part.sectors)
     if edit @requests.get(part.request) is some(request) { request.dispatch(part.sectors, @device) }
   }
@@ -220,6 +236,11 @@ pub fn Tracker.complete(edit self, tag: Tag) -> List<Life> {
   for at, part in piece.parts {
     invariant every id, request in @requests {
       0 < request.remaining == held(@pieces, id) + sectors_of(piece.parts[at..], id)
+    }
+
+    invariant every activity: Int {
+      entry(@device.loads, activity)
+        == load(@pieces, activity) + sectors_for(piece.parts[at..], activity)
     }
 
     invariant every id, _ in old @requests { @requests.has(id) or held(@pieces, id) == 0 }

@@ -15,3 +15,8 @@ pub type Culprit = Size
 
 pub const idle: Culprit = 0     // Nothing was seen on the device.
 pub const unknown: Culprit = 1  // The device held work whose events were lost.
+
+// A culprit's entry in one of those lists, which may end before the newer activities.
+pub spec fn entry(amounts: [Int], culprit: Int) -> Int {
+  if 0 <= culprit < amounts.size { amounts[culprit] } else { 0 }
+}
