@@ -3,7 +3,7 @@
 // A request is in service while any of it is on the device, and otherwise it waits. It counts
 // sectors and not pieces, so merges and splits don't concern it.
 import ./device { Device }
-import ./units { Culprit, Nanos, Sectors, Time, unknown }
+import ./units { Culprit, Nanos, Sectors, Time, entry, unknown }
 
 pub type Operation = read | write
 
@@ -35,6 +35,9 @@ pub fn Life.wait(self) -> Nanos {
 
 // Gives up on saying who the request waited for.
 pub fn Life.blame_unknown(edit self) {
+  claim identical(self, Life { ..old self, waits: @waits })
+  claim every culprit: Int { culprit == unknown or entry(@waits, culprit) == 0 }
+
   var waits: List<Nanos> = [0, 0]
   waits[unknown] = @wait()
   @waits = waits
@@ -57,8 +60,21 @@ pub type Request {
     @balances.sum() + @service == @served_until - @queued_at
   }
 
+// The request's service time so far.
+pub spec fn Request.served(self, device: Device) -> Int {
+  @service + if @on_device > 0 { device.now - @served_until } else { 0 }
+}
+
+// How much of the request's wait so far is charged to a culprit.
+pub spec fn Request.waited(self, device: Device, culprit: Int) -> Int {
+  is_waiting = @on_device == 0 and @remaining > 0
+  entry(@balances, culprit) + if is_waiting { entry(device.charged, culprit) } else { 0 }
+}
+
 pub fn Request.new(job: Job, device: Device) -> Request {
   claim result.job == job and result.queued_at == device.now and result.remaining == job.sectors
+  claim result.on_device == 0 and result.served(device) == 0
+  claim every culprit: Int { result.waited(device, culprit) == 0 }
 
   var balances = List<Int>()
   subtract_totals(edit balances, device.charged)
@@ -67,6 +83,11 @@ pub fn Request.new(job: Job, device: Device) -> Request {
 
 pub fn Request.dispatch(edit self, sectors: Sectors, device: Device) {
   require sectors <= @remaining - @on_device
+  claim @on_device == old @on_device + sectors and @remaining == old @remaining
+  claim @served(device) == (old self).served(device)
+  claim every culprit: Int {
+    @waited(device, culprit) == (old self).waited(device, culprit)
+  }
 
   if @on_device == 0 {
     add_totals(edit @balances, device.charged)
@@ -85,6 +106,17 @@ pub fn Request.complete(edit self, sectors: Sectors, device: Device) -> Life? {
   claim (result is not none) == (@remaining == 0)
   claim if result is some(life) {
     life.job == @job and life.queued_at == @queued_at and life.finished_at == device.now
+  }
+
+  claim @on_device == old @on_device - sectors
+  claim @served(device) == (old self).served(device)
+  claim every culprit: Int {
+    @waited(device, culprit) == (old self).waited(device, culprit)
+  }
+
+  claim if result is some(life) {
+    life.service == @served(device)
+      and every culprit: Int { entry(life.waits, culprit) == @waited(device, culprit) }
   }
 
   @service += device.now - @served_until
@@ -108,6 +140,9 @@ pub fn Request.complete(edit self, sectors: Sectors, device: Device) -> Life? {
 
 fn add_totals(edit balances: List<Int>, totals: [Nanos]) {
   claim balances.sum() == (old balances).sum() + totals.sum()
+  claim every culprit: Int {
+    entry(balances, culprit) == entry(old balances, culprit) + entry(totals, culprit)
+  }
 
   balances.grow_to(totals.size, 0)
   for culprit, total in totals { balances[culprit] += total }
@@ -115,6 +150,9 @@ fn add_totals(edit balances: List<Int>, totals: [Nanos]) {
 
 fn subtract_totals(edit balances: List<Int>, totals: [Nanos]) {
   claim balances.sum() == (old balances).sum() - totals.sum()
+  claim every culprit: Int {
+    entry(balances, culprit) == entry(old balances, culprit) - entry(totals, culprit)
+  }
 
   balances.grow_to(totals.size, 0)
   for culprit, total in totals { balances[culprit] -= total }

@@ -73,6 +73,14 @@ pub type Tracker {
   // The device's record is exactly of the pieces and strays that are on it.
   claim every activity: Int { entry(@device.loads, activity) == load(@pieces, activity) }
   claim @device.strays == @strays_on_device.size
+  // So is each request's record of how much of it is there.
+  claim every id, request in @requests { request.on_device == serving(@pieces, id) }
+
+// How many of a request's sectors are on the device.
+spec fn serving(pieces: Map<Tag, Piece>, request: Int) -> Int {
+  pieces.values()
+    .sum(piece => if piece.is_on_device { sectors_of(piece.parts, request) } else { 0 })
+}
 
 // How many sectors an activity has on the device.
 spec fn load(pieces: Map<Tag, Piece>, activity: Int) -> Int {
@@ -195,6 +203,10 @@ pub fn Tracker.dispatch(edit self, tag: Tag) {
         == load(old @pieces, activity) + sectors_for(piece.parts[..at], activity)
     }
 
+    invariant every id, request in @requests {
+      request.on_device == serving(old @pieces, id) + sectors_of(piece.parts[..at], id)
+    }
+
     @device.occupy(part.activity, part.sectors)
     if edit @requests.get(part.request) is some(request) { request.dispatch(part.sectors, @device) }
   }
@@ -241,6 +253,10 @@ pub fn Tracker.complete(edit self, tag: Tag) -> List<Life> {
     invariant every activity: Int {
       entry(@device.loads, activity)
         == load(@pieces, activity) + sectors_for(piece.parts[at..], activity)
+    }
+
+    invariant every id, request in @requests {
+      request.on_device == serving(@pieces, id) + sectors_of(piece.parts[at..], id)
     }
 
     invariant every id, _ in old @requests { @requests.has(id) or held(@pieces, id) == 0 }
