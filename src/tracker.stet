@@ -6,10 +6,10 @@
 // A tag that isn't known belongs to a *stray*, which was queued before the capture began or before
 // the latest loss of events ended. Nobody knows its owner or its size.
 import ./depths { Depths }
-import ./device { Device }
+import ./device { Device, is_due }
 import ./pieces { Part, Piece, RequestId, Side, sectors_for, sectors_of }
 import ./requests { Job, Life, Request }
-import ./units { Sectors, Time, entry }
+import ./units { Culprit, Sectors, Time, entry, unknown }
 
 // This bounds a phone's memory. Each request takes one, and each split inside a request adds one.
 // So does a stray while it's on the device.
@@ -75,6 +75,28 @@ pub type Tracker {
   claim @device.strays == @strays_on_device.size
   // So is each request's record of how much of it is there.
   claim every id, request in @requests { request.on_device == serving(@pieces, id) }
+  // A request's times begin at zero, and only `advance` changes them.
+  claim every method except [advance] { keeps_times(old self, self) }
+
+spec fn keeps_times(before: Tracker, after: Tracker) -> Bool {
+  every id, request in after.requests {
+    if before.requests.get(id) is some(was) {
+      has_same_times(was, before.device, request, after.device)
+    } else {
+      id == before.queued
+        and request.queued_at == after.device.now
+        and request.served(after.device) == 0
+        and every culprit: Int { request.waited(after.device, culprit) == 0 }
+    }
+  }
+}
+
+spec fn has_same_times(was: Request, then: Device, request: Request, now: Device) -> Bool {
+  request.job == was.job
+    and request.queued_at == was.queued_at
+    and request.served(now) == was.served(then)
+    and every culprit: Int { request.waited(now, culprit) == was.waited(then, culprit) }
+}
 
 // How many of a request's sectors are on the device.
 spec fn serving(pieces: Map<Tag, Piece>, request: Int) -> Int {
@@ -110,6 +132,37 @@ pub fn Tracker.open(self) -> Size { @requests.size }
 
 // Call this with each event's time, before the method for the event.
 pub fn Tracker.advance(edit self, to: Time) {
+  claim fails == (to < old @device.now)
+  claim @device.now == if succeeds { to } else { old @device.now }
+  claim identical(@pieces, old @pieces) and identical(@requests, old @requests)
+
+  // A request is served for just the time when some of it is on the device.
+  claim every id, request in @requests {
+    request.served(@device) - request.served(old @device)
+      == if serving(@pieces, id) > 0 { @device.now - old @device.now } else { 0 }
+  }
+
+  // Otherwise it waits, and each culprit is blamed for its due share of that time.
+  claim every id, request in @requests {
+    every culprit: Culprit {
+      blamed = request.waited(@device, culprit) - request.waited(old @device, culprit)
+      if serving(@pieces, id) > 0 {
+        blamed == 0
+      } else {
+        is_due(old @device, culprit, blamed, @device.now - old @device.now)
+      }
+    }
+  }
+
+  // Nobody's wait is blamed on an activity that has no piece on the device.
+  claim every activity: Culprit {
+    if activity > unknown and load(@pieces, activity) == 0 {
+      every _, request in @requests {
+        request.waited(@device, activity) == request.waited(old @device, activity)
+      }
+    }
+  }
+
   @check_time(to)
   if @has_begun { @depths.observe(to - @device.now) }
   @has_begun = true
@@ -207,6 +260,10 @@ pub fn Tracker.dispatch(edit self, tag: Tag) {
       request.on_device == serving(old @pieces, id) + sectors_of(piece.parts[..at], id)
     }
 
+    invariant every id, request in @requests {
+      (old @requests).get(id) is some(was) and has_same_times(was, old @device, request, @device)
+    }
+
     @device.occupy(part.activity, part.sectors)
     if edit @requests.get(part.request) is some(request) { request.dispatch(part.sectors, @device) }
   }
@@ -257,6 +314,10 @@ pub fn Tracker.complete(edit self, tag: Tag) -> List<Life> {
 
     invariant every id, request in @requests {
       request.on_device == serving(@pieces, id) + sectors_of(piece.parts[at..], id)
+    }
+
+    invariant every id, request in @requests {
+      (old @requests).get(id) is some(was) and has_same_times(was, old @device, request, @device)
     }
 
     invariant every id, _ in old @requests { @requests.has(id) or held(@pieces, id) == 0 }
