@@ -100,6 +100,7 @@ pub fn Request.dispatch(edit self, sectors: Sectors, device: Device) {
 // Returns the request's life if that has ended it.
 pub fn Request.complete(edit self, sectors: Sectors, device: Device) -> Life? {
   require sectors <= @on_device
+  proved require every culprit: Int { @waited(device, culprit) >= 0 }
 
   // A request finishes when its last sector completes, and no sooner.
   claim @remaining == old @remaining - sectors
@@ -124,6 +125,11 @@ pub fn Request.complete(edit self, sectors: Sectors, device: Device) -> Life? {
   @on_device -= sectors
   @remaining -= sectors
   if @remaining == 0 {
+    // The conversion below can't fail.
+    prove every culprit, balance in @balances {
+      balance == entry(@balances, culprit) and balance >= 0
+    }
+
     waits = @balances.map(balance => Nanos.of(balance) else panic("the device's totals only grow"))
     return Life {
       job: @job,

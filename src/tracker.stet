@@ -77,6 +77,13 @@ pub type Tracker {
   claim every id, request in @requests { request.on_device == serving(@pieces, id) }
   // A request's times begin at zero, and only `advance` changes them.
   claim every method except [advance] { keeps_times(old self, self) }
+  claim every _, request in @requests {
+    every culprit: Int { request.waited(@device, culprit) >= 0 }
+  }
+  // Only a completion finishes a request, or shows that work went unseen.
+  claim every method except [complete, complete_stray] {
+    @finished == old @finished and @unseen_until == old @unseen_until
+  }
 
 spec fn keeps_times(before: Tracker, after: Tracker) -> Bool {
   every id, request in after.requests {
@@ -96,6 +103,22 @@ spec fn has_same_times(was: Request, then: Device, request: Request, now: Device
     and request.queued_at == was.queued_at
     and request.served(now) == was.served(then)
     and every culprit: Int { request.waited(now, culprit) == was.waited(then, culprit) }
+}
+
+// Whether a life has the times that a request had reached. If the request shared the device with
+// work that wasn't seen, all of its wait goes to `unknown`.
+spec fn Tracker.is_life_of(self, request: Request, life: Life) -> Bool {
+  life.job == request.job
+    and life.queued_at == request.queued_at
+    and life.finished_at == @device.now
+    and life.service == request.served(@device)
+    and every culprit: Int {
+      if request.queued_at < @unseen_until {
+        culprit == unknown or entry(life.waits, culprit) == 0
+      } else {
+        entry(life.waits, culprit) == request.waited(@device, culprit)
+      }
+    }
 }
 
 // How many of a request's sectors are on the device.
@@ -293,6 +316,24 @@ pub fn Tracker.complete(edit self, tag: Tag) -> List<Life> {
   // A request finishes when no piece holds any of it, and no sooner.
   claim every id, _ in old @requests { @requests.has(id) == (held(@pieces, id) > 0) }
 
+  // The lives are those of the requests that finished, and no others.
+  claim if succeeds {
+    every life in result {
+      any id, request in old @requests {
+        not @requests.has(id) and (old self).is_life_of(request, life)
+      }
+    }
+  }
+
+  claim if succeeds {
+    every id, request in old @requests {
+      @requests.has(id) or any life in result { (old self).is_life_of(request, life) }
+    }
+  }
+
+  claim @unseen_until == if (old self).is_in_use(tag) { old @unseen_until } else { @device.now }
+  claim @stray_completions == old @stray_completions + if (old @pieces).has(tag) { 0 } else { 1 }
+
   @check_complete(tag)
   piece = @pieces.swap_remove(tag) else {
     @complete_stray(tag)
@@ -318,6 +359,16 @@ pub fn Tracker.complete(edit self, tag: Tag) -> List<Life> {
 
     invariant every id, request in @requests {
       (old @requests).get(id) is some(was) and has_same_times(was, old @device, request, @device)
+    }
+
+    invariant every life in lives {
+      any id, request in old @requests {
+        not @requests.has(id) and (old self).is_life_of(request, life)
+      }
+    }
+
+    invariant every id, request in old @requests {
+      @requests.has(id) or any life in lives { (old self).is_life_of(request, life) }
     }
 
     invariant every id, _ in old @requests { @requests.has(id) or held(@pieces, id) == 0 }
