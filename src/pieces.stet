@@ -40,13 +40,32 @@ pub fn Piece.merge(edit self, other: Piece, side: Side) {
   }
 }
 
+// Whether two pieces are a whole one's first `kept` sectors and its others, in the same order.
+pub spec fn is_split(whole: Piece, kept: Int, first: Piece, rest: Piece) -> Bool {
+  first.queue == whole.queue
+    and rest.queue == whole.queue
+    and first.parts.sum(part => part.sectors) == kept
+    and (first.parts + rest.parts == whole.parts
+      or cuts_a_part(whole.parts, first.parts, rest.parts))
+}
+
+spec fn cuts_a_part(whole: [Part], first: [Part], rest: [Part]) -> Bool {
+  at = first.size - 1
+  0 <= at < whole.size
+    and rest.size == whole.size - at
+    and first[..at] == whole[..at]
+    and rest[1..] == whole[at + 1..]
+    and first[at] == Part { ..whole[at], sectors: first[at].sectors }
+    and rest[0] == Part { ..whole[at], sectors: rest[0].sectors }
+    and first[at].sectors + rest[0].sectors == whole[at].sectors
+}
+
 // Keeps the first `kept` sectors, and returns the rest.
 pub fn Piece.split(edit self, kept: Sectors) -> Piece {
   require kept < @sectors()
   claim @parts.sum(part => part.sectors) == kept
   claim @is_on_device == old @is_on_device and not result.is_on_device
-  claim @queue == old @queue and result.queue == @queue
-  claim 0 <= @parts.size + result.parts.size - old @parts.size <= 1
+  claim is_split(old self, kept, self, result)
 
   // No request gains or loses a sector.
   claim every id: Int {

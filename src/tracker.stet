@@ -7,7 +7,7 @@
 // the latest loss of events ended. Nobody knows its owner or its size.
 import ./depths { Depths }
 import ./device { Device, is_due }
-import ./pieces { Part, Piece, RequestId, Side, sectors_for, sectors_of }
+import ./pieces { Part, Piece, RequestId, Side, is_split, sectors_for, sectors_of }
 import ./requests { Job, Life, Request }
 import ./units { Culprit, Sectors, Time, entry, unknown }
 
@@ -70,6 +70,7 @@ pub type Tracker {
   // The count that limits a phone is of what it has in flight now, and stays within the limit.
   claim @part_count == parts_in(@pieces)
   claim @part_count + @strays_on_device.size <= max_parts
+  claim every tag in @strays_on_device { not @pieces.has(tag) }
   // The device's record is exactly of the pieces and strays that are on it.
   claim every activity: Int { entry(@device.loads, activity) == load(@pieces, activity) }
   claim @device.strays == @strays_on_device.size
@@ -79,6 +80,23 @@ pub type Tracker {
   claim every method except [advance] { keeps_times(old self, self) }
   claim every _, request in @requests {
     every culprit: Int { request.waited(@device, culprit) >= 0 }
+  }
+  // Only a dispatch puts anything on the device, and only a completion or a loss takes it off.
+  claim every method except [dispatch, dispatch_stray, complete, complete_stray, lose] {
+    every tag: Tag { @is_on_device(tag) == (old self).is_on_device(tag) }
+  }
+  // Only a loss or a merge excludes a request, and `merge` says which.
+  claim every method except [lose, merge, exclude] { @excluded == old @excluded }
+  claim every method except [queue] { @queued == old @queued }
+  claim every method except [lose] { @lost_until == old @lost_until }
+  // A request's sectors stay under its own activity.
+  claim every _, piece in @pieces {
+    every part in piece.parts {
+      part.request < @queued
+        and if @requests.get(part.request) is some(request) {
+          part.activity == request.job.activity
+        }
+    }
   }
   // Only a completion finishes a request, or shows that work went unseen.
   claim every method except [complete, complete_stray] {
@@ -138,6 +156,10 @@ spec fn parts_in(pieces: Map<Tag, Piece>) -> Int { pieces.values().sum(piece => 
 // How many of a request's sectors the pieces hold.
 spec fn held(pieces: Map<Tag, Piece>, request: Int) -> Int {
   pieces.values().sum(piece => sectors_of(piece.parts, request))
+}
+
+spec fn Tracker.holds(self, tag: Tag, request: Int) -> Bool {
+  @pieces.get(tag) is some(piece) and any part in piece.parts { part.request == request }
 }
 
 spec fn Tracker.is_full(self) -> Bool { parts_in(@pieces) + @strays_on_device.size == 65_536 }
@@ -201,6 +223,10 @@ pub fn Tracker.lose(edit self, until: Time) {
     @lost_until == until and @requests.size == 0 and @excluded == old @excluded + old @requests.size
   }
 
+  claim if succeeds {
+    @pieces.size == 0 and @strays_on_device.size == 0 and @device.now == until
+  }
+
   @check_time(until)
   @has_begun = true
   @device.advance(until)
@@ -215,6 +241,20 @@ pub fn Tracker.lose(edit self, until: Time) {
 }
 
 pub fn Tracker.queue(edit self, tag: Tag, queue: u8, job: Job) {
+  claim fails == not ((old self).check_queue(tag) returns _)
+  claim if succeeds {
+    @queued == old @queued + 1 and @requests[old @queued].job == job
+  }
+
+  claim if succeeds {
+    part = Part { request: old @queued, activity: job.activity, sectors: job.sectors }
+    @pieces[tag] == Piece { queue, parts: [part], is_on_device: false }
+  }
+
+  claim every other: Tag {
+    other == tag or @pieces.get(other) == (old @pieces).get(other)
+  }
+
   @check_queue(tag)
 
   id = @queued
@@ -228,6 +268,27 @@ pub fn Tracker.queue(edit self, tag: Tag, queue: u8, job: Job) {
 
 // Joins the piece `tag` to one end of the piece `into`, which frees `tag`.
 pub fn Tracker.merge(edit self, tag: Tag, into: Tag, side: Side) {
+  claim if succeeds { not @pieces.has(tag) }
+  claim if succeeds
+      and (old @pieces).get(tag) is some(joiner)
+      and (old @pieces).get(into) is some(host) {
+    @pieces[into].queue == host.queue
+      and not @pieces[into].is_on_device
+      and @pieces[into].parts
+        == if side is :front { joiner.parts + host.parts } else { host.parts + joiner.parts }
+  }
+
+  claim every other: Tag {
+    other == tag or other == into or @pieces.get(other) == (old @pieces).get(other)
+  }
+
+  // A merge excludes just the requests in a piece that meets a stray.
+  claim every id, _ in old @requests {
+    meets_stray = not (old @pieces).has(tag) or not (old @pieces).has(into)
+    is_in_it = (old self).holds(tag, id) or (old self).holds(into, id)
+    @requests.has(id) == not (succeeds and meets_stray and is_in_it)
+  }
+
   @check_merge(tag, into)
 
   if @pieces.has(tag) and @pieces.has(into) {
@@ -245,17 +306,35 @@ pub fn Tracker.merge(edit self, tag: Tag, into: Tag, side: Side) {
 // those will occupy the device.
 fn Tracker.exclude(edit self, tag: Tag) {
   proved require not @is_on_device(tag)
+  claim every id: RequestId {
+    @requests.has(id) == ((old @requests).has(id) and not (old self).holds(tag, id))
+  }
 
   piece = @pieces.swap_remove(tag) else return
   @part_count -= piece.parts.size
   @depths.add(piece.queue, waiting: -1)
-  for part in piece.parts {
+  for at, part in piece.parts {
+    invariant every id: RequestId {
+      @requests.has(id)
+        == ((old @requests).has(id) and every done in 0..at { piece.parts[done].request != id })
+    }
+
     if @requests.swap_remove(part.request) is not none { @excluded += 1 }
   }
 }
 
 // Leaves `tag` with its first `kept` sectors, and gives the rest to `new_tag`.
 pub fn Tracker.split(edit self, tag: Tag, new_tag: Tag, kept: Sectors) {
+  claim if succeeds and (old @pieces).get(tag) is some(whole) {
+    is_split(whole, kept, @pieces[tag], @pieces[new_tag])
+  } else {
+    @pieces == old @pieces
+  }
+
+  claim every other: Tag {
+    other == tag or other == new_tag or @pieces.get(other) == (old @pieces).get(other)
+  }
+
   @check_split(tag, new_tag, kept)
   edit piece = @pieces.get(tag) else return  // Both halves of a stray are strays.
 
@@ -267,6 +346,13 @@ pub fn Tracker.split(edit self, tag: Tag, new_tag: Tag, kept: Sectors) {
 }
 
 pub fn Tracker.dispatch(edit self, tag: Tag) {
+  claim if succeeds { @is_on_device(tag) }
+  claim every other: Tag {
+    other == tag or @is_on_device(other) == (old self).is_on_device(other)
+  }
+
+  claim every other: Tag { @pieces.get(other)?.parts == (old @pieces).get(other)?.parts }
+
   @check_dispatch(tag)
   if not @pieces.has(tag) { return @dispatch_stray(tag) }
 
@@ -303,7 +389,7 @@ fn Tracker.dispatch_stray(edit self, tag: Tag) {
 pub fn Tracker.complete(edit self, tag: Tag) -> List<Life> {
   // A completion is only refused for a piece that's waiting, and it removes just that piece.
   claim fails == ((old @pieces).get(tag) is some(before) and not before.is_on_device)
-  claim if succeeds { not @pieces.has(tag) }
+  claim if succeeds { not @is_in_use(tag) }
   claim every other: Tag {
     other == tag or @pieces.get(other) == (old @pieces).get(other)
   }
