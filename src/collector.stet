@@ -55,6 +55,34 @@ pub fn Collector.apply(edit self, time: Time, event: Event) {
       and identical(@statistics, old @statistics)
   }
 
+  // Only a completion adds to the statistics, and only a loss or a merge excludes a request.
+  claim event is :complete(_) or identical(@statistics, old @statistics)
+  claim event is :loss(_) | :merge(_, _, _) or @tracker.excluded == old @tracker.excluded
+
+  claim if succeeds { @events == old @events + 1 }
+  claim if succeeds and event is :loss(events) {
+    @losses == old @losses + 1 and @events_lost == old @events_lost + events
+  } else {
+    @losses == old @losses and @events_lost == old @events_lost
+  }
+
+  // The tracker is told the event's time, and what the phone sent.
+  claim if succeeds and event is not :loss(_) { Tracker.advance(_, time) returned _ }
+  claim if succeeds {
+    match event {
+      :queue(tag, queue, activity_id, operation, sectors) => {
+        job = Job { activity: @activities.culprit(activity_id), operation, sectors }
+        Tracker.queue(_, tag, queue, job) returned _
+      }
+      :merge(tag, into, side) => Tracker.merge(_, tag, into, side) returned _
+      :split(tag, new_tag, kept) => Tracker.split(_, tag, new_tag, kept) returned _
+      :dispatch(tag) => Tracker.dispatch(_, tag) returned _
+      :complete(tag) => Tracker.complete(_, tag) returned _
+      :loss(_) => Tracker.lose(_, time) returned _
+      :tick => true
+    }
+  }
+
   @check(time, event)
   if event is not :loss(_) { @tracker.advance(time) }
   match event {
@@ -107,6 +135,7 @@ pub fn Collector.findings(self) -> Findings {
   claim result.counts.queued
     == result.counts.measured + result.counts.excluded + result.counts.unfinished
   claim result.statistics.requests() == result.counts.measured
+  claim result.counts.excluded == @tracker.excluded and result.counts.events_lost == @events_lost
 
   counts = Counts {
     events: @events,

@@ -1,6 +1,6 @@
 // Sums up the lives of the requests that have finished.
 import ./requests { Life, Operation }
-import ./units { Culprit, Nanos }
+import ./units { Culprit, Nanos, entry }
 
 const worst_kept = 20
 
@@ -14,12 +14,23 @@ pub type Totals {
 }
   // The totals add up exactly, as each request's times do.
   claim @waits.sum() + @service == @duration
+  // The longest wait is no less than the mean, and no more than the total.
+  claim @longest_wait <= @waits.sum() <= @longest_wait * @requests
 
 pub fn Totals.wait(self) -> i128 { @duration - @service }
 
+spec fn is_added(before: Totals, life: Life, after: Totals) -> Bool {
+  after.requests == before.requests + 1
+    and after.duration == before.duration + life.finished_at - life.queued_at
+    and after.service == before.service + life.service
+    and after.longest_wait == max(before.longest_wait, life.waits.sum())
+    and every culprit: Int {
+      entry(after.waits, culprit) == entry(before.waits, culprit) + entry(life.waits, culprit)
+    }
+}
+
 fn Totals.add(edit self, life: Life) {
-  claim @requests == old @requests + 1
-  claim @duration == old @duration + life.duration() and @service == old @service + life.service
+  claim is_added(old self, life, self)
 
   @requests += 1
   @duration += life.duration()
@@ -30,6 +41,9 @@ fn Totals.add(edit self, life: Life) {
 
 fn add_waits(edit totals: List<i128>, waits: [Nanos]) {
   claim totals.sum() == (old totals).sum() + waits.sum()
+  claim every culprit: Int {
+    entry(totals, culprit) == entry(old totals, culprit) + entry(waits, culprit)
+  }
 
   totals.grow_to(waits.size, 0)
   for culprit, wait in waits { totals[culprit] += wait }
@@ -58,6 +72,22 @@ pub spec fn Statistics.requests(self) -> Int { @totals.values().sum(totals => to
 
 pub fn Statistics.add(edit self, life: Life, is_foreground: Bool) {
   claim @requests() == old @requests() + 1
+
+  // The life is added to its own row of the totals, and to no other.
+  claim every key: (Culprit, Operation) {
+    if key == (life.job.activity, life.job.operation) {
+      is_added((old @totals).get(key) else Totals {}, life, @totals[key])
+    } else {
+      @totals.get(key) == (old @totals).get(key)
+    }
+  }
+
+  claim if is_foreground and life.job.operation is :read {
+    is_added(old @foreground_reads, life, @foreground_reads)
+  } else {
+    @foreground_reads == old @foreground_reads
+      and @worst_foreground_reads == old @worst_foreground_reads
+  }
 
   @totals.get_or_insert((life.job.activity, life.job.operation), Totals {}).add(life)
   @worst.consider(life)
