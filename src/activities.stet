@@ -23,10 +23,19 @@ pub ActivityRefusal is Shown {
 
 // Like tags, the ids on the wire may be reused. An activity's number as a culprit is its own.
 pub type Activities { pub readonly all: List<Activity> = [], by_id: Map<u16, Culprit> = Map() }
+  claim @all.size <= max_activities
+  // An id stands for a declared activity, and never for `idle` or `unknown`.
+  claim every _, culprit in @by_id { unknown < culprit < first_culprit + @all.size }
+  // A culprit keeps its name, so earlier waits are never shown under another.
+  claim every method { (old @all).is_prefix_of(@all) }
 
 pub fn Activities.new() -> Activities { Activities {} }
 
 pub fn Activities.declare(edit self, id: u16, activity: Activity) {
+  claim fails == (old @all.size >= 256 and not (old @all).has(activity))
+  claim if succeeds { activity_of(@all, @by_id[id]) == activity }
+  claim every other: u16 { other == id or @by_id.get(other) == (old @by_id).get(other) }
+
   position = @all.find(activity) else @all.size
   if position >= max_activities { fail ActivityRefusal.too_many_activities }
   if position == @all.size { @all.push(activity) }

@@ -17,6 +17,15 @@ pub data Capture {
 
 pub type State { captures: Table<Int, Capture> = Table(), last_id: Int = 0 }
   claim @captures.size() <= max_captures
+  claim every id: Int { id <= @last_id or not @captures.has(id) }
+  claim every method { @last_id >= old @last_id }
+
+// Whether every capture but one is as it was.
+spec fn keeps_others(before: State, after: State, id: Int) -> Bool {
+  every other: Int {
+    other == id or identical(after.captures.get(other), before.captures.get(other))
+  }
+}
 
 fn State.visit_tables(edit self, edit visitor: Visitor) { @captures.visit(edit visitor) }
 
@@ -24,6 +33,10 @@ pub fn new() -> SharedState<State> { shared_state.new(State {}, State.visit_tabl
 
 // Returns the new capture's id, or none if there's no room. An id is never used again.
 pub fn State.start(edit self, phone: Name) -> Int? {
+  claim (result is none) == (old @captures.size() == 10_000)
+  claim if result is some(id) { id == @last_id and id > old @last_id }
+  claim keeps_others(old self, self, old @last_id + 1)
+
   if @captures.size() >= max_captures { return none }
   @last_id += 1
   @captures.put(@last_id, Capture { phone })
@@ -32,6 +45,9 @@ pub fn State.start(edit self, phone: Name) -> Int? {
 
 // Returns false if the capture has been forgotten.
 pub fn State.publish(edit self, id: Int, take findings: Frozen<Findings>) -> Bool {
+  claim keeps_others(old self, self, id)
+  claim result == (old @captures).has(id) and result == @captures.has(id)
+
   edit capture = @captures.get_to_edit(id) else return false
   capture.findings = findings
   true
@@ -39,6 +55,9 @@ pub fn State.publish(edit self, id: Int, take findings: Frozen<Findings>) -> Boo
 
 // Returns false if there's no such capture.
 pub fn State.forget(edit self, id: Int) -> Bool {
+  claim keeps_others(old self, self, id)
+  claim result == (old @captures).has(id) and not @captures.has(id)
+
   if not @captures.has(id) { return false }
   @captures.remove(id)
   true
@@ -46,6 +65,8 @@ pub fn State.forget(edit self, id: Int) -> Bool {
 
 // Does nothing if the capture has already ended, so a cleanup can repeat it.
 pub fn State.end(edit self, id: Int, take status: Status) {
+  claim keeps_others(old self, self, id)
+
   edit capture = @captures.get_to_edit(id) else return
   if capture.status is :live { capture.status = status }
 }
