@@ -26,11 +26,26 @@ pub type Depths {
   pub readonly observed: Nanos = 0,
 }
 
+pub spec fn Depths.level(self, queue: u8, is_on_device: Bool) -> Int {
+  depth = @queues.get(queue) else return 0
+  if is_on_device { depth.on_device.level } else { depth.waiting.level }
+}
+
 pub fn Depths.new() -> Depths { Depths {} }
 
 pub fn Depths.observe(edit self, span: Nanos) { @observed += span }
 
 pub fn Depths.add(edit self, queue: u8, waiting: Int = 0, on_device: Int = 0) {
+  claim every other: u8 {
+    @level(other, false)
+      == (old self).level(other, false) + if other == queue { waiting } else { 0 }
+  }
+
+  claim every other: u8 {
+    @level(other, true)
+      == (old self).level(other, true) + if other == queue { on_device } else { 0 }
+  }
+
   edit depth = @queues.get_or_insert(queue, Depth {})
   depth.waiting.add(waiting, @observed)
   depth.on_device.add(on_device, @observed)
@@ -38,7 +53,14 @@ pub fn Depths.add(edit self, queue: u8, waiting: Int = 0, on_device: Int = 0) {
 
 // Empties every queue, and keeps its history.
 pub fn Depths.clear(edit self) {
-  for queue in @queues.keys() {
+  claim every queue: u8 { @level(queue, false) == 0 and @level(queue, true) == 0 }
+
+  queues = @queues.keys()
+  for at, queue in queues {
+    invariant every other: u8 {
+      queues[at..].has(other) or (@level(other, false) == 0 and @level(other, true) == 0)
+    }
+
     depth = @queues[queue]
     @add(queue, -depth.waiting.level, -depth.on_device.level)
   }

@@ -9,7 +9,7 @@ import ./depths { Depths }
 import ./device { Device, is_due }
 import ./pieces { Part, Piece, RequestId, Side, is_split, sectors_for, sectors_of }
 import ./requests { Job, Life, Request }
-import ./units { Culprit, Sectors, Time, entry, unknown }
+import ./units { Culprit, Sectors, Time, entry, idle, unknown }
 
 // This bounds a phone's memory. Each request takes one, and each split inside a request adds one.
 // So does a stray while it's on the device.
@@ -76,6 +76,11 @@ pub type Tracker {
   claim @device.strays == @strays_on_device.size
   // So is each request's record of how much of it is there.
   claim every id, request in @requests { request.on_device == serving(@pieces, id) }
+  // A queue's depths are the numbers of its pieces that are waiting and on the device.
+  claim every queue: u8 {
+    @depths.level(queue, false) == depth(@pieces, queue, false)
+      and @depths.level(queue, true) == depth(@pieces, queue, true)
+  }
   // A request's times begin at zero, and only `advance` changes them.
   claim every method except [advance] { keeps_times(old self, self) }
   claim every _, request in @requests {
@@ -93,6 +98,7 @@ pub type Tracker {
   claim every _, piece in @pieces {
     every part in piece.parts {
       part.request < @queued
+        and part.activity > unknown
         and if @requests.get(part.request) is some(request) {
           part.activity == request.job.activity
         }
@@ -151,6 +157,10 @@ spec fn load(pieces: Map<Tag, Piece>, activity: Int) -> Int {
     .sum(piece => if piece.is_on_device { sectors_for(piece.parts, activity) } else { 0 })
 }
 
+spec fn depth(pieces: Map<Tag, Piece>, queue: u8, is_on_device: Bool) -> Int {
+  pieces.values().count(piece => piece.queue == queue and piece.is_on_device == is_on_device)
+}
+
 spec fn parts_in(pieces: Map<Tag, Piece>) -> Int { pieces.values().sum(piece => piece.parts.size) }
 
 // How many of a request's sectors the pieces hold.
@@ -199,6 +209,15 @@ pub fn Tracker.advance(edit self, to: Time) {
     }
   }
 
+  // No wait is put down to an idle device while an activity or a stray is there.
+  claim every activity: Culprit {
+    if load(@pieces, activity) > 0 or @strays_on_device.size > 0 {
+      every _, request in @requests {
+        request.waited(@device, idle) == request.waited(old @device, idle)
+      }
+    }
+  }
+
   // Nobody's wait is blamed on an activity that has no piece on the device.
   claim every activity: Culprit {
     if activity > unknown and load(@pieces, activity) == 0 {
@@ -209,6 +228,8 @@ pub fn Tracker.advance(edit self, to: Time) {
   }
 
   @check_time(to)
+  prove every _, piece in @pieces { sectors_for(piece.parts, idle) == 0 }
+  prove load(@pieces, idle) == 0 and entry(@device.loads, idle) == 0
   if @has_begun { @depths.observe(to - @device.now) }
   @has_begun = true
   @device.advance(to)
@@ -241,6 +262,7 @@ pub fn Tracker.lose(edit self, until: Time) {
 }
 
 pub fn Tracker.queue(edit self, tag: Tag, queue: u8, job: Job) {
+  proved require job.activity > unknown
   claim fails == not ((old self).check_queue(tag) returns _)
   claim if succeeds {
     @queued == old @queued + 1 and @requests[old @queued].job == job
