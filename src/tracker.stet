@@ -5,6 +5,8 @@
 //
 // A tag that isn't known belongs to a *stray*, which was queued before the capture began or before
 // the latest loss of events ended. Nobody knows its owner or its size.
+part tracker_terms
+
 import ./depths { Depths }
 import ./device { Device, is_due }
 import ./pieces { Part, Piece, RequestId, Side, is_split, sectors_for, sectors_of }
@@ -59,41 +61,22 @@ pub type Tracker {
   // Every request is counted exactly once.
   claim @queued == @finished + @excluded + @requests.size
   claim every id, _ in @requests { id < @queued }
+  claim every method except [queue] { @queued == old @queued }
+  // Only a completion finishes a request, or shows that work went unseen.
+  claim every method except [complete, complete_stray] {
+    @finished == old @finished and @unseen_until == old @unseen_until
+  }
+  // Only a loss or a merge excludes a request, and `merge` says which.
+  claim every method except [lose, merge, exclude] { @excluded == old @excluded }
   // No request that's still followed spans a loss.
   claim @lost_until <= @device.now
   claim every _, request in @requests { request.queued_at >= @lost_until }
+  claim every method except [lose] { @lost_until == old @lost_until }
   // What's left of a request is exactly what the pieces hold of it, and they hold something.
   claim every id, request in @requests { 0 < request.remaining == held(@pieces, id) }
   claim every id: Int {
     if id >= @queued { held(@pieces, id) == 0 }
   }
-  // The count that limits a phone is of what it has in flight now, and stays within the limit.
-  claim @part_count == parts_in(@pieces)
-  claim @part_count + @strays_on_device.size <= max_parts
-  claim every tag in @strays_on_device { not @pieces.has(tag) }
-  // The device's record is exactly of the pieces and strays that are on it.
-  claim every activity: Int { entry(@device.loads, activity) == load(@pieces, activity) }
-  claim @device.strays == @strays_on_device.size
-  // So is each request's record of how much of it is there.
-  claim every id, request in @requests { request.on_device == serving(@pieces, id) }
-  // A queue's depths are the numbers of its pieces that are waiting and on the device.
-  claim every queue: u8 {
-    @depths.level(queue, false) == depth(@pieces, queue, false)
-      and @depths.level(queue, true) == depth(@pieces, queue, true)
-  }
-  // A request's times begin at zero, and only `advance` changes them.
-  claim every method except [advance] { keeps_times(old self, self) }
-  claim every _, request in @requests {
-    every culprit: Int { request.waited(@device, culprit) >= 0 }
-  }
-  // Only a dispatch puts anything on the device, and only a completion or a loss takes it off.
-  claim every method except [dispatch, dispatch_stray, complete, complete_stray, lose] {
-    every tag: Tag { @is_on_device(tag) == (old self).is_on_device(tag) }
-  }
-  // Only a loss or a merge excludes a request, and `merge` says which.
-  claim every method except [lose, merge, exclude] { @excluded == old @excluded }
-  claim every method except [queue] { @queued == old @queued }
-  claim every method except [lose] { @lost_until == old @lost_until }
   // A request's sectors stay under its own activity.
   claim every _, piece in @pieces {
     every part in piece.parts {
@@ -104,81 +87,29 @@ pub type Tracker {
         }
     }
   }
-  // Only a completion finishes a request, or shows that work went unseen.
-  claim every method except [complete, complete_stray] {
-    @finished == old @finished and @unseen_until == old @unseen_until
+  // The count that limits a phone is of what it has in flight now, and stays within the limit.
+  claim @part_count == parts_in(@pieces)
+  claim @part_count + @strays_on_device.size <= max_parts
+  // Only a dispatch puts anything on the device, and only a completion or a loss takes it off.
+  claim every method except [dispatch, dispatch_stray, complete, complete_stray, lose] {
+    every tag: Tag { @is_on_device(tag) == (old self).is_on_device(tag) }
   }
-
-spec fn keeps_times(before: Tracker, after: Tracker) -> Bool {
-  every id, request in after.requests {
-    if before.requests.get(id) is some(was) {
-      has_same_times(was, before.device, request, after.device)
-    } else {
-      id == before.queued
-        and request.queued_at == after.device.now
-        and request.served(after.device) == 0
-        and every culprit: Int { request.waited(after.device, culprit) == 0 }
-    }
+  // The device's record is exactly of the pieces and strays that are on it.
+  claim every activity: Int { entry(@device.loads, activity) == load(@pieces, activity) }
+  claim @device.strays == @strays_on_device.size
+  claim every tag in @strays_on_device { not @pieces.has(tag) }
+  // So is each request's record of how much of it is there.
+  claim every id, request in @requests { request.on_device == serving(@pieces, id) }
+  // A request's times begin at zero, only `advance` changes them, and no share is negative.
+  claim every method except [advance] { keeps_times(old self, self) }
+  claim every _, request in @requests {
+    every culprit: Int { request.waited(@device, culprit) >= 0 }
   }
-}
-
-spec fn has_same_times(was: Request, then: Device, request: Request, now: Device) -> Bool {
-  request.job == was.job
-    and request.queued_at == was.queued_at
-    and request.served(now) == was.served(then)
-    and every culprit: Int { request.waited(now, culprit) == was.waited(then, culprit) }
-}
-
-// Whether a life has the times that a request had reached. If the request shared the device with
-// work that wasn't seen, all of its wait goes to `unknown`.
-spec fn Tracker.is_life_of(self, request: Request, life: Life) -> Bool {
-  life.job == request.job
-    and life.queued_at == request.queued_at
-    and life.finished_at == @device.now
-    and life.service == request.served(@device)
-    and every culprit: Int {
-      if request.queued_at < @unseen_until {
-        culprit == unknown or entry(life.waits, culprit) == 0
-      } else {
-        entry(life.waits, culprit) == request.waited(@device, culprit)
-      }
-    }
-}
-
-// How many of a request's sectors are on the device.
-spec fn serving(pieces: Map<Tag, Piece>, request: Int) -> Int {
-  pieces.values()
-    .sum(piece => if piece.is_on_device { sectors_of(piece.parts, request) } else { 0 })
-}
-
-// How many sectors an activity has on the device.
-spec fn load(pieces: Map<Tag, Piece>, activity: Int) -> Int {
-  pieces.values()
-    .sum(piece => if piece.is_on_device { sectors_for(piece.parts, activity) } else { 0 })
-}
-
-spec fn depth(pieces: Map<Tag, Piece>, queue: u8, is_on_device: Bool) -> Int {
-  pieces.values().count(piece => piece.queue == queue and piece.is_on_device == is_on_device)
-}
-
-spec fn parts_in(pieces: Map<Tag, Piece>) -> Int { pieces.values().sum(piece => piece.parts.size) }
-
-// How many of a request's sectors the pieces hold.
-spec fn held(pieces: Map<Tag, Piece>, request: Int) -> Int {
-  pieces.values().sum(piece => sectors_of(piece.parts, request))
-}
-
-spec fn Tracker.holds(self, tag: Tag, request: Int) -> Bool {
-  @pieces.get(tag) is some(piece) and any part in piece.parts { part.request == request }
-}
-
-spec fn Tracker.is_full(self) -> Bool { parts_in(@pieces) + @strays_on_device.size == 65_536 }
-
-spec fn Tracker.is_in_use(self, tag: Tag) -> Bool { @pieces.has(tag) or @strays_on_device.has(tag) }
-
-spec fn Tracker.is_on_device(self, tag: Tag) -> Bool {
-  if @pieces.get(tag) is some(piece) { piece.is_on_device } else { @strays_on_device.has(tag) }
-}
+  // A queue's depths are the numbers of its pieces that are waiting and on the device.
+  claim every queue: u8 {
+    @depths.level(queue, false) == depth(@pieces, queue, false)
+      and @depths.level(queue, true) == depth(@pieces, queue, true)
+  }
 
 pub fn Tracker.new() -> Tracker { Tracker {} }
 

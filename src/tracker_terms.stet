@@ -1,0 +1,75 @@
+// The terms that the tracker's claims use. None of this runs.
+part of tracker
+
+// How many of a request's sectors the pieces hold.
+spec fn held(pieces: Map<Tag, Piece>, request: Int) -> Int {
+  pieces.values().sum(piece => sectors_of(piece.parts, request))
+}
+
+// How many of a request's sectors are on the device.
+spec fn serving(pieces: Map<Tag, Piece>, request: Int) -> Int {
+  pieces.values()
+    .sum(piece => if piece.is_on_device { sectors_of(piece.parts, request) } else { 0 })
+}
+
+// How many sectors an activity has on the device.
+spec fn load(pieces: Map<Tag, Piece>, activity: Int) -> Int {
+  pieces.values()
+    .sum(piece => if piece.is_on_device { sectors_for(piece.parts, activity) } else { 0 })
+}
+
+spec fn depth(pieces: Map<Tag, Piece>, queue: u8, is_on_device: Bool) -> Int {
+  pieces.values().count(piece => piece.queue == queue and piece.is_on_device == is_on_device)
+}
+
+spec fn parts_in(pieces: Map<Tag, Piece>) -> Int { pieces.values().sum(piece => piece.parts.size) }
+
+spec fn Tracker.holds(self, tag: Tag, request: Int) -> Bool {
+  @pieces.get(tag) is some(piece) and any part in piece.parts { part.request == request }
+}
+
+// The limit is README.md's, so that a slip in `max_parts` can't change both.
+spec fn Tracker.is_full(self) -> Bool { parts_in(@pieces) + @strays_on_device.size == 65_536 }
+
+spec fn Tracker.is_in_use(self, tag: Tag) -> Bool { @pieces.has(tag) or @strays_on_device.has(tag) }
+
+spec fn Tracker.is_on_device(self, tag: Tag) -> Bool {
+  if @pieces.get(tag) is some(piece) { piece.is_on_device } else { @strays_on_device.has(tag) }
+}
+
+// Whether every request has the times that it had before, or else is new and has none yet.
+spec fn keeps_times(before: Tracker, after: Tracker) -> Bool {
+  every id, request in after.requests {
+    if before.requests.get(id) is some(was) {
+      has_same_times(was, before.device, request, after.device)
+    } else {
+      id == before.queued
+        and request.queued_at == after.device.now
+        and request.served(after.device) == 0
+        and every culprit: Int { request.waited(after.device, culprit) == 0 }
+    }
+  }
+}
+
+spec fn has_same_times(was: Request, then: Device, request: Request, now: Device) -> Bool {
+  request.job == was.job
+    and request.queued_at == was.queued_at
+    and request.served(now) == was.served(then)
+    and every culprit: Int { request.waited(now, culprit) == was.waited(then, culprit) }
+}
+
+// Whether a life has the times that a request had reached. If the request shared the device with
+// work that wasn't seen, all of its wait goes to `unknown`.
+spec fn Tracker.is_life_of(self, request: Request, life: Life) -> Bool {
+  life.job == request.job
+    and life.queued_at == request.queued_at
+    and life.finished_at == @device.now
+    and life.service == request.served(@device)
+    and every culprit: Int {
+      if request.queued_at < @unseen_until {
+        culprit == unknown or entry(life.waits, culprit) == 0
+      } else {
+        entry(life.waits, culprit) == request.waited(@device, culprit)
+      }
+    }
+}
