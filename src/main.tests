@@ -144,6 +144,9 @@ test "a bad record ends its capture, and what came before it is kept" with scena
       (encode([at(2000, :queue(1, 0, 9, :read, 8))]), "activity 9 hasn't been declared"),
       (concat([[1], "Z"]), "kind 90 isn't known"),
       (List.filled(1, u8(0)), "the size is wrong"),
+      (concat([[9], "T", [0xff; 8]]), "time is out of range"),
+      (concat([[5], "A", [1, 0, 1], " "]), "the name isn't valid"),
+      (encode([at(2000, :merge(7, 7, :back))]), "tag 7 can't merge into itself"),
     )
     stream = concat(["capture pixel\n", encode(slow_launch()), bad, encode([at(3000, :tick)])])
     reply = write_bytes("a", stream, 1s)
@@ -294,6 +297,30 @@ test "a request that spans a loss is in no table, and its successor blames the u
     expect ask("summary 1")[4..8] == ["requests 5", "measured 1", "excluded 4", "unfinished 0"]
     expect ask("delays 1")[1..] == ["fg:camera read unknown 10.000000 100.0%"]
     expect ask("totals 1").size == 2 and ask("worst 1 all").size == 2
+  })
+}
+
+test "the latest time and the largest sizes and losses are reported exactly" with scenarios {
+  with_server(() => {
+    last = Int.max_value()
+    most = u32.max_value()
+    records: List<Record> = [
+      at(0, :loss(most)),
+      at(0, :loss(most)),
+      at(0, :queue(most, 255, 2, :write, most)),
+      at(0, :dispatch(most)),
+      at(0, :queue(1, 255, 1, :read, most)),
+      at(0, :queue(2, 255, 1, :read, most)),
+      at(0, :merge(2, 1, :front)),
+      :event(last, :dispatch(1)),
+      :event(last, :complete(1)),
+    ]
+    _ = send("a", whole_capture(slow_launch()[..3] + records))
+    (once, twice) = ("9223372036854.775807", "18446744073709.551614")
+    expect ask("summary 1").has("events_lost 8589934590")
+    expect ask("blame 1")[1..] == ["bg:backup {twice} 100.0%"]
+    expect ask("totals 1")[1..] == ["fg:camera read 2 {twice} 0.000000 {twice} {once}"]
+    expect ask("depths 1")[1..] == ["255 0 2 1.00 1 2 1.00"]
   })
 }
 

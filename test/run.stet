@@ -118,6 +118,22 @@ fn peeled(requests: Int) -> Trace {
   trace
 }
 
+// Far more requests than fit at once are excluded, half by losses and half by merges with a stray.
+fn lossy(rounds: Int) -> Trace {
+  var trace = with_activities(1)
+  for _ in 0..rounds {
+    trace.queue(0, 0)
+    trace.event("L", word(3))
+  }
+
+  for _ in 0..rounds {
+    trace.queue(0, 0)
+    trace.event("M", concat([word(0), word(9)]))
+  }
+
+  trace
+}
+
 fn read_until(client: net.Conn, ending: Str) -> Text {
   var bytes = List<u8>()
   while not bytes.ends_with(ending) {
@@ -127,14 +143,19 @@ fn read_until(client: net.Conn, ending: Str) -> Text {
   bytes.utf8_lossy()
 }
 
-// Sends a whole capture, and returns its id.
-fn upload(port: net.Port, trace: Trace) -> Int {
+// Sends a whole capture, and returns its id and the server's last line.
+fn stream(port: net.Port, trace: Trace) -> (Int, Text) {
   client = net.connect("127.0.0.1", port)
   client.add("capture pixel\n")
   id = read_until(client, "\n").trim().trim_prefix("capture ").to_int() else panic("no capture")
   client.add(trace.bytes)
   client.add([1, 'E'])
-  reply = read_until(client, "\n")
+  (id, read_until(client, "\n"))
+}
+
+// Sends a capture that should be accepted, and returns its id.
+fn upload(port: net.Port, trace: Trace) -> Int {
+  (id, reply) = stream(port, trace)
   if reply != "ok {trace.records + 1} records\n" { panic("the capture failed: {reply}") }
   id
 }
@@ -185,6 +206,23 @@ fn check_largest_piece(port: net.Port) {
   check_line(port, "summary {upload(port, peeled(12_000))}", "unfinished 12000")
 }
 
+fn check_refused(port: net.Port, trace: Trace, reason: Str) {
+  (_, reply) = stream(port, trace)
+  if reply != "error: record {trace.records}: {reason}\n" { panic("the reply was: {reply}") }
+}
+
+fn check_limits(port: net.Port) {
+  id = upload(port, lossy(100_000))
+  check_line(port, "summary {id}", "excluded 200000")
+  check_line(port, "summary {id}", "events_lost 300000")
+
+  var overfull = with_activities(1)
+  for tag in 0..=max_in_flight { overfull.queue(tag, 0) }
+
+  check_refused(port, overfull, "more than 65536 requests and pieces are in flight")
+  check_refused(port, with_activities(max_activities + 1), "there are more than 256 activities")
+}
+
 fn check_most_captures(port: net.Port) {
   for _ in ask(port, "captures").size - 1..10_000 { _ = upload(port, Trace {}) }
 
@@ -205,6 +243,7 @@ fn main() {
   timed("eight phones at once", () => check_phones_at_once(port))
   timed("the largest tables", () => check_largest_tables(port))
   timed("the largest piece", () => check_largest_piece(port))
+  timed("the limits", () => check_limits(port))
   timed("the most captures", () => check_most_captures(port))
 
   // On Windows, :term is a kill.
