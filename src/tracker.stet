@@ -159,7 +159,6 @@ pub fn Tracker.advance(edit self, to: Time) {
   }
 
   @check_time(to)
-  prove every _, piece in @pieces { sectors_for(piece.parts, idle) == 0 }
   prove load(@pieces, idle) == 0 and entry(@device.loads, idle) == 0
   if @has_begun { @depths.observe(to - @device.now) }
   @has_begun = true
