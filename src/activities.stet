@@ -42,7 +42,12 @@ pub fn Activities.declare(edit self, id: u16, activity: Activity) {
   @by_id[id] = first_culprit + position
 }
 
+pub spec fn Activities.is_declared(self, id: u16) -> Bool { @by_id.has(id) }
+
 pub fn Activities.culprit(self, id: u16) -> Culprit {
+  claim succeeds == @is_declared(id)
+  claim if succeeds { result == @by_id[id] }
+
   @by_id.get(id) else fail ActivityRefusal.undeclared_activity(id)
 }
 

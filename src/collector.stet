@@ -106,6 +106,18 @@ pub fn Collector.apply(edit self, time: Time, event: Event) {
 }
 
 fn Collector.check(self, time: Time, event: Event) {
+  // The only reason that it adds to the tracker's is an undeclared activity.
+  claim succeeds
+    == (@tracker.check_time(time) returns _ and match event {
+      :queue(tag, _, id, _, _) =>
+        @activities.is_declared(id) and @tracker.check_queue(tag) returns _
+      :merge(tag, into, _) => @tracker.check_merge(tag, into) returns _
+      :split(tag, new_tag, kept) => @tracker.check_split(tag, new_tag, kept) returns _
+      :dispatch(tag) => @tracker.check_dispatch(tag) returns _
+      :complete(tag) => @tracker.check_complete(tag) returns _
+      :loss(_) | :tick => true
+    })
+
   @tracker.check_time(time)
   match event {
     :queue(tag, _, activity_id, _, _) => {
