@@ -30,11 +30,14 @@ Tags and requests:
 - Merged requests are still measured separately, each from when it was queued. If they're split
   again, each only depends on the pieces that hold its own sectors.
 - A request that's in flight when its capture ends is counted as unfinished, and isn't measured.
+- The limit of 65,536 in flight counts each request, each cut that a split has made inside one, and
+  each stray on the device. A cut counts until its piece is gone, even if it's merged back. At the
+  limit every split is refused, even one that would cut nothing.
 
 Losses:
 - A loss forgets every tag, since any of them may have been reused meanwhile.
-- A tag that isn't known is a *stray*, and is never an error. Its request began before the capture,
-  or before a loss ended. `excluded` counts only requests that were seen being queued, and
+- A tag that isn't known is a *stray*, which isn't an error in itself. Its request began before the
+  capture, or before a loss ended. `excluded` counts only requests that were seen being queued, and
   `stray_completions` counts the strays that complete, so a request can show in both.
 - A request that's merged with a stray is excluded too, since a later split couldn't be placed.
 - While a stray is on the device, all waiting is charged to `unknown`, since its size isn't known.
@@ -50,8 +53,12 @@ Blame:
   at any time, which only affects later requests.
 - Between two events, each activity's share is within a nanosecond of exact.
 - A request that didn't wait isn't listed among the worst. A tie goes to the one that finished first.
+  Requests in one piece finish in the order of their last sectors.
+- Tables put the longest wait first. Culprits that tie are in the order `idle`, `unknown` and then
+  as declared, and activities that tie are in the order that they first finished such a request.
 
 Captures:
+- A refused record leaves no trace in the statistics, not even of its time.
 - A phone that reconnects starts a new capture. A capture's number is never used again until the
   server restarts.
 - When there's no room, a new capture is refused, and no old one is dropped.

@@ -79,19 +79,49 @@ can have 256 activities, and 65,536 requests and pieces in flight. The server ke
 
 ## What's proved
 
+These hold for any events, from when they're decoded until they're in a capture's statistics.
+
+Times and blame:
 - A request's attributed waits and service time add up exactly to its duration, and so do the totals.
-- A request finishes exactly when no piece holds any of it. Merges and splits never add or lose a
-  sector of a request that's being followed.
+  No share is negative.
+- Its service is exactly the time when some piece of it was on the device.
+- The rest of its time is shared among the activities whose pieces were on the device, by their
+  sectors, to within a nanosecond for each gap between events. An activity with no piece there is
+  never blamed, and `idle` only is when nothing was seen there.
+- While work whose events were lost is on the device, waits go to `unknown`. If such work is only
+  seen completing, so does the whole wait of each earlier request that's still in flight.
+
+Requests and pieces:
+- A request finishes exactly when no piece holds any of it. Merges and splits keep its sectors in
+  order and under its own activity, and never add or lose one while it's being followed.
 - A loss excludes and counts every request in flight. No request that was queued before the loss
-  ended can finish after it, and the statistics count as many requests as have finished.
+  ended can finish after it. The only other way to be excluded is in a merge with an unknown tag.
 - Every queued request is counted once, as measured, excluded or unfinished.
-- Each nanosecond of the device's time is charged once, and never to an activity that has no sectors
-  recorded there. Keeping that record is only tested.
+- A queue's depths now are the numbers of its pieces that are waiting and on the device.
+
+Totals and refusals:
+- The statistics count as many requests as have finished. Adding one changes its activity's totals
+  and longest wait by just its own times, and no other activity's. `events_lost` adds up every loss.
+- An event is refused only if its time goes back, it contradicts what's known of its tags, its
+  activity wasn't declared, or the capture has as much in flight as it may. Only what's in flight
+  now counts toward that. A refused event changes nothing.
+- Starting, updating, ending or forgetting one capture changes no other, and no number is reused.
 - No bytes can make the record decoder panic.
 
-It's checked at run time that no share of a request's wait is negative.
+## What's checked at run time
 
-The rest is only tested. Who gets which share of a request's wait, which piece holds which sectors,
-and the handling of unknown tags are compared with a slow model that follows every sector. Example
-tests cover the wire format, the depths, the worst waits, the printed tables and phones that stream
-at once. test/run.stet runs the built server at its limits.
+Apart from the decoder's, the proofs are about calls that return. Overflows, indexes and the ranges
+of numbers are checked as the server runs, and a failure there ends only that connection.
+
+## What's only tested
+
+- That bytes are decoded to the right record, and that each connection writes to its own capture.
+- That the collector gives the tracker an event's time before the event, and gives the statistics
+  each finished request as it is, with whether it was in the foreground.
+- The depths' peaks and means, `observed_ms`, and which waits are the worst.
+- Copying the counts into the summary, and all that's printed.
+
+A slow model follows every sector, and works out each report for itself. On drawn records, it's
+compared with each request's life, with every line of every report, and with the whole server while
+three phones stream at once. Example tests cover the wire format, the extreme values and the
+commands. test/run.stet runs the built server at its limits.
