@@ -85,6 +85,9 @@ pub fn Collector.apply(edit self, time: Time, event: Event) {
 
   @check(time, event)
   if event is not :loss(_) { @tracker.advance(time) }
+
+  // Passing time doesn't change whether the event would be refused.
+  prove @check(time, event) returns _
   match event {
     :queue(tag, queue, activity_id, operation, sectors) => {
       activity = @activities.culprit(activity_id)

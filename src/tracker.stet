@@ -121,6 +121,7 @@ pub fn Tracker.advance(edit self, to: Time) {
   claim fails == (to < old @device.now)
   claim @device.now == if succeeds { to } else { old @device.now }
   claim identical(@pieces, old @pieces) and identical(@requests, old @requests)
+  claim identical(@strays_on_device, old @strays_on_device)
 
   // A request is served for just the time when some of it is on the device.
   claim every id, request in @requests {
@@ -220,6 +221,7 @@ pub fn Tracker.queue(edit self, tag: Tag, queue: u8, job: Job) {
 
 // Joins the piece `tag` to one end of the piece `into`, which frees `tag`.
 pub fn Tracker.merge(edit self, tag: Tag, into: Tag, side: Side) {
+  claim fails == not ((old self).check_merge(tag, into) returns _)
   claim if succeeds { not @pieces.has(tag) }
   claim if succeeds
       and (old @pieces).get(tag) is some(joiner)
@@ -277,6 +279,7 @@ fn Tracker.exclude(edit self, tag: Tag) {
 
 // Leaves `tag` with its first `kept` sectors, and gives the rest to `new_tag`.
 pub fn Tracker.split(edit self, tag: Tag, new_tag: Tag, kept: Sectors) {
+  claim fails == not ((old self).check_split(tag, new_tag, kept) returns _)
   claim if succeeds and (old @pieces).get(tag) is some(whole) {
     is_split(whole, kept, @pieces[tag], @pieces[new_tag])
   } else {
@@ -298,6 +301,7 @@ pub fn Tracker.split(edit self, tag: Tag, new_tag: Tag, kept: Sectors) {
 }
 
 pub fn Tracker.dispatch(edit self, tag: Tag) {
+  claim fails == not ((old self).check_dispatch(tag) returns _)
   claim if succeeds { @is_on_device(tag) }
   claim every other: Tag {
     other == tag or @is_on_device(other) == (old self).is_on_device(other)
