@@ -79,7 +79,8 @@ can have 256 activities, and 65,536 requests and pieces in flight. The server ke
 
 ## What's proved
 
-These hold for any events, from when they're decoded until they're in a capture's statistics.
+These hold for any events, once they've been decoded. Where the proofs stop is listed under "What's
+only tested".
 
 Times and blame:
 - A request's attributed waits and service time add up exactly to its duration, and so do the totals.
