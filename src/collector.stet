@@ -136,6 +136,8 @@ fn Collector.check(self, time: Time, event: Event) {
 }
 
 fn Collector.complete(edit self, tag: Tag) {
+  proved require @tracker.check_complete(tag) returns _
+
   lives = @tracker.complete(tag)
   for at, life in lives {
     invariant @statistics.requests() + lives.size - at == @tracker.finished

@@ -194,21 +194,14 @@ pub fn Tracker.lose(edit self, until: Time) {
 
 pub fn Tracker.queue(edit self, tag: Tag, queue: u8, job: Job) {
   proved require job.activity > unknown
-  claim fails == not ((old self).check_queue(tag) returns _)
-  claim if succeeds {
-    @queued == old @queued + 1 and @requests[old @queued].job == job
-  }
-
-  claim if succeeds {
-    part = Part { request: old @queued, activity: job.activity, sectors: job.sectors }
-    @pieces[tag] == Piece { queue, parts: [part], is_on_device: false }
-  }
-
+  proved require @check_queue(tag) returns _
+  claim @queued == old @queued + 1 and @requests[old @queued].job == job
+  claim @pieces[tag].queue == queue and not @pieces[tag].is_on_device
+  claim @pieces[tag].parts
+    == [Part { request: old @queued, activity: job.activity, sectors: job.sectors }]
   claim every other: Tag {
     other == tag or @pieces.get(other) == (old @pieces).get(other)
   }
-
-  @check_queue(tag)
 
   id = @queued
   part = Part { request: id, activity: job.activity, sectors: job.sectors }
@@ -221,11 +214,9 @@ pub fn Tracker.queue(edit self, tag: Tag, queue: u8, job: Job) {
 
 // Joins the piece `tag` to one end of the piece `into`, which frees `tag`.
 pub fn Tracker.merge(edit self, tag: Tag, into: Tag, side: Side) {
-  claim fails == not ((old self).check_merge(tag, into) returns _)
-  claim if succeeds { not @pieces.has(tag) }
-  claim if succeeds
-      and (old @pieces).get(tag) is some(joiner)
-      and (old @pieces).get(into) is some(host) {
+  proved require @check_merge(tag, into) returns _
+  claim not @pieces.has(tag)
+  claim if (old @pieces).get(tag) is some(joiner) and (old @pieces).get(into) is some(host) {
     @pieces[into].queue == host.queue
       and not @pieces[into].is_on_device
       and @pieces[into].parts
@@ -240,10 +231,8 @@ pub fn Tracker.merge(edit self, tag: Tag, into: Tag, side: Side) {
   claim every id, _ in old @requests {
     meets_stray = not (old @pieces).has(tag) or not (old @pieces).has(into)
     is_in_it = (old self).holds(tag, id) or (old self).holds(into, id)
-    @requests.has(id) == not (succeeds and meets_stray and is_in_it)
+    @requests.has(id) == not (meets_stray and is_in_it)
   }
-
-  @check_merge(tag, into)
 
   if @pieces.has(tag) and @pieces.has(into) {
     piece = @pieces.swap_remove(tag) else panic("it's there")
@@ -279,8 +268,8 @@ fn Tracker.exclude(edit self, tag: Tag) {
 
 // Leaves `tag` with its first `kept` sectors, and gives the rest to `new_tag`.
 pub fn Tracker.split(edit self, tag: Tag, new_tag: Tag, kept: Sectors) {
-  claim fails == not ((old self).check_split(tag, new_tag, kept) returns _)
-  claim if succeeds and (old @pieces).get(tag) is some(whole) {
+  proved require @check_split(tag, new_tag, kept) returns _
+  claim if (old @pieces).get(tag) is some(whole) {
     is_split(whole, kept, @pieces[tag], @pieces[new_tag])
   } else {
     @pieces == old @pieces
@@ -290,7 +279,6 @@ pub fn Tracker.split(edit self, tag: Tag, new_tag: Tag, kept: Sectors) {
     other == tag or other == new_tag or @pieces.get(other) == (old @pieces).get(other)
   }
 
-  @check_split(tag, new_tag, kept)
   edit piece = @pieces.get(tag) else return  // Both halves of a stray are strays.
 
   parts_before = piece.parts.size
@@ -301,15 +289,14 @@ pub fn Tracker.split(edit self, tag: Tag, new_tag: Tag, kept: Sectors) {
 }
 
 pub fn Tracker.dispatch(edit self, tag: Tag) {
-  claim fails == not ((old self).check_dispatch(tag) returns _)
-  claim if succeeds { @is_on_device(tag) }
+  proved require @check_dispatch(tag) returns _
+  claim @is_on_device(tag)
   claim every other: Tag {
     other == tag or @is_on_device(other) == (old self).is_on_device(other)
   }
 
   claim every other: Tag { @pieces.get(other)?.parts == (old @pieces).get(other)?.parts }
 
-  @check_dispatch(tag)
   if not @pieces.has(tag) { return @dispatch_stray(tag) }
 
   edit piece = @pieces[tag]
@@ -343,40 +330,34 @@ fn Tracker.dispatch_stray(edit self, tag: Tag) {
 
 // Frees the tag, and returns the lives of the requests that have no other piece left.
 pub fn Tracker.complete(edit self, tag: Tag) -> List<Life> {
-  // A completion is only refused for a piece that's waiting, and it removes just that piece.
-  claim fails == ((old @pieces).get(tag) is some(before) and not before.is_on_device)
-  claim if succeeds { not @is_in_use(tag) }
+  proved require @check_complete(tag) returns _
+
+  // A completion removes just its own piece.
+  claim not @is_in_use(tag)
   claim every other: Tag {
     other == tag or @pieces.get(other) == (old @pieces).get(other)
   }
 
-  claim @finished == old @finished + if succeeds { result.size } else { 0 }
-  claim if succeeds {
-    every life in result { life.queued_at >= @lost_until }
-  }
+  claim @finished == old @finished + result.size
+  claim every life in result { life.queued_at >= @lost_until }
 
   // A request finishes when no piece holds any of it, and no sooner.
   claim every id, _ in old @requests { @requests.has(id) == (held(@pieces, id) > 0) }
 
   // The lives are those of the requests that finished, and no others.
-  claim if succeeds {
-    every life in result {
-      any id, request in old @requests {
-        not @requests.has(id) and (old self).is_life_of(request, life)
-      }
+  claim every life in result {
+    any id, request in old @requests {
+      not @requests.has(id) and (old self).is_life_of(request, life)
     }
   }
 
-  claim if succeeds {
-    every id, request in old @requests {
-      @requests.has(id) or any life in result { (old self).is_life_of(request, life) }
-    }
+  claim every id, request in old @requests {
+    @requests.has(id) or any life in result { (old self).is_life_of(request, life) }
   }
 
   claim @unseen_until == if (old self).is_in_use(tag) { old @unseen_until } else { @device.now }
   claim @stray_completions == old @stray_completions + if (old @pieces).has(tag) { 0 } else { 1 }
 
-  @check_complete(tag)
   piece = @pieces.swap_remove(tag) else {
     @complete_stray(tag)
     return []
@@ -448,7 +429,8 @@ fn Tracker.complete_stray(edit self, tag: Tag) {
   }
 }
 
-// Each of these fails if its event would be refused, so that a caller can ask before time passes.
+// Each of these fails if its event has to be refused. A caller asks before it lets time pass, so
+// that a refusal changes nothing.
 
 pub fn Tracker.check_time(self, time: Time) {
   claim fails == (time < @device.now)

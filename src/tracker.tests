@@ -10,6 +10,12 @@ fn Tracker.serve(edit self, tag: Tag, until: Time) -> List<Life> {
   @complete(tag)
 }
 
+// Queues a read, and fails if it's refused.
+fn Tracker.admit(edit self, tag: Tag) {
+  @check_queue(tag)
+  @queue(tag, 0, photo)
+}
+
 test "a read waits for the write ahead of it" {
   var tracker = Tracker()
   tracker.queue(1, 0, archive)
@@ -60,33 +66,33 @@ test "events that contradict what's known are refused" {
   tracker.queue(2, 0, photo)
   tracker.dispatch(2)
   expect tracker.advance(9) fails :time_went_back
-  expect tracker.queue(1, 0, photo) fails :tag_in_use(1)
-  expect tracker.split(1, 2, 4) fails :tag_in_use(2)
-  expect tracker.split(1, 3, 8) fails :split_outside(1)
-  expect tracker.split(2, 3, 4) fails :on_device(2)
-  expect tracker.merge(1, 1, :back) fails :merged_into_itself(1)
-  expect tracker.merge(1, 2, :back) fails :on_device(2)
-  expect tracker.merge(2, 1, :back) fails :on_device(2)
-  expect tracker.dispatch(2) fails :on_device(2)
-  expect tracker.complete(1) fails :not_on_device(1)
+  expect tracker.check_queue(1) fails :tag_in_use(1)
+  expect tracker.check_split(1, 2, 4) fails :tag_in_use(2)
+  expect tracker.check_split(1, 3, 8) fails :split_outside(1)
+  expect tracker.check_split(2, 3, 4) fails :on_device(2)
+  expect tracker.check_merge(1, 1) fails :merged_into_itself(1)
+  expect tracker.check_merge(1, 2) fails :on_device(2)
+  expect tracker.check_merge(2, 1) fails :on_device(2)
+  expect tracker.check_dispatch(2) fails :on_device(2)
+  expect tracker.check_complete(1) fails :not_on_device(1)
 }
 
 test "what's in flight is limited, and a completion makes room" {
   var tracker = Tracker()
   tracker.queue(0, 0, photo)
   tracker.split(0, 1, 4)
-  for tag in 2..65_536 { tracker.queue(u32(tag), 0, photo) }
+  for tag in 2..65_536 { tracker.admit(u32(tag)) }
 
-  expect tracker.queue(70_000, 0, photo) fails :too_much_in_flight
-  expect tracker.split(2, 70_000, 4) fails :too_much_in_flight
+  expect tracker.check_queue(70_000) fails :too_much_in_flight
+  expect tracker.check_split(2, 70_000, 4) fails :too_much_in_flight
   _ = tracker.serve(0, 10)
-  tracker.queue(70_000, 0, photo)
+  tracker.admit(70_000)
 }
 
 test "requests that have been excluded take no room" {
   is_by_loss = each(true, false)
   var tracker = Tracker()
-  for tag in 0..65_536 { tracker.queue(u32(tag), 0, photo) }
+  for tag in 0..65_536 { tracker.admit(u32(tag)) }
 
   if is_by_loss {
     tracker.lose(10)
@@ -94,7 +100,7 @@ test "requests that have been excluded take no room" {
     for tag in 0..65_536 { tracker.merge(u32(tag), 70_000, :back) }
   }
 
-  for tag in 0..65_536 { tracker.queue(u32(tag), 0, photo) }
+  for tag in 0..65_536 { tracker.admit(u32(tag)) }
 
   expect tracker.excluded == 65_536 and tracker.open() == 65_536
 }
@@ -151,11 +157,14 @@ test "a request that merges with a stray is excluded once, and its other piece i
 
 test "a stray on the device keeps its tag, and takes room" {
   var tracker = Tracker()
-  for tag in 0..65_536 { tracker.dispatch(u32(tag)) }
+  for tag in 0..65_536 {
+    tracker.check_dispatch(u32(tag))
+    tracker.dispatch(u32(tag))
+  }
 
-  expect tracker.dispatch(70_000) fails :too_much_in_flight
-  expect tracker.dispatch(1) fails :on_device(1)
-  expect tracker.queue(1, 0, photo) fails :tag_in_use(1)
+  expect tracker.check_dispatch(70_000) fails :too_much_in_flight
+  expect tracker.check_dispatch(1) fails :on_device(1)
+  expect tracker.check_queue(1) fails :tag_in_use(1)
 }
 
 test "depths count pieces, from the first event on, and leave out the time of a loss" {

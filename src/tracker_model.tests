@@ -7,6 +7,18 @@ import ./tracker { Tracker }
 import ./units { Time }
 import ./wire { Event }
 
+fn check(tracker: Tracker, time: Time, event: Event) {
+  tracker.check_time(time)
+  match event {
+    :queue(tag, _, _, _, _) => tracker.check_queue(tag)
+    :merge(tag, into, _) => tracker.check_merge(tag, into)
+    :split(tag, new_tag, kept) => tracker.check_split(tag, new_tag, kept)
+    :dispatch(tag) => tracker.check_dispatch(tag)
+    :complete(tag) => tracker.check_complete(tag)
+    :loss(_) | :tick => {}
+  }
+}
+
 // The tracker doesn't know of declarations, so the model says which activity an id stands for.
 fn follow(edit tracker: Tracker, time: Time, event: Event, model: Model) -> List<Life> {
   if event is not :loss(_) { tracker.advance(time) }
@@ -41,11 +53,11 @@ fn compare(edit tracker: Tracker, edit model: Model, step: Step) {
   :event(time, event) = record else return model.apply(record)
   if event is :queue(_, _, id, _, _) and not model.culprit_by_id.has(id) { return }
   if not model.allows(record) {
-    var scratch = copy tracker
-    expect follow(edit scratch, time, event, model) fails _
+    expect check(tracker, time, event) fails _
     return
   }
 
+  expect check(tracker, time, event) succeeds
   finished_before = model.finished.size
   lives = follow(edit tracker, time, event, model)
   model.apply(record)
