@@ -300,6 +300,23 @@ test "a request that spans a loss is in no table, and its successor blames the u
   })
 }
 
+test "a wait that goes on after unseen work has completed is blamed on who was there"
+    with scenarios {
+  with_server(() => {
+    records: List<Record> = [
+      at(0, :queue(1, 0, 1, :read, 8)),
+      at(1, :complete(9)),  // This was dispatched before the capture began.
+      at(1, :queue(2, 0, 2, :write, 512)),
+      at(1, :dispatch(2)),
+      at(1000, :complete(2)),
+      at(1000, :dispatch(1)),
+      at(1001, :complete(1)),
+    ]
+    _ = send("a", whole_capture(slow_launch()[..3] + records))
+    expect ask("blame 1")[1..] == ["bg:backup 999.000000 99.9%", "unknown 1.000000 0.1%"]
+  })
+}
+
 test "the latest time and the largest sizes and losses are reported exactly" with scenarios {
   with_server(() => {
     last = Int.max_value()
