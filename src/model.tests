@@ -15,7 +15,7 @@ pub data Outcome {
   waits: List<Int> = List.filled(max_culprits, 0),
 }
 
-pub data ModelRequest { outcome: Outcome, is_open: Bool = true, met_unseen_work: Bool = false }
+pub data ModelRequest { outcome: Outcome, is_open: Bool = true }
 
 // `sectors` has the request that each sector belongs to, and is empty for a stray on the device.
 pub data ModelPiece { queue: u8 = 0, sectors: List<Int>, is_on_device: Bool = false }
@@ -165,8 +165,13 @@ fn Model.exclude(edit self, ids: [Int]) {
 fn Model.complete(edit self, tag: u32) {
   piece = @pieces.swap_remove(tag) else {
     @stray_completions += 1
+
+    // It has been on the device all along, so nobody's share until now is known.
     for edit request in @requests {
-      if request.outcome.queued_at < @now { request.met_unseen_work = true }
+      if not request.is_open { continue }
+      wait = request.outcome.waits.sum()
+      request.outcome.waits = List.filled(max_culprits, 0)
+      request.outcome.waits[1] = wait
     }
 
     return
@@ -181,12 +186,6 @@ fn Model.complete(edit self, tag: u32) {
     if has_more or not request.is_open { continue }
     request.is_open = false
     request.outcome.finished_at = @now
-    if request.met_unseen_work {
-      wait = request.outcome.waits.sum()
-      request.outcome.waits = List.filled(max_culprits, 0)
-      request.outcome.waits[1] = wait
-    }
-
     @finished.push(request.outcome)
   }
 }

@@ -58,18 +58,13 @@ spec fn has_same_times(was: Request, then: Device, request: Request, now: Device
     and every culprit: Int { request.waited(now, culprit) == was.waited(then, culprit) }
 }
 
-// Whether a life has the times that a request had reached. If the request shared the device with
-// work that wasn't seen, all of its wait goes to `unknown`.
+// Whether a life has the times that a request had reached.
 spec fn Tracker.is_life_of(self, request: Request, life: Life) -> Bool {
   life.job == request.job
     and life.queued_at == request.queued_at
     and life.finished_at == @device.now
     and life.service == request.served(@device)
     and every culprit: Int {
-      if request.queued_at < @unseen_until {
-        culprit == unknown or entry(life.waits, culprit) == 0
-      } else {
-        entry(life.waits, culprit) == request.waited(@device, culprit)
-      }
+      entry(life.waits, culprit) == request.waited(@device, culprit)
     }
 }
