@@ -42,8 +42,8 @@ Losses:
 - A request that's merged with a stray is excluded too, since a later split couldn't be placed.
 - While a stray is on the device, all waiting is charged to `unknown`, since its size isn't known.
 - If a stray completes without having been seen dispatched, the device was busier than it looked.
-  Each request that was queued earlier and is still in flight then has its whole wait charged to
-  `unknown`. One that has already finished isn't revised.
+  Each request that's still in flight then has its wait so far charged to `unknown`, and any later
+  wait is shared as usual. One that has already finished isn't revised.
 - Depths leave out strays and the time of a loss, so they can be too low just after one. They do
   include the time before the loss of a request that it excluded.
 

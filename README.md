@@ -90,7 +90,8 @@ Times and blame:
   sectors, to within a nanosecond for each gap between events. An activity with no piece there is
   never blamed, and `idle` only is when nothing was seen there.
 - While work whose events were lost is on the device, waits go to `unknown`. If such work is only
-  seen completing, so does the whole wait of each earlier request that's still in flight.
+  seen completing, so does the wait until then of each request that's still in flight. Nothing else
+  moves a share once it's been charged.
 
 Requests and pieces:
 - A request finishes exactly when no piece holds any of it. Merges and splits keep its sectors in

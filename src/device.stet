@@ -9,13 +9,15 @@ pub type Device {
   pub readonly charged: List<Nanos> = [0, 0],  // by culprit
   pub readonly loads: List<Size> = [0, 0],     // the sectors that each culprit has on the device
   pub readonly strays: Size = 0,               // pieces on the device whose owners aren't known
+  pub readonly revision: Size = 0,             // how often `blame_unknown` has rewritten `charged`
 } where loads.size == charged.size and charged.size >= 2
   // Every nanosecond is charged exactly once.
   claim @charged.sum() == @now
-  // Nothing is charged unless time passes.
-  claim every method except [advance] {
-    @now == old @now
-      and every culprit: Int { entry(@charged, culprit) == entry(old @charged, culprit) }
+  claim every method except [advance] { @now == old @now }
+  claim every method except [blame_unknown] { @revision == old @revision }
+  // Nothing is charged unless time passes, or unseen work comes to light.
+  claim every method except [advance, blame_unknown] {
+    every culprit: Int { entry(@charged, culprit) == entry(old @charged, culprit) }
   }
 
 pub fn Device.new() -> Device { Device {} }
@@ -127,6 +129,19 @@ pub fn Device.vacate(edit self, activity: Culprit, sectors: Sectors) {
 pub fn Device.add_stray(edit self) { @strays += 1 }
 
 pub fn Device.remove_stray(edit self) { @strays -= 1 }
+
+// Gives up on saying who has had the device until now. A reading of the totals from an earlier
+// revision has to be moved to `unknown` too, before it's compared with a later one.
+pub fn Device.blame_unknown(edit self) {
+  claim @revision == old @revision + 1 and @loads == old @loads and @strays == old @strays
+  claim every culprit: Int {
+    entry(@charged, culprit) == if culprit == unknown { @now } else { 0 }
+  }
+
+  @charged = List.filled(@charged.size, 0)
+  @charged[unknown] = @now
+  @revision += 1
+}
 
 // Forgets what's on the device.
 pub fn Device.clear(edit self) {

@@ -33,16 +33,6 @@ pub fn Life.wait(self) -> Nanos {
   @duration() - @service
 }
 
-// Gives up on saying who the request waited for.
-pub fn Life.blame_unknown(edit self) {
-  claim identical(self, Life { ..old self, waits: @waits })
-  claim every culprit: Int { culprit == unknown or entry(@waits, culprit) == 0 }
-
-  var waits: List<Nanos> = [0, 0]
-  waits[unknown] = @wait()
-  @waits = waits
-}
-
 pub type Request {
   pub readonly job: Job,
   pub readonly queued_at: Time,
@@ -53,6 +43,7 @@ pub type Request {
   // The waits, by culprit. The device's totals are subtracted when a wait begins and added when it
   // ends, which leaves what was charged in between.
   balances: List<Int>,
+  pub readonly revision: Size,  // the revision of the device's totals that the balances go with
 } where on_device <= remaining
   claim if @on_device == 0 and @remaining > 0 {
     @balances.sum() + @service == -@queued_at
@@ -68,27 +59,56 @@ pub spec fn Request.served(self, device: Device) -> Int {
 // How much of the request's wait so far is charged to a culprit.
 pub spec fn Request.waited(self, device: Device, culprit: Int) -> Int {
   is_waiting = @on_device == 0 and @remaining > 0
-  entry(@balances, culprit) + if is_waiting { entry(device.charged, culprit) } else { 0 }
+  @balance(device, culprit) + if is_waiting { entry(device.charged, culprit) } else { 0 }
+}
+
+// A culprit's balance, as it will be once the request has caught up with the device.
+spec fn Request.balance(self, device: Device, culprit: Int) -> Int {
+  if @revision == device.revision { return entry(@balances, culprit) }
+  if culprit == unknown { @balances.sum() } else { 0 }
 }
 
 pub fn Request.new(job: Job, device: Device) -> Request {
   claim result.job == job and result.queued_at == device.now and result.remaining == job.sectors
-  claim result.on_device == 0 and result.served(device) == 0
+  claim result.on_device == 0 and result.served(device) == 0 and result.revision == device.revision
   claim every culprit: Int { result.waited(device, culprit) == 0 }
 
   var balances = List<Int>()
   subtract_totals(edit balances, device.charged)
-  Request { job, queued_at: device.now, remaining: job.sectors, balances }
+  Request {
+    job,
+    queued_at: device.now,
+    remaining: job.sectors,
+    balances,
+    revision: device.revision,
+  }
+}
+
+// Moves the balances to `unknown` if the device has done that to its totals. This waits until the
+// request is next dispatched or completed, so that a revision doesn't have to visit every request.
+fn Request.catch_up(edit self, device: Device) {
+  claim identical(self, Request { ..old self, balances: @balances, revision: device.revision })
+  claim every culprit: Int {
+    entry(@balances, culprit) == (old self).balance(device, culprit)
+  }
+
+  if @revision == device.revision { return }
+  var balances: List<Int> = [0, 0]
+  balances[unknown] = @balances.sum()
+  @balances = balances
+  @revision = device.revision
 }
 
 pub fn Request.dispatch(edit self, sectors: Sectors, device: Device) {
   require sectors <= @remaining - @on_device
   claim @on_device == old @on_device + sectors and @remaining == old @remaining
+  claim @revision == device.revision
   claim @served(device) == (old self).served(device)
   claim every culprit: Int {
     @waited(device, culprit) == (old self).waited(device, culprit)
   }
 
+  @catch_up(device)
   if @on_device == 0 {
     add_totals(edit @balances, device.charged)
     @served_until = device.now
@@ -109,7 +129,7 @@ pub fn Request.complete(edit self, sectors: Sectors, device: Device) -> Life? {
     life.job == @job and life.queued_at == @queued_at and life.finished_at == device.now
   }
 
-  claim @on_device == old @on_device - sectors
+  claim @on_device == old @on_device - sectors and @revision == device.revision
   claim @served(device) == (old self).served(device)
   claim every culprit: Int {
     @waited(device, culprit) == (old self).waited(device, culprit)
@@ -120,6 +140,7 @@ pub fn Request.complete(edit self, sectors: Sectors, device: Device) -> Life? {
       and every culprit: Int { entry(life.waits, culprit) == @waited(device, culprit) }
   }
 
+  @catch_up(device)
   @service += device.now - @served_until
   @served_until = device.now
   @on_device -= sectors

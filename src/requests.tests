@@ -52,8 +52,27 @@ test "a wait can be charged to the unknown instead" {
   device.occupy(backup, 64)
   device.advance(20)
   request.dispatch(8, device)
+  device.blame_unknown()
 
-  var life = request.complete(8, device) else panic("it should have finished")
-  life.blame_unknown()
+  life = request.complete(8, device) else panic("it should have finished")
   expect life.waits == [0, 20]
+}
+
+test "only the wait until the latest revision is charged to the unknown" {
+  var device = Device()
+  device.occupy(backup, 64)
+  device.advance(100)
+  var request = Request(photo, device)
+  device.advance(105)
+  device.blame_unknown()
+  request.dispatch(3, device)
+  device.advance(107)
+  expect request.complete(3, device) is none
+  device.advance(110)
+  device.blame_unknown()
+  device.advance(130)
+  request.dispatch(5, device)
+
+  life = request.complete(5, device) else panic("it should have finished")
+  expect life.waits == [0, 8, 0, 20] and life.service == 2
 }

@@ -50,8 +50,7 @@ pub type Tracker {
   part_count: Size = 0,
   requests: Map<RequestId, Request> = Map(),  // those that haven't finished or been excluded
   strays_on_device: Set<Tag> = Set(),
-  lost_until: Time = 0,    // when the latest loss ended
-  unseen_until: Time = 0,  // when something last completed that wasn't seen being dispatched
+  lost_until: Time = 0,  // when the latest loss ended
   pub readonly depths: Depths = Depths(),
   pub readonly queued: Size = 0,
   pub readonly finished: Size = 0,
@@ -62,10 +61,8 @@ pub type Tracker {
   claim @queued == @finished + @excluded + @requests.size
   claim every id, _ in @requests { id < @queued }
   claim every method except [queue] { @queued == old @queued }
-  // Only a completion finishes a request, or shows that work went unseen.
-  claim every method except [complete, complete_stray] {
-    @finished == old @finished and @unseen_until == old @unseen_until
-  }
+  // Only a completion finishes a request.
+  claim every method except [complete] { @finished == old @finished }
   // Only a loss or a merge excludes a request, and `merge` says which.
   claim every method except [lose, merge, exclude] { @excluded == old @excluded }
   // No request that's still followed spans a loss.
@@ -100,8 +97,13 @@ pub type Tracker {
   claim every tag in @strays_on_device { not @pieces.has(tag) }
   // So is each request's record of how much of it is there.
   claim every id, request in @requests { request.on_device == serving(@pieces, id) }
-  // A request's times begin at zero, only `advance` changes them, and no share is negative.
-  claim every method except [advance] { keeps_times(old self, self) }
+  // A request's times begin at zero, and no share is negative. Only `advance` adds to them, and
+  // `complete` says when it moves any.
+  claim every method except [advance, complete, complete_stray] { keeps_times(old self, self) }
+  claim every _, request in @requests {
+    request.revision <= @device.revision
+      and request.served(@device) <= @device.now - request.queued_at
+  }
   claim every _, request in @requests {
     every culprit: Int { request.waited(@device, culprit) >= 0 }
   }
@@ -355,7 +357,14 @@ pub fn Tracker.complete(edit self, tag: Tag) -> List<Life> {
     @requests.has(id) or any life in result { (old self).is_life_of(request, life) }
   }
 
-  claim @unseen_until == if (old self).is_in_use(tag) { old @unseen_until } else { @device.now }
+  // Work that wasn't seen being dispatched puts the waits so far in doubt, and nothing else does.
+  claim @device.now == old @device.now
+  claim if (old self).is_in_use(tag) {
+    keeps_times(old self, self)
+  } else {
+    moves_waits_to_unknown(old self, self)
+  }
+
   claim @stray_completions == old @stray_completions + if (old @pieces).has(tag) { 0 } else { 1 }
 
   piece = @pieces.swap_remove(tag) else {
@@ -407,10 +416,7 @@ pub fn Tracker.complete(edit self, tag: Tag) -> List<Life> {
 
     @device.vacate(part.activity, part.sectors)
     edit request = @requests.get(part.request) else continue  // It has been excluded.
-    var life = request.complete(part.sectors, @device) else continue
-
-    // It shared the device with work that wasn't seen, so its wait was charged to the wrong people.
-    if life.queued_at < @unseen_until { life.blame_unknown() }
+    life = request.complete(part.sectors, @device) else continue
     @requests.swap_remove(part.request)
     @finished += 1
     lives.push(life)
@@ -425,7 +431,8 @@ fn Tracker.complete_stray(edit self, tag: Tag) {
     @strays_on_device.swap_remove(tag)
     @device.remove_stray()
   } else {
-    @unseen_until = @device.now
+    // It has been on the device all along, so the waits so far were charged to the wrong people.
+    @device.blame_unknown()
   }
 }
 

@@ -137,7 +137,7 @@ test "a completion that wasn't seen being dispatched shows that the device wasn'
   tracker.advance(900)
   expect tracker.complete(9).is_empty()
   tracker.queue(2, 0, photo)
-  expect tracker.serve(1, 910).map(life => life.waits) == [[0, 890]]
+  expect tracker.serve(1, 910).map(life => life.waits) == [[0, 890, 0]]
   expect tracker.serve(2, 920).map(life => life.waits) == [[0, 0, 10]]
 }
 

@@ -58,6 +58,17 @@ spec fn has_same_times(was: Request, then: Device, request: Request, now: Device
     and every culprit: Int { request.waited(now, culprit) == was.waited(then, culprit) }
 }
 
+// Whether every request has the service that it had before, and all the rest of its time so far is
+// charged to `unknown`.
+spec fn moves_waits_to_unknown(before: Tracker, after: Tracker) -> Bool {
+  identical(after.requests, before.requests) and every _, request in after.requests {
+    wait = after.device.now - request.queued_at - request.served(before.device)
+    request.served(after.device) == request.served(before.device) and every culprit: Int {
+      request.waited(after.device, culprit) == if culprit == unknown { wait } else { 0 }
+    }
+  }
+}
+
 // Whether a life has the times that a request had reached.
 spec fn Tracker.is_life_of(self, request: Request, life: Life) -> Bool {
   life.job == request.job
