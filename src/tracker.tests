@@ -89,6 +89,31 @@ test "what's in flight is limited, and a completion makes room" {
   tracker.admit(70_000)
 }
 
+test "a request that's split and merged back takes no more room than it did" {
+  side: Side = each(:back, :front)
+  var tracker = Tracker()
+  tracker.queue(0, 0, archive)
+  for tag in 1..65_535 { tracker.admit(u32(tag)) }
+
+  for _ in 0..3 {
+    expect tracker.check_split(0, 70_000, 4) succeeds
+    tracker.split(0, 70_000, 4)
+    tracker.merge(70_000, 0, side)
+  }
+
+  tracker.admit(70_000)
+}
+
+test "a split that cuts no request needs no room" {
+  var tracker = Tracker()
+  for tag in 0..65_536 { tracker.admit(u32(tag)) }
+
+  tracker.merge(1, 0, :back)
+  expect tracker.check_split(0, 1, each(7, 9)) fails :too_much_in_flight
+  expect tracker.check_split(0, 1, 8) succeeds
+  expect tracker.check_split(70_000, 70_001, 8) succeeds
+}
+
 test "requests that have been excluded take no room" {
   is_by_loss = each(true, false)
   var tracker = Tracker()
