@@ -23,6 +23,18 @@ pub spec fn sectors_for(parts: [Part], activity: Int) -> Int {
   parts.sum(part => if part.activity == activity { part.sectors } else { 0 })
 }
 
+// Whether each part is a whole run of one request's sectors, so that no fewer parts would do.
+pub spec fn is_compact(parts: [Part]) -> Bool {
+  every at in 1..parts.size {
+    parts[at - 1].request != parts[at].request or parts[at - 1].activity != parts[at].activity
+  }
+}
+
+// Whether the first `kept` sectors end just where a part does.
+pub spec fn is_boundary(parts: [Part], kept: Int) -> Bool {
+  any count in 0..=parts.size { parts[..count].sum(part => part.sectors) == kept }
+}
+
 pub fn Piece.sectors(self) -> Int { @parts.sum(part => part.sectors) }
 
 pub fn Piece.merge(edit self, other: Piece, side: Side) {

@@ -9,7 +9,9 @@ part tracker_terms
 
 import ./depths { Depths }
 import ./device { Device, is_due }
-import ./pieces { Part, Piece, RequestId, Side, is_split, sectors_for, sectors_of }
+import ./pieces {
+  Part, Piece, RequestId, Side, is_boundary, is_compact, is_split, sectors_for, sectors_of,
+}
 import ./requests { Job, Life, Request }
 import ./units { Culprit, Sectors, Time, entry, idle, unknown }
 
@@ -86,6 +88,7 @@ pub type Tracker {
   }
   // The count that limits a phone is of what it has in flight now, and stays within the limit.
   claim @part_count == parts_in(@pieces)
+  claim every _, piece in @pieces { is_compact(piece.parts) }
   claim @part_count + @strays_on_device.size <= max_parts
   // Only a dispatch puts anything on the device, and only a completion or a loss takes it off.
   claim every method except [dispatch, dispatch_stray, complete, complete_stray, lose] {
@@ -465,8 +468,9 @@ pub fn Tracker.check_split(self, tag: Tag, new_tag: Tag, kept: Sectors) {
     == (tag == new_tag
       or @is_on_device(tag)
       or @is_in_use(new_tag)
-      or @is_full()
-      or (@pieces.get(tag) is some(piece) and kept >= piece.parts.sum(part => part.sectors)))
+      or (@pieces.get(tag) is some(piece)
+        and (kept >= piece.parts.sum(part => part.sectors)
+          or (@is_full() and not is_boundary(piece.parts, kept)))))
 
   @check_is_waiting(tag)
   @check_is_free(new_tag)
