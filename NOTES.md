@@ -31,8 +31,7 @@ Tags and requests:
   again, each only depends on the pieces that hold its own sectors.
 - A request that's in flight when its capture ends is counted as unfinished, and isn't measured.
 - The limit of 65,536 in flight counts each request, each cut that a split has made inside one, and
-  each stray on the device. A cut counts until its piece is gone, even if it's merged back. At the
-  limit every split is refused, even one that would cut nothing.
+  each stray on the device. A cut stops counting once its two sides are merged back together.
 
 Losses:
 - A loss forgets every tag, since any of them may have been reused meanwhile.

@@ -105,8 +105,9 @@ Totals and refusals:
 - The statistics count as many requests as have finished. Adding one changes its activity's totals
   and longest wait by just its own times, and no other activity's. `events_lost` adds up every loss.
 - An event is refused only if its time goes back, it contradicts what's known of its tags, its
-  activity wasn't declared, or the capture has as much in flight as it may. Only what's in flight
-  now counts toward that. A refused event changes nothing.
+  activity wasn't declared, or it would put more in flight than a capture may have. That counts the
+  strays on the device, and each unbroken run of a request's sectors in a piece. A refused event
+  changes nothing.
 - Starting, updating, ending or forgetting one capture changes no other, and no number is reused.
 - No bytes can make the record decoder panic.
 

@@ -31,3 +31,15 @@ test "a split can take off a single sector" {
   expect first.split(23).layout() == [(3, 1)]
   expect first.split(1).layout() == [(1, 7), (2, 8), (3, 7)]
 }
+
+test "a merge undoes a cut, at either end" {
+  var first = merged()
+  var rest = first.split(each(1..24))
+  if each(true, false) {
+    first.merge(rest, :back)
+    expect first == merged()
+  } else {
+    rest.merge(first, :front)
+    expect rest == merged()
+  }
+}

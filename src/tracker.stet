@@ -10,13 +10,14 @@ part tracker_terms
 import ./depths { Depths }
 import ./device { Device, is_due }
 import ./pieces {
-  Part, Piece, RequestId, Side, is_boundary, is_compact, is_split, sectors_for, sectors_of,
+  Part, Piece, RequestId, Side, is_boundary, is_compact, is_merged, is_split, sectors_for,
+  sectors_of,
 }
 import ./requests { Job, Life, Request }
 import ./units { Culprit, Sectors, Time, entry, idle, unknown }
 
-// This bounds a phone's memory. Each request takes one, and each split inside a request adds one.
-// So does a stray while it's on the device.
+// This bounds a phone's memory. Each request takes one, and each cut inside a request adds one
+// until it's merged back. So does a stray while it's on the device.
 const max_parts = 65_536
 
 pub type Tag = u32
@@ -224,8 +225,7 @@ pub fn Tracker.merge(edit self, tag: Tag, into: Tag, side: Side) {
   claim if (old @pieces).get(tag) is some(joiner) and (old @pieces).get(into) is some(host) {
     @pieces[into].queue == host.queue
       and not @pieces[into].is_on_device
-      and @pieces[into].parts
-        == if side is :front { joiner.parts + host.parts } else { host.parts + joiner.parts }
+      and is_merged(host, joiner, side, @pieces[into])
   }
 
   claim every other: Tag {
@@ -242,7 +242,10 @@ pub fn Tracker.merge(edit self, tag: Tag, into: Tag, side: Side) {
   if @pieces.has(tag) and @pieces.has(into) {
     piece = @pieces.swap_remove(tag) else panic("it's there")
     @depths.add(piece.queue, waiting: -1)
-    @pieces[into].merge(piece, side)
+    edit host = @pieces[into]
+    parts_before = host.parts.size + piece.parts.size
+    host.merge(piece, side)
+    @part_count -= parts_before - host.parts.size
   } else {
     // Whatever joins a stray becomes one, since a later split couldn't be placed in it.
     @exclude(tag)
@@ -475,8 +478,9 @@ pub fn Tracker.check_split(self, tag: Tag, new_tag: Tag, kept: Sectors) {
   @check_is_waiting(tag)
   @check_is_free(new_tag)
   if new_tag == tag { fail Refusal.tag_in_use(tag) }
-  @check_has_room()
-  if @pieces.get(tag) is some(piece) and kept >= piece.sectors() { fail Refusal.split_outside(tag) }
+  piece = @pieces.get(tag) else return  // A stray takes no room until it's on the device.
+  if kept >= piece.sectors() { fail Refusal.split_outside(tag) }
+  if piece.would_cut(kept) { @check_has_room() }
 }
 
 pub fn Tracker.check_dispatch(self, tag: Tag) {
