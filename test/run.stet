@@ -134,6 +134,17 @@ fn lossy(rounds: Int) -> Trace {
   trace
 }
 
+// Requests that all stay in flight, after the last activity has been on the device. Each of them
+// then keeps a time for every activity.
+fn greedy(activities: Int, requests: Int) -> Trace {
+  var trace = with_activities(activities)
+  trace.queue(0, activities - 1)
+  trace.serve(0)
+  for tag in 0..requests { trace.queue(tag, 0) }
+
+  trace
+}
+
 fn read_until(client: net.Conn, ending: Str) -> Text {
   var bytes = List<u8>()
   while not bytes.ends_with(ending) {
@@ -143,11 +154,16 @@ fn read_until(client: net.Conn, ending: Str) -> Text {
   bytes.utf8_lossy()
 }
 
+// Starts a capture, and returns its id.
+fn begin(client: net.Conn) -> Int {
+  client.add("capture pixel\n")
+  read_until(client, "\n").trim().trim_prefix("capture ").to_int() else panic("no capture")
+}
+
 // Sends a whole capture, and returns its id and the server's last line.
 fn stream(port: net.Port, trace: Trace) -> (Int, Text) {
   client = net.connect("127.0.0.1", port)
-  client.add("capture pixel\n")
-  id = read_until(client, "\n").trim().trim_prefix("capture ").to_int() else panic("no capture")
+  id = begin(client)
   client.add(trace.bytes)
   client.add([1, 'E'])
   (id, read_until(client, "\n"))
@@ -232,23 +248,64 @@ fn check_most_captures(port: net.Port) {
   if read_until(client, "\n") != "error: no room for another capture\n" { panic("it had room") }
 }
 
-fn main() {
+// Waits until the server has taken all of a capture's requests, or has stopped taking them.
+fn settle(port: net.Port, id: Int, requests: Int) {
+  loop {
+    summary = ask(port, "summary {id}")
+    if summary.has("unfinished {requests}") or not summary.has("status live") { return }
+    _ = tasks.sleep(10ms)
+  }
+}
+
+// Together, the greedy phones would need more memory than the server has.
+fn check_greedy_phones(port: net.Port) {
+  ordinary = net.connect("127.0.0.1", port)
+  id = begin(ordinary)
+  var phones = List<net.Conn>()
+  for requests in List.filled(8, max_in_flight) + List.filled(16, 4000) + List.filled(16, 800) {
+    phone = net.connect("127.0.0.1", port)
+    greedy_id = begin(phone)
+    phone.add(greedy(max_activities, requests).bytes) catch _ {}  // It may have been cut off.
+    settle(port, greedy_id, requests)
+    phones.push(phone)
+  }
+
+  ordinary.add(greedy(60, 1000).bytes)
+  ordinary.add([1, 'E'])
+  if not read_until(ordinary, "\n").starts_with("ok ") { panic("the ordinary phone was refused") }
+  check_line(port, "summary {id}", "unfinished 1000")
+  check_line(port, "summary {upload(port, greedy(60, 1000))}", "unfinished 1000")
+}
+
+fn with_server(port: net.Port, variables: List<exec.EnvVar>, work: fn() fails error.Error) {
   program = Env.get("PROGRAM") else panic("PROGRAM isn't set")
-  port = settings.port("PORT") else panic("PORT isn't set")
   command = exec.any_program(program, ["--listen", "127.0.0.1:{port}"])
-  :started(server) = exec.start(command, exec.Start { output: :pipe, error: :inherit })
-    else panic("the server didn't start")
+  options = exec.Start { output: :pipe, error: :inherit, settings: variables }
+  :started(server) = exec.start(command, options) else panic("the server didn't start")
   if Exec.stream(server, :output)?.next() is none { panic("the server didn't start") }
 
-  timed("eight phones at once", () => check_phones_at_once(port))
-  timed("the largest tables", () => check_largest_tables(port))
-  timed("the largest piece", () => check_largest_piece(port))
-  timed("the limits", () => check_limits(port))
-  timed("the most captures", () => check_most_captures(port))
+  work()
 
   // On Windows, :term is a kill.
   stopped = exec.stop(server, :term, 10s)
   if stopped is not :exited(0) and Process.system() is not :windows {
     panic("the server didn't stop cleanly")
   }
+}
+
+fn with_one_gigabyte(port: net.Port, work: fn() fails error.Error) {
+  with_server(port, [exec.EnvVar { name: "STET_MEMORY", value: "1G" }], work)
+}
+
+fn main() {
+  port = settings.port("PORT") else panic("PORT isn't set")
+  with_server(port, [], () => {
+    timed("eight phones at once", () => check_phones_at_once(port))
+    timed("the largest tables", () => check_largest_tables(port))
+    timed("the largest piece", () => check_largest_piece(port))
+    timed("the limits", () => check_limits(port))
+    timed("the most captures", () => check_most_captures(port))
+  })
+
+  with_one_gigabyte(port, () => timed("greedy phones", () => check_greedy_phones(port)))
 }
