@@ -2,6 +2,7 @@
 import error
 import exec
 import net
+import random
 import settings
 import tasks
 import unix
@@ -145,6 +146,29 @@ fn greedy(activities: Int, requests: Int) -> Trace {
   trace
 }
 
+// Fills the room in flight with some of everything that can take it.
+fn drawn_greedy(edit rng: random.Rng) -> Trace {
+  room = max_in_flight >> rng.below(6)
+  requests = room / 2 + rng.below(room / 2)
+  var trace = greedy(max_activities >> rng.below(3), requests)
+  for tag in requests..room {
+    match rng.below(3) {
+      0 => trace.event("X", concat([word(tag - requests), word(tag), word(4)]))
+      1 => trace.event("D", word(tag))
+      else => trace.queue(tag, 0)
+    }
+  }
+
+  // Half of the phones then finish most of their requests with one completion.
+  if rng.below(2) == 0 {
+    for tag in 1..requests { trace.event("M", concat([word(tag), word(0)])) }
+
+    trace.serve(0)
+  }
+
+  trace
+}
+
 fn read_until(client: net.Conn, ending: Str) -> Text {
   var bytes = List<u8>()
   while not bytes.ends_with(ending) {
@@ -248,11 +272,14 @@ fn check_most_captures(port: net.Port) {
   if read_until(client, "\n") != "error: no room for another capture\n" { panic("it had room") }
 }
 
-// Waits until the server has taken all of a capture's requests, or has stopped taking them.
-fn settle(port: net.Port, id: Int, requests: Int) {
+// Sends a trace without ending it, and returns the capture's summary once the server has taken all
+// of it, or has stopped taking it.
+fn hold(port: net.Port, phone: net.Conn, trace: Trace) -> List<Text> {
+  id = begin(phone)
+  phone.add(trace.bytes) catch _ {}  // The summary says whether it was cut off.
   loop {
     summary = ask(port, "summary {id}")
-    if summary.has("unfinished {requests}") or not summary.has("status live") { return }
+    if summary.has("events {trace.now / 1000}") or not summary.has("status live") { return summary }
     _ = tasks.sleep(10ms)
   }
 }
@@ -264,9 +291,7 @@ fn check_greedy_phones(port: net.Port) {
   var phones = List<net.Conn>()
   for requests in List.filled(8, max_in_flight) + List.filled(16, 4000) + List.filled(16, 800) {
     phone = net.connect("127.0.0.1", port)
-    greedy_id = begin(phone)
-    phone.add(greedy(max_activities, requests).bytes) catch _ {}  // It may have been cut off.
-    settle(port, greedy_id, requests)
+    _ = hold(port, phone, greedy(max_activities, requests))
     phones.push(phone)
   }
 
@@ -275,6 +300,21 @@ fn check_greedy_phones(port: net.Port) {
   if not read_until(ordinary, "\n").starts_with("ok ") { panic("the ordinary phone was refused") }
   check_line(port, "summary {id}", "unfinished 1000")
   check_line(port, "summary {upload(port, greedy(60, 1000))}", "unfinished 1000")
+}
+
+// Whatever the phones have in flight, each is either followed or told why not.
+fn check_nobody_is_cut_off(port: net.Port) {
+  var rng = random.new(1), phones = List<net.Conn>()
+  for _ in 0..60 {
+    phone = net.connect("127.0.0.1", port)
+    status = hold(port, phone, drawn_greedy(edit rng))[1]
+    if status != "status live" and not status.ends_with("the server is short of memory") {
+      panic("a phone has {status}")
+    }
+
+    phones.push(phone)
+    _ = upload(port, greedy(60, 1000))
+  }
 }
 
 fn with_server(port: net.Port, variables: List<exec.EnvVar>, work: fn() fails error.Error) {
@@ -307,5 +347,6 @@ fn main() {
     timed("the most captures", () => check_most_captures(port))
   })
 
+  with_one_gigabyte(port, () => timed("drawn phones", () => check_nobody_is_cut_off(port)))
   with_one_gigabyte(port, () => timed("greedy phones", () => check_greedy_phones(port)))
 }
