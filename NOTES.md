@@ -20,7 +20,8 @@ SPEC.md is a brief, so these were decided without the owner.
    separately.
 4. No request vanishes or is counted twice, however soon its tag is reused.
 5. An activity is only blamed for time when it was on the device.
-6. Nothing that one phone sends changes another phone's results.
+6. Nothing that one phone sends changes another phone's results. At most it can leave no room for a
+   new capture, or for one that needs more than its own share of memory, and that phone is told so.
 
 ## Other rules
 Tags and requests:
@@ -61,4 +62,6 @@ Captures:
 - A phone that reconnects starts a new capture. A capture's number is never used again until the
   server restarts.
 - When there's no room, a new capture is refused, and no old one is dropped.
+- A phone that needs more than its 4 MB books the rest, and keeps its largest booking until its
+  connection ends. The bookings together may take half of the memory that's left for captures.
 - Forgetting a live capture disconnects its phone when that next sends something.

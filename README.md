@@ -77,6 +77,10 @@ The server answers `E` with `ok N records`, and closes. If a record is malformed
 earlier ones, it answers `error: record N: reason` and closes, and keeps what came before. A capture
 can have 256 activities, and 65,536 requests and pieces in flight. The server keeps 10,000 captures.
 
+Each phone may use 4 MB of memory, which is enough for 2,500 requests in flight among 60 activities.
+One that needs more is refused if the server is short of memory. A phone at every limit needs a
+server with 1 GB. The server may use all of the machine's memory, unless `STET_MEMORY` sets a limit.
+
 ## What's proved
 
 These hold for any events, once they've been decoded. Where the proofs stop is listed under "What's
@@ -104,10 +108,10 @@ Requests and pieces:
 Totals and refusals:
 - The statistics count as many requests as have finished. Adding one changes its activity's totals
   and longest wait by just its own times, and no other activity's. `events_lost` adds up every loss.
-- An event is refused only if its time goes back, it contradicts what's known of its tags, its
-  activity wasn't declared, or it would put more in flight than a capture may have. That counts the
-  strays on the device, and each unbroken run of a request's sectors in a piece. A refused event
-  changes nothing.
+- Unless the server is short of memory, an event is refused only if its time goes back, it
+  contradicts what's known of its tags, its activity wasn't declared, or it would put more in flight
+  than a capture may have. That counts the strays on the device, and each unbroken run of a
+  request's sectors in a piece. A refused event changes nothing.
 - Starting, updating, ending or forgetting one capture changes no other, and no number is reused.
 - No bytes can make the record decoder panic.
 
@@ -122,9 +126,10 @@ of numbers are checked as the server runs, and a failure there ends only that co
 - That the collector gives the tracker an event's time before the event, and gives the statistics
   each finished request as it is, with whether it was in the foreground.
 - The depths' peaks and means, `observed_ms`, and which waits are the worst.
+- That phones which need a lot of memory leave enough for the others.
 - Copying the counts into the summary, and all that's printed.
 
 A slow model follows every sector, and works out each report for itself. On drawn records, it's
 compared with each request's life, with every line of every report, and with the whole server while
 three phones stream at once. Example tests cover the wire format, the extreme values and the
-commands. test/run.stet runs the built server at its limits.
+commands. test/run.stet runs the built server at its limits, and short of memory.

@@ -147,6 +147,15 @@ fn Collector.complete(edit self, tag: Tag) {
   }
 }
 
+// An estimate, on the high side, of the bytes that it takes to carry on from here.
+//
+// Each request in flight has 8 bytes for every culprit, and each row of the totals has 16. Those
+// lists may have as much again to spare, and the rows are also copied into the findings.
+pub fn Collector.memory_needed(self) -> Size {
+  culprits = 2 + @activities.all.size
+  @tracker.in_flight() * (512 + 16 * culprits) + @statistics.totals.size * 48 * culprits
+}
+
 pub fn Collector.findings(self) -> Findings {
   // Every request that was queued is counted exactly once.
   claim result.counts.queued

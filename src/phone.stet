@@ -8,17 +8,25 @@ import ./names { Name }
 import ./state { Shared, Status }
 import ./wire
 
-// The right to write to a capture. However its connection ends, the capture stops being live.
+// The memory that any connection may use. A phone that needs more has to book it.
+pub const memory_share = 4 << 20
+
+// The right to write to a capture. However its connection ends, the capture stops being live, and
+// its memory is free for others to book.
 unique type Recording { id: Int } cleanup disconnect(id)
 
-fn disconnect(id: Int) { end(id, :disconnected) }
+fn disconnect(id: Int) {
+  end(id, :disconnected)
+  shared_state.change(Shared, (state, _) => state.cancel_booking(id))
+}
 
 fn end(id: Int, status: Status) {
   shared_state.change(Shared, (state, _) => state.end(id, status))
 }
 
 fn start(phone: Name) -> Recording? {
-  if not config.has_memory_for_growth() { return none }
+  booked = shared_state.read(Shared, state => state.booked())
+  if not config.has_memory_for_growth(booked) { return none }
   Recording { id: try shared_state.change(Shared, (state, _) => state.start(phone)) }
 }
 
@@ -28,26 +36,43 @@ fn Recording.publish(self, collector: Collector) -> Bool {
   shared_state.change(Shared, (state, _) => state.publish(@id, findings))
 }
 
+type ShortOfMemory {}
+
+ShortOfMemory is Shown {
+  fn text(self) -> Text { "the server is short of memory" }
+}
+
+// The bookings together may take half of the memory that's left, which keeps the rest for the
+// phones that stay within their share. One that fails ends its capture, and is canceled with that.
+fn Recording.book(self, bytes: Size) {
+  booked = shared_state.change(Shared, (state, _) => state.book(@id, bytes))
+  if not config.has_memory_for_growth(2 * booked) { fail ShortOfMemory {} }
+}
+
 pub fn record(edit connection: listener.Connection, phone: Name) {
-  recording = start(phone) else return connection.send("error: no room for another capture\n")
+  last_line = follow(edit connection, phone)
+  connection.send(last_line)
+}
+
+// Returns the last line for the phone, so that its memory is free again by the time it reads that.
+fn follow(edit connection: listener.Connection, phone: Name) -> Text {
+  recording = start(phone) else return "error: no room for another capture\n"
   connection.send("capture {recording.id}\n")
 
   var stream = Stream {}
   loop {
-    ending = stream.apply_buffered(edit connection)
-    if not recording.publish(stream.collector) {
-      return connection.send("error: the capture was forgotten\n")
-    }
+    ending = stream.apply_buffered(edit connection, recording)
+    if not recording.publish(stream.collector) { return "error: the capture was forgotten\n" }
 
     match ending {
       none => {}
       some(:ended) => {
         end(recording.id, :ended)
-        return connection.send("ok {stream.records} records\n")
+        return "ok {stream.records} records\n"
       }
       some(:refused(reason)) => {
         end(recording.id, :refused(reason))
-        return connection.send("error: {reason}\n")
+        return "error: {reason}\n"
       }
     }
 
@@ -58,16 +83,22 @@ pub fn record(edit connection: listener.Connection, phone: Name) {
 
 // The connection owns its collector, so a phone's events are followed without a lock, and a panic
 // there can't affect another phone.
-type Stream { collector: Collector = Collector(), records: Size = 0 }
+type Stream { collector: Collector = Collector(), records: Size = 0, booked: Size = 0 }
 
 type Ending = ended | refused(reason: Text)
 
 // Applies the records that have fully arrived. Returns none if the stream goes on after them.
-fn Stream.apply_buffered(edit self, edit connection: listener.Connection) -> Ending? {
+fn Stream.apply_buffered(
+  edit self,
+  edit connection: listener.Connection,
+  recording: Recording,
+) -> Ending? {
   while wire.first_record(connection.buffered()) is some(bytes) {
     @records += 1
     {
-      match wire.decode(bytes) {
+      decoded = wire.decode(bytes)
+      if decoded is not :end { @make_room(recording) }
+      match decoded {
         :declare(id, activity) => @collector.declare(id, activity)
         :event(time, event) => @collector.apply(time, event)
         :end => return :ended
@@ -81,4 +112,12 @@ fn Stream.apply_buffered(edit self, edit connection: listener.Connection) -> End
   }
 
   none
+}
+
+// Books a share at a time, so that few records take the lock.
+fn Stream.make_room(edit self, recording: Recording) {
+  extra = @collector.memory_needed() - memory_share
+  if extra <= @booked { return }
+  @booked = extra.round_up(memory_share)
+  recording.book(@booked)
 }

@@ -15,7 +15,13 @@ pub data Capture {
   findings: Frozen<Findings> = Frozen.of(Findings {}),
 }
 
-pub type State { captures: Table<Int, Capture> = Table(), last_id: Int = 0 }
+pub type State {
+  captures: Table<Int, Capture> = Table(),
+  last_id: Int = 0,
+  // The bytes that connections have booked beyond their own share, by capture. A booking lasts as
+  // long as its connection, even if the capture is forgotten.
+  bookings: Map<Int, Size> = Map(),
+}
   claim @captures.size() <= max_captures
   claim every id: Int { id <= @last_id or not @captures.has(id) }
   claim every method { @last_id >= old @last_id }
@@ -70,6 +76,22 @@ pub fn State.end(edit self, id: Int, take status: Status) {
   edit capture = @captures.get_to_edit(id) else return
   if capture.status is :live { capture.status = status }
 }
+
+// Replaces a connection's booking, and returns how much is now booked in all.
+pub fn State.book(edit self, id: Int, bytes: Size) -> Int {
+  claim identical(@captures, old @captures)
+
+  @bookings[id] = bytes
+  @booked()
+}
+
+pub fn State.cancel_booking(edit self, id: Int) {
+  claim identical(@captures, old @captures)
+
+  @bookings.swap_remove(id)
+}
+
+pub fn State.booked(self) -> Int { @bookings.values().sum() }
 
 pub fn State.capture(self, id: Int) -> Capture? { @captures.get(id) }
 

@@ -14,8 +14,8 @@ const no_such_capture = "error: no such capture\n"
 pub const options: listener.Options = listener.Options {
   shutdown_timeout: 4s,
   files_per_connection: 0,
-  // A busy phone takes a few MB. One at every limit can take 300 MB while its requests wait.
-  memory_per_connection: 4 << 20,
+  memory_per_connection: phone.memory_share,
+  // A phone at every limit books 300 MB.
   limits: tasks.Limits { cpu: :per_slice(10s), memory: 384 << 20 },
 }
 

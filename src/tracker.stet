@@ -122,6 +122,9 @@ pub fn Tracker.new() -> Tracker { Tracker {} }
 // How many requests have been queued and haven't finished or been excluded.
 pub fn Tracker.open(self) -> Size { @requests.size }
 
+// How much counts toward the limit on what's in flight.
+pub fn Tracker.in_flight(self) -> Size { @part_count + @strays_on_device.size }
+
 // Call this with each event's time, before the method for the event.
 pub fn Tracker.advance(edit self, to: Time) {
   claim fails == (to < old @device.now)
@@ -506,5 +509,5 @@ fn Tracker.check_is_waiting(self, tag: Tag) {
 }
 
 fn Tracker.check_has_room(self) {
-  if @part_count + @strays_on_device.size >= max_parts { fail Refusal.too_much_in_flight }
+  if @in_flight() >= max_parts { fail Refusal.too_much_in_flight }
 }

@@ -317,6 +317,14 @@ fn check_nobody_is_cut_off(port: net.Port) {
   }
 }
 
+// The largest capture fits, and once its phone has gone, the next has the same room.
+fn check_largest_in_turn(port: net.Port) {
+  trace = crowded()
+  for _ in 0..4 {
+    check_line(port, "summary {upload(port, trace)}", "measured {max_in_flight + max_activities}")
+  }
+}
+
 fn with_server(port: net.Port, variables: List<exec.EnvVar>, work: fn() fails error.Error) {
   program = Env.get("PROGRAM") else panic("PROGRAM isn't set")
   command = exec.any_program(program, ["--listen", "127.0.0.1:{port}"])
@@ -347,6 +355,7 @@ fn main() {
     timed("the most captures", () => check_most_captures(port))
   })
 
+  with_one_gigabyte(port, () => timed("the largest in turn", () => check_largest_in_turn(port)))
   with_one_gigabyte(port, () => timed("drawn phones", () => check_nobody_is_cut_off(port)))
   with_one_gigabyte(port, () => timed("greedy phones", () => check_greedy_phones(port)))
 }
