@@ -325,6 +325,21 @@ fn check_largest_in_turn(port: net.Port) {
   }
 }
 
+// Each of these engineers asks for the largest table, and stops reading it, as a pager does.
+// Together, their answers would need more memory than the server has.
+fn check_stalled_readers(port: net.Port) {
+  id = upload(port, crowded())
+  var engineers = List<net.Conn>()
+  for _ in 0..40 {
+    engineer = net.connect("127.0.0.1", port)
+    engineer.add("delays {id}\n")
+    if engineer.next() is none { panic("an engineer was cut off") }
+    engineers.push(engineer)
+  }
+
+  check_size(port, "delays {id}", 2 * max_activities * (max_activities + 1))
+}
+
 fn with_server(port: net.Port, variables: List<exec.EnvVar>, work: fn() fails error.Error) {
   program = Env.get("PROGRAM") else panic("PROGRAM isn't set")
   command = exec.any_program(program, ["--listen", "127.0.0.1:{port}"])
@@ -356,6 +371,7 @@ fn main() {
   })
 
   with_one_gigabyte(port, () => timed("the largest in turn", () => check_largest_in_turn(port)))
+  with_one_gigabyte(port, () => timed("stalled readers", () => check_stalled_readers(port)))
   with_one_gigabyte(port, () => timed("drawn phones", () => check_nobody_is_cut_off(port)))
   with_one_gigabyte(port, () => timed("greedy phones", () => check_greedy_phones(port)))
 }
