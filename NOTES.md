@@ -64,4 +64,6 @@ Captures:
 - When there's no room, a new capture is refused, and no old one is dropped.
 - A phone that needs more than its 4 MB books the rest, and keeps its largest booking until its
   connection ends. The bookings together may take half of the memory that's left for captures.
+- A large answer waits until there's memory for it. While memory is short, an engineer who stops
+  reading one is disconnected after a few seconds.
 - Forgetting a live capture disconnects its phone when that next sends something.

@@ -10,6 +10,16 @@ import ./units { Culprit, idle }
 
 pub type Report = summary | blame | delays | totals | worst_foreground_reads | worst | depths
 
+// The bytes that it takes to lay out and send a row with the longest names.
+pub const memory_per_row = 768
+
+// Only `delays` can outgrow a connection's own share, since it has a row for each pair.
+pub fn memory_needed(report: Report, capture: Capture) -> Int {
+  if report is not :delays { return 0 }
+  rows = capture.findings.statistics.totals.map((_, totals) => totals.waits.count(wait => wait > 0))
+  rows.sum() * memory_per_row
+}
+
 pub fn captures(all: [(Int, Capture)]) -> Text {
   var rows: List<List<Text>> = [["capture", "phone", "status"]]
   for (id, capture) in all { rows.push(["{id}", capture.phone, capture.status.name]) }

@@ -46,20 +46,28 @@ pub fn handle_connection(edit connection: listener.Connection) {
     line = connection.read_line(max_line_size)
     match parse_command(line) {
       some(:capture(name)) => return phone.record(edit connection, name)
-      some(:engineer(request)) => connection.send("{answer(request)}\n")
+      some(:engineer(request)) => {
+        lines = answer(edit connection, request)
+        connection.send("{lines}\n")
+      }
       // This closes the connection, since the client may be speaking some other protocol.
       none => return connection.send("error: not a command\n")
     }
   }
 }
 
-// Each line of an answer ends with a newline, and none is blank.
-fn answer(request: Request) -> Text {
+// Each line of an answer ends with a newline, and none is blank. A large one waits for memory.
+fn answer(edit connection: listener.Connection, request: Request) -> Text {
   match request {
-    :captures => reports.captures(shared_state.read(Shared, state => state.all()))
+    :captures => {
+      all = shared_state.read(Shared, state => state.all())
+      connection.reserve_memory(all.size * reports.memory_per_row)
+      reports.captures(all)
+    }
     :report(report, id) => {
-      capture = shared_state.read(Shared, state => state.capture(id))
-      reports.lay_out(report, capture else return no_such_capture)
+      capture = shared_state.read(Shared, state => state.capture(id)) else return no_such_capture
+      connection.reserve_memory(reports.memory_needed(report, capture))
+      reports.lay_out(report, capture)
     }
     :forget(id) => {
       was_there = shared_state.change(Shared, (state, _) => state.forget(id))
