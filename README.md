@@ -113,6 +113,8 @@ Totals and refusals:
   than a capture may have. That counts the strays on the device, and each unbroken run of a
   request's sectors in a piece. A refused event changes nothing.
 - Starting, updating, ending or forgetting one capture changes no other, and no number is reused.
+  An update stores just the findings that it's given. Ending a capture keeps them, and a second
+  ending changes nothing.
 - No bytes can make the record decoder panic.
 
 ## What's checked at run time

@@ -41,6 +41,10 @@ pub fn new() -> SharedState<State> { shared_state.new(State {}, State.visit_tabl
 pub fn State.start(edit self, phone: Name) -> Int? {
   claim (result is none) == (old @captures.size() == 10_000)
   claim if result is some(id) { id == @last_id and id > old @last_id }
+  claim if result is some(id) {
+    @captures.get(id) is some(capture) and capture.phone == phone and capture.status is :live
+  }
+
   claim keeps_others(old self, self, old @last_id + 1)
 
   if @captures.size() >= max_captures { return none }
@@ -53,6 +57,9 @@ pub fn State.start(edit self, phone: Name) -> Int? {
 pub fn State.publish(edit self, id: Int, take findings: Frozen<Findings>) -> Bool {
   claim keeps_others(old self, self, id)
   claim result == (old @captures).has(id) and result == @captures.has(id)
+  claim if (old @captures).get(id) is some(was) {
+    identical(@captures.at(id), Capture { ..was, findings })
+  }
 
   edit capture = @captures.get_to_edit(id) else return false
   capture.findings = findings
@@ -72,6 +79,12 @@ pub fn State.forget(edit self, id: Int) -> Bool {
 // Does nothing if the capture has already ended, so a cleanup can repeat it.
 pub fn State.end(edit self, id: Int, take status: Status) {
   claim keeps_others(old self, self, id)
+  claim @captures.has(id) == (old @captures).has(id)
+
+  // Ending a capture keeps its findings, and the first reason for its end.
+  claim if (old @captures).get(id) is some(was) {
+    identical(@captures.at(id), if was.status is :live { Capture { ..was, status } } else { was })
+  }
 
   edit capture = @captures.get_to_edit(id) else return
   if capture.status is :live { capture.status = status }
