@@ -8,6 +8,22 @@ SPEC.md is a brief, so these were decided without the owner.
   sectors, so the phone has to choose a size for it.
 - **Is a split request waiting while one piece is served and another is queued?** No. It's in
   service whenever any of it is on the device.
+- **Should a finished request be revised when unseen work comes to light?** It isn't. If a read waits
+  900 ms just after a loss, and finishes before a stray completes, its wait stays under `idle`
+  although the device was busy. Revising would move every wait since the loss to `unknown`, so one
+  late or bogus completion could wipe out a capture's blame.
+- **Is a second completion of a tag an error?** No, it's taken for a stray, since freed tags aren't
+  remembered. So a phone that repeats or silently drops events isn't refused for that, and shows
+  only as `stray_completions` and `unknown`.
+- **Should a request that merges with a stray be measured?** It's excluded, even if no loss was
+  reported, which can hide a long wait at the start of a capture. It could be measured as long as
+  the merged piece isn't split again.
+- **Is a loss of 0 events a loss?** Yes, in case the phone doesn't know the number. So a phone that
+  regularly reports "0 lost" has all that's in flight excluded each time.
+- **Do excluded requests count in the depths, and as culprits?** Until the loss, they do, since they
+  did occupy the queues and the device. Only their own times are left out.
+- **Are 256 activities enough, and can a request be requeued?** A 257th activity ends the capture,
+  and so does a second dispatch of a tag that's on the device. Real phones may do both.
 - **Should captures survive a restart?** The brief doesn't ask for it, so they're kept in memory
   only.
 - **Who may connect?** Anyone who can reach the port may stream, read and forget captures. It's

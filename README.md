@@ -36,7 +36,7 @@ connection.
 | Request | Answer |
 |-|-|
 | `captures` | Each capture's number, phone and status: `live`, `ended`, `disconnected` or `refused` |
-| `summary N` | How many requests were measured, excluded by a loss or left unfinished |
+| `summary N` | How many requests were measured, excluded or left unfinished |
 | `blame N` | Who kept foreground reads waiting |
 | `delays N` | Who delayed whom, for every activity's reads and writes |
 | `totals N` | Every activity's wait, service time and total duration |
@@ -48,7 +48,8 @@ connection.
 A request is in *service* while any of it is on the device, and *waits* for the rest of its life.
 Each moment of a wait is shared among the activities on the device, by their sectors there. It goes
 to `idle` if nothing was seen on the device, and to `unknown` if work was there whose events were
-lost. NOTES.md has the details.
+lost. Such work may only show when it completes, so a request that finishes before that can have
+`idle` in its place. NOTES.md has the details.
 
 ## What a phone sends
 
@@ -73,9 +74,11 @@ A time is in nanoseconds on the phone's own clock, below 2^63. `foreground` and 
 and `sectors` is at least 1. Send a flush or a discard as a write. A name is 1 to 64 bytes of
 printable ASCII, with no spaces.
 
-The server answers `E` with `ok N records`, and closes. If a record is malformed or contradicts the
-earlier ones, it answers `error: record N: reason` and closes, and keeps what came before. A capture
-can have 256 activities, and 65,536 requests and pieces in flight. The server keeps 10,000 captures.
+The server answers `E` with `ok N records`, and closes. A phone has to read that before it closes its
+own socket, or TCP may drop the end of what it sent. If a record is malformed or contradicts what's
+in flight, the server answers `error: record N: reason` and closes, and keeps what came before. A
+capture can have 256 activities, and 65,536 requests and pieces in flight. The server keeps 10,000
+captures.
 
 Each phone may use 4 MB of memory, which is enough for 2,500 requests in flight among 60 activities.
 One that needs more is refused if the server is short of memory. A phone at every limit needs a
