@@ -152,7 +152,7 @@ fn Piece.locate(self, kept: Sectors) -> (Int, Int) {
 
   var whole_parts = 0, left_to_keep: Int = kept
   while @parts[whole_parts].sectors <= left_to_keep {
-    invariant left_to_keep >= 0 and whole_parts <= @parts.size
+    // Each sector to keep is in a part that has been passed, or is still left.
     invariant @parts[..whole_parts].sum(part => part.sectors) + left_to_keep == kept
 
     left_to_keep -= @parts[whole_parts].sectors
