@@ -1,33 +1,7 @@
 # Notes
 
 ## Open questions
-SPEC.md is a brief, so these were decided without the owner.
-
-- **How is a wait shared when several activities are on the device?** In proportion to the sectors
-  that each has there, since merging or splitting a request doesn't change that. A flush has no
-  sectors, so the phone has to choose a size for it.
-- **Is a split request waiting while one piece is served and another is queued?** No. It's in
-  service whenever any of it is on the device.
-- **Should a finished request be revised when unseen work comes to light?** It isn't. If a read waits
-  900 ms just after a loss, and finishes before a stray completes, its wait stays under `idle`
-  although the device was busy. Revising would move every wait since the loss to `unknown`, so one
-  late or bogus completion could wipe out a capture's blame.
-- **Is a second completion of a tag an error?** No, it's taken for a stray, since freed tags aren't
-  remembered. So a phone that repeats or silently drops events isn't refused for that, and shows
-  only as `stray_completions` and `unknown`.
-- **Should a request that merges with a stray be measured?** It's excluded, even if no loss was
-  reported, which can hide a long wait at the start of a capture. It could be measured as long as
-  the merged piece isn't split again.
-- **Is a loss of 0 events a loss?** Yes, in case the phone doesn't know the number. So a phone that
-  regularly reports "0 lost" has all that's in flight excluded each time.
-- **Do excluded requests count in the depths, and as culprits?** Until the loss, they do, since they
-  did occupy the queues and the device. Only their own times are left out.
-- **Are 256 activities enough, and can a request be requeued?** A 257th activity ends the capture,
-  and so does a second dispatch of a tag that's on the device. Real phones may do both.
-- **Should captures survive a restart?** The brief doesn't ask for it, so they're kept in memory
-  only.
-- **Who may connect?** Anyone who can reach the port may stream, read and forget captures. It's
-  meant for a lab's own network.
+None.
 
 ## Rules that must always hold
 1. A request's attributed waits and its service time add up exactly to its total duration.
@@ -36,8 +10,13 @@ SPEC.md is a brief, so these were decided without the owner.
    separately.
 4. No request vanishes or is counted twice, however soon its tag is reused.
 5. An activity is only blamed for time when it was on the device.
-6. Nothing that one phone sends changes another phone's results. At most it can leave no room for a
-   new capture, or for one that needs more than its own share of memory, and that phone is told so.
+6. Nothing that one phone sends changes another phone's results.
+7. A measured open's rows add up exactly to the time from its `B` to its `S`, however many of its
+   reads overlap.
+8. No open that spans a loss is measured, and no open blames an activity for time when it wasn't on
+   the device.
+9. Marks change no report but `opens` and `open`, beyond what a `T` in their place would, and they
+   don't noticeably slow a capture that has none.
 
 ## Other rules
 Tags and requests:
@@ -46,24 +25,35 @@ Tags and requests:
   remains, and a split leaves both pieces in the same queue.
 - Merged requests are still measured separately, each from when it was queued. If they're split
   again, each only depends on the pieces that hold its own sectors.
+- A split request is in service whenever any of it is on the device, even if another piece is queued.
+- A request can't be requeued: a second dispatch of a tag that's on the device ends the capture. So
+  does a 257th activity.
 - A request that's in flight when its capture ends is counted as unfinished, and isn't measured.
 - The limit of 65,536 in flight counts each request, each cut that a split has made inside one, and
   each stray on the device. A cut stops counting once its two sides are merged back together.
 
 Losses:
 - A loss forgets every tag, since any of them may have been reused meanwhile.
+- A loss of 0 events is a loss, in case the phone doesn't know the number.
 - A tag that isn't known is a *stray*, which isn't an error in itself. Its request began before the
   capture, or before a loss ended. `excluded` counts only requests that were seen being queued, and
   `stray_completions` counts the strays that complete, so a request can show in both.
-- A request that's merged with a stray is excluded too, since a later split couldn't be placed.
+- A second completion of a tag is taken for a stray, since freed tags aren't remembered. So a phone
+  that repeats or silently drops events shows only as `stray_completions` and `unknown`.
+- A request that's merged with a stray is excluded too, even if no loss was reported, since a later
+  split couldn't be placed.
 - While a stray is on the device, all waiting is charged to `unknown`, since its size isn't known.
 - If a stray completes without having been seen dispatched, the device was busier than it looked.
   Each request that's still in flight then has its wait so far charged to `unknown`, and any later
-  wait is shared as usual. One that has already finished isn't revised.
-- Depths leave out strays and the time of a loss, so they can be too low just after one. They do
-  include the time before the loss of a request that it excluded.
+  wait is shared as usual. One that has already finished isn't revised, so its wait can stay under
+  `idle` although the device was busy.
+- Depths leave out strays and the time of a loss, so they can be too low just after one.
+- Until the loss, an excluded request counts in the depths and as a culprit, since it did occupy the
+  queues and the device. Only its own times are left out.
 
 Blame:
+- A wait is shared in proportion to the sectors that each activity has on the device. A flush has no
+  sectors, so the phone has to choose a size for it.
 - An activity can be blamed for its own waits, and foreground work can be blamed too.
 - An activity is its name together with whether it's in the foreground. Its id may be declared again
   at any time, which only affects later requests.
@@ -73,13 +63,38 @@ Blame:
 - Tables put the longest wait first. Culprits that tie are in the order `idle`, `unknown` and then
   as declared, and activities that tie are in the order that they first finished such a request.
 
+Opens:
+- A `B` begins an open, which takes the capture's next number, from 1. The `S` with its mark stops
+  it, makes it `measured` and frees the mark. An `S` whose mark isn't in use only passes time.
+- An open keeps the activity that its id stood for at its `B`. That may be in the background, and
+  opens may overlap, even for one activity.
+- A `B` is refused if its mark is in use, its activity is undeclared, 64 opens are under way, or the
+  capture already has 10,000, of any status.
+- An open's reads are its activity's reads in flight, whenever they were queued, but not excluded
+  ones. Each moment is `waiting` if any of them waits, or else `service` if any is in service, or
+  else `other`. So time that's spent on an excluded read or a stray shows as `other`.
+- Both `waiting` and `service` are shared out as a request's wait is, among all that's on the device.
+- If a stray completes without having been seen dispatched, each open under way has its waiting so
+  far, and its service so far, charged to `unknown`. A stopped open never changes.
+- A loss makes every open under way `excluded`, and frees its mark. A merge that excludes a read does
+  the same to that activity's opens under way. One that excludes only writes doesn't, and nor does
+  one whose reads were excluded already. Any other open that hasn't stopped is `unfinished`.
+- `opens` lists the measured ones first, longest first and with ties by number, and then the rest by
+  number. `open` orders each state's rows as `blame` does, and leaves out rows of no time.
+
 Captures:
+- Captures are kept in memory only, and don't survive a restart.
+- Anyone who can reach the port may stream, read and forget captures. It's meant for a lab's own
+  network.
 - A refused record leaves no trace in the statistics, not even of its time.
 - A phone that reconnects starts a new capture. A capture's number is never used again until the
   server restarts.
-- When there's no room, a new capture is refused, and no old one is dropped.
-- A phone that needs more than its 4 MB books the rest, and keeps its largest booking until its
-  connection ends. The bookings together may take half of the memory that's left for captures.
+- Memory is a limit that the phones share. When there's no room, a new capture is refused, and no old
+  one is dropped. A phone that needs more than its 4 MB may be told that memory is short. The records
+  that the server took from it always give the reports that they'd give alone.
+- A phone that needs more than its 4 MB, counting its opens, books the rest, and keeps its largest
+  booking until its connection ends. The bookings together may take half of the memory that's left
+  for captures.
 - A large answer waits until there's memory for it. While memory is short, an engineer who stops
   reading one is disconnected after a few seconds.
 - Forgetting a live capture disconnects its phone when that next sends something.
