@@ -43,6 +43,20 @@ fn Model.is_on_device(self, tag: u32) -> Bool { @pieces.get(tag)?.is_on_device e
 
 pub fn Model.open(self) -> Int { @requests.count(request => request.is_open) }
 
+// Returns "waiting", "service" or "other", for an activity's reads.
+pub fn Model.state_of(self, activity: Int) -> Text {
+  served = @pieces.values().filter(piece => piece.is_on_device).flat_map(piece => piece.sectors)
+  var state: Text = "other"
+  for id, request in @requests {
+    is_its_read = request.outcome.activity == activity and request.outcome.operation is :read
+    if not is_its_read or not request.is_open { continue }
+    if not served.has(id) { return "waiting" }
+    state = "service"
+  }
+
+  state
+}
+
 pub fn Model.allows(self, record: Record) -> Bool {
   :event(time, event) = record else return true
   if time < @now { return false }

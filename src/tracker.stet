@@ -13,6 +13,7 @@ import ./pieces {
   Part, Piece, RequestId, Side, is_boundary, is_compact, is_merged, is_split, sectors_for,
   sectors_of,
 }
+import ./reads { Reads }
 import ./requests { Job, Life, Request }
 import ./units { Culprit, Sectors, Time, entry, idle, unknown }
 
@@ -55,6 +56,7 @@ pub type Tracker {
   strays_on_device: Set<Tag> = Set(),
   lost_until: Time = 0,  // when the latest loss ended
   pub readonly depths: Depths = Depths(),
+  pub readonly reads: Reads = Reads(),
   pub readonly queued: Size = 0,
   pub readonly finished: Size = 0,
   pub readonly excluded: Size = 0,
@@ -198,6 +200,7 @@ pub fn Tracker.lose(edit self, until: Time) {
   @strays_on_device.clear()
   @device.clear()
   @depths.clear()
+  @reads = Reads()
   @lost_until = until
 }
 
@@ -217,7 +220,9 @@ pub fn Tracker.queue(edit self, tag: Tag, queue: u8, job: Job) {
   @pieces[tag] = Piece { queue, parts: [part] }
   @part_count += 1
   @depths.add(queue, waiting: 1)
-  @requests[id] = Request(job, @device)
+  request = Request(job, @device)
+  @reads.add(request)
+  @requests[id] = request
   @queued += 1
 }
 
@@ -273,7 +278,9 @@ fn Tracker.exclude(edit self, tag: Tag) {
         == ((old @requests).has(id) and every done in 0..at { piece.parts[done].request != id })
     }
 
-    if @requests.swap_remove(part.request) is not none { @excluded += 1 }
+    request = @requests.swap_remove(part.request) else continue
+    @reads.remove(request)
+    @excluded += 1
   }
 }
 
@@ -328,7 +335,10 @@ pub fn Tracker.dispatch(edit self, tag: Tag) {
     }
 
     @device.occupy(part.activity, part.sectors)
-    if edit @requests.get(part.request) is some(request) { request.dispatch(part.sectors, @device) }
+    edit request = @requests.get(part.request) else continue  // It has been excluded.
+    @reads.remove(request)
+    request.dispatch(part.sectors, @device)
+    @reads.add(request)
   }
 }
 
@@ -425,7 +435,12 @@ pub fn Tracker.complete(edit self, tag: Tag) -> List<Life> {
 
     @device.vacate(part.activity, part.sectors)
     edit request = @requests.get(part.request) else continue  // It has been excluded.
-    life = request.complete(part.sectors, @device) else continue
+    @reads.remove(request)
+    life = request.complete(part.sectors, @device) else {
+      @reads.add(request)
+      continue
+    }
+
     @requests.swap_remove(part.request)
     @finished += 1
     lives.push(life)

@@ -210,3 +210,24 @@ test "depths count pieces, from the first event on, and leave out the time of a 
     == [(3, 1), (1, 0)]
   expect depths.queues.values().map(depth => depths.mean(depth.waiting)) == [100, 0]
 }
+
+test "an activity is waiting while any of its reads is, and its writes don't count" {
+  var tracker = Tracker()
+  tracker.queue(1, 0, Job { ..photo, operation: :write })
+  expect tracker.reads.phase(camera) is :other
+
+  tracker.queue(2, 0, photo)
+  tracker.split(2, 3, 4)
+  tracker.dispatch(2)
+  expect tracker.reads.phase(camera) is :service and tracker.reads.phase(backup) is :other
+
+  tracker.queue(4, 0, photo)
+  expect tracker.reads.phase(camera) is :waiting
+
+  _ = tracker.serve(4, 10)
+  _ = tracker.complete(2)
+  expect tracker.reads.phase(camera) is :waiting
+
+  _ = tracker.serve(3, 20)
+  expect tracker.reads.phase(camera) is :other
+}

@@ -1,4 +1,5 @@
-// Compares each request's life and each queue's depths with the model's, after every event.
+// Compares each request's life, each activity's reads and each queue's depths with the model's,
+// after every event.
 import random
 import ./drawn { Step, likely_step, opening, record_of }
 import ./model { Model, Outcome, max_culprits }
@@ -64,6 +65,9 @@ fn compare(edit tracker: Tracker, edit model: Model, step: Step) {
   expect lives.map(life => outcome_of(life)) == model.finished[finished_before..]
   expect tracker.excluded == model.excluded and tracker.open() == model.open()
   expect tracker.stray_completions == model.stray_completions
+  for activity in 0..max_culprits {
+    expect tracker.reads.phase(activity).name == model.state_of(activity)
+  }
 
   depths = tracker.depths
   expect depths.observed == model.observed and depths.queues.size == model.histories.size

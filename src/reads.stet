@@ -1,0 +1,32 @@
+// How many reads each activity has waiting and in service.
+import ./requests { Request }
+import ./units { Culprit }
+
+// What an activity's reads are doing. A read that waits comes before any that's in service.
+pub type Phase = waiting | service | other
+
+// The counts are by activity.
+pub type Reads { waiting: List<Size> = [], in_service: List<Size> = [] }
+
+pub fn Reads.new() -> Reads { Reads {} }
+
+// Counts a request as it is now, if it's a read. Remove it before it changes, and add it again.
+pub fn Reads.add(edit self, request: Request) { @adjust(request, 1) }
+
+pub fn Reads.remove(edit self, request: Request) { @adjust(request, -1) }
+
+fn Reads.adjust(edit self, request: Request, change: Int) {
+  if request.job.operation is not :read { return }
+  edit counts = if request.on_device == 0 { @waiting } else { @in_service }
+  counts.grow_to(request.job.activity + 1, 0)
+  counts[request.job.activity] += change
+}
+
+pub fn Reads.phase(self, activity: Culprit) -> Phase {
+  if has_any(@waiting, activity) { return :waiting }
+  if has_any(@in_service, activity) { :service } else { :other }
+}
+
+fn has_any(counts: [Size], activity: Culprit) -> Bool {
+  activity < counts.size and counts[activity] > 0
+}
