@@ -42,17 +42,26 @@ pub fn Device.advance(edit self, to: Time) {
     is_due(old self, culprit, time - (old @charged)[culprit], to - old @now)
   }
 
-  span = to - @now
-  if @strays > 0 {
-    // Without the size of a stray, nobody's share can be worked out.
-    @charged[unknown] += span
-  } else if @loads.sum() == 0 {
-    @charged[idle] += span
-  } else {
-    share_out(edit @charged, span, @loads)
-  }
-
+  charge(edit @charged, to - @now, @loads, @strays)
   @now = to
+}
+
+// Returns what each culprit would be charged if a span passed now.
+pub fn Device.shares(self, span: Nanos) -> List<Nanos> {
+  var shares: List<Nanos> = List.filled(@loads.size, 0)
+  charge(edit shares, span, @loads, @strays)
+  shares
+}
+
+fn charge(edit totals: [Nanos], span: Nanos, loads: [Size], strays: Size) {
+  if strays > 0 {
+    // Without the size of a stray, nobody's share can be worked out.
+    totals[unknown] += span
+  } else if loads.sum() == 0 {
+    totals[idle] += span
+  } else {
+    share_out(edit totals, span, loads)
+  }
 }
 
 // Whether a share of a span is the culprit's due, given what's on the device.

@@ -45,3 +45,16 @@ test "the longest span can be shared between the largest requests" {
   device.advance(Int.max_value())
   expect device.charged == [0, 0, (1 << 62) - 1, 1 << 62]
 }
+
+test "a span's shares are what it would be charged as" {
+  var device = Device()
+  device.advance(7)
+  expect device.shares(100) == [100, 0]
+
+  device.occupy(camera, 8)
+  device.occupy(backup, 16)
+  expect device.shares(100) == [0, 0, 33, 67]
+
+  device.add_stray()
+  expect device.shares(100) == [0, 100, 0, 0]
+}
