@@ -1,6 +1,7 @@
 // Applies one phone's records, and keeps what they show.
 import ./activities { Activities, Activity, activity_of }
 import ./depths { Depths }
+import ./opens { Open, Opens }
 import ./requests { Job }
 import ./statistics { Statistics }
 import ./tracker { Tag, Tracker }
@@ -24,12 +25,14 @@ pub data Findings {
   activities: List<Activity> = [],
   depths: Depths = Depths(),
   statistics: Statistics = Statistics(),
+  opens: List<Open> = [],
 }
 
 pub type Collector {
   activities: Activities = Activities(),
   tracker: Tracker = Tracker(),
   statistics: Statistics = Statistics(),
+  opens: Opens = Opens(),
   events: Size = 0,
   losses: Size = 0,
   events_lost: i128 = 0,
@@ -79,12 +82,15 @@ pub fn Collector.apply(edit self, time: Time, event: Event) {
       :dispatch(tag) => Tracker.dispatch(_, tag) returned _
       :complete(tag) => Tracker.complete(_, tag) returned _
       :loss(_) => Tracker.lose(_, time) returned _
-      :tick => true
+      :tick | :begin_open(_, _) | :stop_open(_) => true
     }
   }
 
   @check(time, event)
-  if event is not :loss(_) { @tracker.advance(time) }
+  if event is not :loss(_) {
+    @opens.advance(time, @tracker.device, @tracker.reads)
+    @tracker.advance(time)
+  }
 
   // Passing time doesn't change whether the event would be refused.
   prove @check(time, event) returns _
@@ -103,13 +109,15 @@ pub fn Collector.apply(edit self, time: Time, event: Event) {
       @events_lost += events
     }
     :tick => {}
+    :begin_open(mark, activity_id) => @opens.begin(mark, @activities.culprit(activity_id), time)
+    :stop_open(mark) => @opens.stop(mark)
   }
 
   @events += 1
 }
 
 fn Collector.check(self, time: Time, event: Event) {
-  // The only reason that it adds to the tracker's is an undeclared activity.
+  // The only reason that it adds to those of the tracker and the opens is an undeclared activity.
   claim succeeds
     == (@tracker.check_time(time) returns _ and match event {
       :queue(tag, _, id, _, _) =>
@@ -118,7 +126,8 @@ fn Collector.check(self, time: Time, event: Event) {
       :split(tag, new_tag, kept) => @tracker.check_split(tag, new_tag, kept) returns _
       :dispatch(tag) => @tracker.check_dispatch(tag) returns _
       :complete(tag) => @tracker.check_complete(tag) returns _
-      :loss(_) | :tick => true
+      :begin_open(mark, id) => @activities.is_declared(id) and @opens.check_begin(mark) returns _
+      :loss(_) | :tick | :stop_open(_) => true
     })
 
   @tracker.check_time(time)
@@ -131,7 +140,11 @@ fn Collector.check(self, time: Time, event: Event) {
     :split(tag, new_tag, kept) => @tracker.check_split(tag, new_tag, kept)
     :dispatch(tag) => @tracker.check_dispatch(tag)
     :complete(tag) => @tracker.check_complete(tag)
-    :loss(_) | :tick => {}
+    :begin_open(mark, activity_id) => {
+      _ = @activities.culprit(activity_id)
+      @opens.check_begin(mark)
+    }
+    :loss(_) | :tick | :stop_open(_) => {}
   }
 }
 
@@ -174,5 +187,11 @@ pub fn Collector.findings(self) -> Findings {
     stray_completions: @tracker.stray_completions,
   }
 
-  Findings { counts, activities: @activities.all, depths: @tracker.depths, statistics: @statistics }
+  Findings {
+    counts,
+    activities: @activities.all,
+    depths: @tracker.depths,
+    statistics: @statistics,
+    opens: @opens.all,
+  }
 }

@@ -57,3 +57,23 @@ test "activities have to be declared, and only new ones count toward the limit" 
   expect collector.declare(2, mail) fails :too_many_activities
   collector.declare(2, Activity { name: "a255", is_foreground: true })
 }
+
+test "an open keeps the activity that its id stood for when it began" {
+  var collector = Collector()
+  expect collector.apply(0, :begin_open(1, 7)) fails :undeclared_activity(7)
+
+  collector.declare(7, mail)
+  collector.apply(0, :begin_open(1, 7))
+  collector.declare(7, mail_sync)
+  collector.declare(9, mail)
+  collector.apply(0, :queue(1, 0, 7, :read, 8))
+  collector.apply(0, :dispatch(1))
+  collector.apply(3, :queue(2, 0, 9, :read, 8))
+  collector.apply(10, :stop_open(1))
+
+  [open] = collector.findings().opens else panic("there should be one open")
+  expect open.activity == 2
+    and open.status is :measured(breakdown)
+    and breakdown.waiting == [0, 0, 0, 7]
+    and breakdown.other == 3
+}

@@ -37,6 +37,8 @@ fn kind_and_fields(event: Event) -> (Text, List<u8>) {
     :complete(tag) => ("C", words([tag]))
     :loss(events) => ("L", words([events]))
     :tick => ("T", [])
+    :begin_open(mark, id) => ("B", concat([mark.le_bytes(), id.le_bytes()]))
+    :stop_open(mark) => ("S", words([mark]))
   }
 }
 

@@ -61,7 +61,7 @@ pub fn Model.allows(self, record: Record) -> Bool {
   :event(time, event) = record else return true
   if time < @now { return false }
   match event {
-    :tick | :loss(_) => true
+    :tick | :loss(_) | :begin_open(_, _) | :stop_open(_) => true
     :queue(tag, _, id, _, _) => @culprit_by_id.has(id) and not @pieces.has(tag)
     :merge(tag, into, _) => tag != into and not @is_on_device(tag) and not @is_on_device(into)
     :split(tag, new_tag, kept) => {
@@ -134,7 +134,7 @@ fn Model.sample_depths(edit self) {
 
 fn Model.follow(edit self, event: Event) {
   match event {
-    :tick => {}
+    :tick | :begin_open(_, _) | :stop_open(_) => {}
     :loss(events) => {
       @losses.push(events)
       @exclude(List.filled_by(@requests.size, id => id))

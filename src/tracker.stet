@@ -48,7 +48,7 @@ pub Refusal is Shown {
 }
 
 pub type Tracker {
-  device: Device = Device(),
+  pub readonly device: Device = Device(),
   has_begun: Bool = false,  // whether any event has given the time
   pieces: Map<Tag, Piece> = Map(),
   part_count: Size = 0,

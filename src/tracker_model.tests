@@ -16,7 +16,7 @@ fn check(tracker: Tracker, time: Time, event: Event) {
     :split(tag, new_tag, kept) => tracker.check_split(tag, new_tag, kept)
     :dispatch(tag) => tracker.check_dispatch(tag)
     :complete(tag) => tracker.check_complete(tag)
-    :loss(_) | :tick => {}
+    :loss(_) | :tick | :begin_open(_, _) | :stop_open(_) => {}
   }
 }
 
@@ -32,7 +32,7 @@ fn follow(edit tracker: Tracker, time: Time, event: Event, model: Model) -> List
     :dispatch(tag) => tracker.dispatch(tag)
     :complete(tag) => return tracker.complete(tag)
     :loss(_) => tracker.lose(time)
-    :tick => {}
+    :tick | :begin_open(_, _) | :stop_open(_) => {}
   }
 
   []

@@ -2,6 +2,7 @@
 import cursor { Cursor }
 import ./activities { Activity }
 import ./names
+import ./opens { Mark }
 import ./pieces { Side }
 import ./requests { Operation }
 import ./tracker { Tag }
@@ -17,6 +18,8 @@ pub type Event =
   | complete(tag: Tag)
   | loss(events: u32)
   | tick
+  | begin_open(mark: Mark, activity_id: u16)
+  | stop_open(mark: Mark)
 
 pub type Malformed = unknown_kind(u8) | wrong_size | out_of_range(field: Text) | bad_name
 
@@ -64,6 +67,8 @@ fn read_record(edit fields: Cursor) -> Record {
     'C' => :event(read_time(edit fields), :complete(fields.le32()))
     'L' => :event(read_time(edit fields), :loss(fields.le32()))
     'T' => :event(read_time(edit fields), :tick)
+    'B' => :event(read_time(edit fields), :begin_open(fields.le32(), fields.le16()))
+    'S' => :event(read_time(edit fields), :stop_open(fields.le32()))
     'E' => :end
     kind => fail Malformed.unknown_kind(kind)
   }

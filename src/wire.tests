@@ -14,6 +14,9 @@ expect decode_hex("51 e803000000000000 07000000 02 0300 01 08000000")
 expect decode_hex("46 ffffffffffffff7f 01000000 02000000")
   == :event(Int.max_value(), :merge(1, 2, :front))
 
+expect decode_hex("42 e803000000000000 07000001 0301") == :event(1000, :begin_open(0x100_0007, 259))
+expect decode_hex("53 e803000000000000 07000001") == :event(1000, :stop_open(0x100_0007))
+
 expect decode_hex("") fails :wrong_size
 expect decode_hex("45 00") fails :wrong_size
 expect decode_hex("44 0000000000000000 010000") fails :wrong_size
