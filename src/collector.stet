@@ -2,6 +2,7 @@
 import ./activities { Activities, Activity, activity_of }
 import ./depths { Depths }
 import ./opens { Open, Opens }
+import ./pieces { Side }
 import ./requests { Job }
 import ./statistics { Statistics }
 import ./tracker { Tag, Tracker }
@@ -99,12 +100,13 @@ pub fn Collector.apply(edit self, time: Time, event: Event) {
       activity = @activities.culprit(activity_id)
       @tracker.queue(tag, queue, Job { activity, operation, sectors })
     }
-    :merge(tag, into, side) => @tracker.merge(tag, into, side)
+    :merge(tag, into, side) => @merge(tag, into, side)
     :split(tag, new_tag, kept) => @tracker.split(tag, new_tag, kept)
     :dispatch(tag) => @tracker.dispatch(tag)
     :complete(tag) => @complete(tag)
     :loss(events) => {
       @tracker.lose(time)
+      @opens.exclude_all()
       @losses += 1
       @events_lost += events
     }
@@ -148,10 +150,20 @@ fn Collector.check(self, time: Time, event: Event) {
   }
 }
 
+fn Collector.merge(edit self, tag: Tag, into: Tag, side: Side) {
+  proved require @tracker.check_merge(tag, into) returns _
+
+  for job in @tracker.merge(tag, into, side) {
+    if job.operation is :read { @opens.exclude(job.activity) }
+  }
+}
+
 fn Collector.complete(edit self, tag: Tag) {
   proved require @tracker.check_complete(tag) returns _
 
+  revision = @tracker.device.revision
   lives = @tracker.complete(tag)
+  if @tracker.device.revision != revision { @opens.blame_unknown() }  // It was unseen work.
   for at, life in lives {
     invariant @statistics.requests() + lives.size - at == @tracker.finished
 

@@ -77,3 +77,54 @@ test "an open keeps the activity that its id stood for when it began" {
     and breakdown.waiting == [0, 0, 0, 7]
     and breakdown.other == 3
 }
+
+fn Collector.statuses(self) -> List<Text> { @opens.all.map(open => "{open.status.name}") }
+
+test "a loss excludes the opens under way, and frees their marks" {
+  var collector = Collector()
+  collector.declare(1, mail)
+  collector.apply(0, :begin_open(1, 1))
+  collector.apply(0, :begin_open(2, 1))
+  collector.apply(5, :stop_open(1))
+  collector.apply(9, :loss(0))
+  collector.apply(9, :stop_open(2))
+  collector.apply(9, :begin_open(2, 1))
+  expect collector.statuses() == ["measured", "excluded", "unfinished"]
+}
+
+test "a merge excludes an activity's opens only when it excludes one of its reads" {
+  var collector = Collector()
+  collector.declare(1, mail)
+  collector.declare(2, mail_sync)
+  collector.apply(0, :begin_open(1, 1))
+  collector.apply(0, :begin_open(2, 1))
+  collector.apply(0, :begin_open(3, 2))
+  collector.apply(0, :queue(1, 0, 2, :write, 8))
+  collector.apply(0, :queue(2, 0, 1, :read, 8))
+  collector.apply(0, :merge(2, 1, :back))
+  collector.apply(0, :split(1, 2, 12))
+  collector.apply(0, each(:merge(1, 9, :back), :merge(9, 1, :front)))
+  expect collector.statuses() == ["excluded", "excluded", "unfinished"]
+
+  // The read's other piece is no longer one of the activity's reads.
+  collector.apply(0, :begin_open(1, 1))
+  collector.apply(5, :merge(2, 9, :back))
+  collector.apply(9, :stop_open(1))
+  expect collector.opens.all[3].status is :measured(breakdown) and breakdown.other == 9
+}
+
+test "unseen work moves the blame of an open under way, and not of one that has stopped" {
+  var collector = Collector()
+  collector.declare(1, mail)
+  collector.apply(0, :begin_open(1, 1))
+  collector.apply(0, :begin_open(2, 1))
+  collector.apply(0, :queue(1, 0, 1, :read, 8))
+  collector.serve(1, 3, 10)
+  collector.apply(10, :stop_open(1))
+  collector.apply(10, :complete(9))
+  collector.apply(10, :stop_open(2))
+
+  [first, second] = collector.opens.all else panic("there should be two opens")
+  expect first.status is :measured(kept) and kept.waiting == [3] and kept.service == [0, 0, 7]
+  expect second.status is :measured(moved) and moved.waiting == [0, 3] and moved.service == [0, 7]
+}

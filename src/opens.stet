@@ -24,7 +24,7 @@ pub OpenRefusal is Shown {
 }
 
 // A breakdown is frozen so that each update of the findings shares it, and doesn't copy it.
-pub type OpenStatus = unfinished | measured(Frozen<Breakdown>)
+pub type OpenStatus = unfinished | excluded | measured(Frozen<Breakdown>)
 
 pub data Open { activity: Culprit, began_at: Time, status: OpenStatus = :unfinished }
 
@@ -63,4 +63,24 @@ pub fn Opens.begin(edit self, mark: Mark, activity: Culprit, now: Time) {
 pub fn Opens.stop(edit self, mark: Mark) {
   open = @under_way.swap_remove(mark) else return
   @all[open.index].status = :measured(Frozen.of(open.so_far))
+}
+
+// Gives up on saying who has had the device during the opens under way.
+pub fn Opens.blame_unknown(edit self) {
+  for _, edit open in @under_way { open.so_far.blame_unknown() }
+}
+
+// Excludes an activity's opens under way, and frees their marks.
+pub fn Opens.exclude(edit self, activity: Culprit) {
+  for _, open in @under_way {
+    if open.activity == activity { @all[open.index].status = :excluded }
+  }
+
+  @under_way.retain((_, open) => open.activity != activity)
+}
+
+pub fn Opens.exclude_all(edit self) {
+  for _, open in @under_way { @all[open.index].status = :excluded }
+
+  @under_way.clear()
 }

@@ -226,8 +226,9 @@ pub fn Tracker.queue(edit self, tag: Tag, queue: u8, job: Job) {
   @queued += 1
 }
 
-// Joins the piece `tag` to one end of the piece `into`, which frees `tag`.
-pub fn Tracker.merge(edit self, tag: Tag, into: Tag, side: Side) {
+// Joins the piece `tag` to one end of the piece `into`, which frees `tag`. Returns the jobs of the
+// requests that this excludes.
+pub fn Tracker.merge(edit self, tag: Tag, into: Tag, side: Side) -> List<Job> {
   proved require @check_merge(tag, into) returns _
   claim not @pieces.has(tag)
   claim if (old @pieces).get(tag) is some(joiner) and (old @pieces).get(into) is some(host) {
@@ -254,24 +255,25 @@ pub fn Tracker.merge(edit self, tag: Tag, into: Tag, side: Side) {
     parts_before = host.parts.size + piece.parts.size
     host.merge(piece, side)
     @part_count -= parts_before - host.parts.size
+    []
   } else {
     // Whatever joins a stray becomes one, since a later split couldn't be placed in it.
-    @exclude(tag)
-    @exclude(into)
+    @exclude(tag) + @exclude(into)
   }
 }
 
 // Forgets a waiting piece, and excludes its requests. Their other pieces are still followed, since
-// those will occupy the device.
-fn Tracker.exclude(edit self, tag: Tag) {
+// those will occupy the device. Returns their jobs.
+fn Tracker.exclude(edit self, tag: Tag) -> List<Job> {
   proved require not @is_on_device(tag)
   claim every id: RequestId {
     @requests.has(id) == ((old @requests).has(id) and not (old self).holds(tag, id))
   }
 
-  piece = @pieces.swap_remove(tag) else return
+  piece = @pieces.swap_remove(tag) else return []
   @part_count -= piece.parts.size
   @depths.add(piece.queue, waiting: -1)
+  var jobs = List<Job>()
   for at, part in piece.parts {
     invariant every id: RequestId {
       @requests.has(id)
@@ -281,7 +283,10 @@ fn Tracker.exclude(edit self, tag: Tag) {
     request = @requests.swap_remove(part.request) else continue
     @reads.remove(request)
     @excluded += 1
+    jobs.push(request.job)
   }
+
+  jobs
 }
 
 // Leaves `tag` with its first `kept` sectors, and gives the rest to `new_tag`.

@@ -33,7 +33,7 @@ test "merged requests finish together, even though one's tag has been reused" {
   tracker.queue(1, 0, photo)
   tracker.advance(5)
   tracker.queue(2, 0, photo)
-  tracker.merge(2, 1, :back)
+  _ = tracker.merge(2, 1, :back)
   tracker.queue(2, 0, archive)
   expect tracker.serve(1, 20).map(life => life.duration()) == [20, 15]
   expect tracker.serve(2, 30).map(life => life.job) == [archive]
@@ -53,7 +53,7 @@ test "a request that was merged and split off again doesn't wait for the other p
   var tracker = Tracker()
   tracker.queue(1, 0, archive)
   tracker.queue(2, 0, photo)
-  tracker.merge(2, 1, :front)
+  _ = tracker.merge(2, 1, :front)
   tracker.split(1, 2, 12)
   expect tracker.serve(1, 10).map(life => life.job) == [photo]
   expect tracker.serve(2, 20).map(life => life.job) == [archive]
@@ -98,7 +98,7 @@ test "a request that's split and merged back takes no more room than it did" {
   for _ in 0..3 {
     expect tracker.check_split(0, 70_000, 4) succeeds
     tracker.split(0, 70_000, 4)
-    tracker.merge(70_000, 0, side)
+    _ = tracker.merge(70_000, 0, side)
   }
 
   tracker.admit(70_000)
@@ -108,7 +108,7 @@ test "a split that cuts no request needs no room" {
   var tracker = Tracker()
   for tag in 0..65_536 { tracker.admit(u32(tag)) }
 
-  tracker.merge(1, 0, :back)
+  _ = tracker.merge(1, 0, :back)
   expect tracker.check_split(0, 1, each(7, 9)) fails :too_much_in_flight
   expect tracker.check_split(0, 1, 8) succeeds
   expect tracker.check_split(70_000, 70_001, 8) succeeds
@@ -122,7 +122,7 @@ test "requests that have been excluded take no room" {
   if is_by_loss {
     tracker.lose(10)
   } else {
-    for tag in 0..65_536 { tracker.merge(u32(tag), 70_000, :back) }
+    for tag in 0..65_536 { _ = tracker.merge(u32(tag), 70_000, :back) }
   }
 
   for tag in 0..65_536 { tracker.admit(u32(tag)) }
@@ -171,8 +171,8 @@ test "a request that merges with a stray is excluded once, and its other piece i
   tracker.queue(1, 0, archive)
   tracker.split(1, 2, 8)
   tracker.split(2, 3, 8)
-  tracker.merge(1, 8, :back)
-  tracker.merge(9, 2, :front)
+  expect tracker.merge(1, 8, :back) == [archive]
+  expect tracker.merge(9, 2, :front).is_empty()
   expect tracker.excluded == 1
 
   tracker.queue(1, 0, photo)
@@ -197,7 +197,7 @@ test "depths count pieces, from the first event on, and leave out the time of a 
   tracker.advance(1000)
   tracker.queue(1, 0, archive)
   tracker.queue(2, 1, archive)
-  tracker.merge(2, 1, :back)
+  _ = tracker.merge(2, 1, :back)
   tracker.split(1, 2, 8)
   tracker.split(2, 3, 8)
   _ = tracker.serve(1, 1010)

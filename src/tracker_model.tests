@@ -27,7 +27,7 @@ fn follow(edit tracker: Tracker, time: Time, event: Event, model: Model) -> List
     :queue(tag, queue, id, operation, sectors) => {
       tracker.queue(tag, queue, Job { activity: model.culprit_by_id[id], operation, sectors })
     }
-    :merge(tag, into, side) => tracker.merge(tag, into, side)
+    :merge(tag, into, side) => _ = tracker.merge(tag, into, side)
     :split(tag, new_tag, kept) => tracker.split(tag, new_tag, kept)
     :dispatch(tag) => tracker.dispatch(tag)
     :complete(tag) => return tracker.complete(tag)
