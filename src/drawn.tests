@@ -8,6 +8,7 @@ import ./requests { Operation }
 import ./wire { Event, Record }
 
 pub type SmallTag = u32 where it < 5
+pub type SmallMark = u32 where it < 3
 pub type SmallId = u16 where it < 3
 pub type SmallQueue = u8 where it < 3
 pub type SmallSize = Int where 1 <= it <= 6
@@ -22,6 +23,8 @@ pub type Action =
   | complete(tag: SmallTag)
   | loss(events: u32)
   | tick
+  | begin_open(mark: SmallMark, id: SmallId)
+  | stop_open(mark: SmallMark)
 
 // A delay of -1 makes time go back.
 pub type Delay = Int where -1 <= it <= 255
@@ -46,6 +49,8 @@ pub fn record_of(step: Step, model: Model) -> Record {
     :complete(tag) => :complete(tag)
     :loss(events) => :loss(events)
     :tick => :tick
+    :begin_open(mark, id) => :begin_open(mark, id)
+    :stop_open(mark) => :stop_open(mark)
   }
 
   :event(max(model.now + step.delay, 0), event)
@@ -58,7 +63,7 @@ pub fn likely_step(edit rng: random.Rng, model: Model) -> Step {
   id = u16(rng.below(3))
   size = 1 + rng.below(6)
   is_heads = rng.below(2) == 0
-  action: Action = match rng.below(200) {
+  action: Action = match rng.below(215) {
     0 => :loss(u32(rng.below(100)))
     1..=5 => :declare(id, App.all[rng.below(2)], is_heads)
     6..=20 => :tick
@@ -66,7 +71,9 @@ pub fn likely_step(edit rng: random.Rng, model: Model) -> Step {
     66..=105 => :merge(tag, likely_tag(edit rng, model), if is_heads { :front } else { :back })
     106..=140 => :split(tag, any_tag, size)
     141..=165 => :dispatch(tag)
-    else => :complete(tag)
+    166..=199 => :complete(tag)
+    200..=207 => :begin_open(u32(rng.below(3)), id)
+    else => :stop_open(u32(rng.below(3)))
   }
 
   Step { delay: if rng.below(2) == 0 { 0 } else { rng.below(100) - 1 }, action }

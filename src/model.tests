@@ -1,5 +1,5 @@
-// A slow model of one capture, which follows every sector and charges every waiting request as time
-// passes. It takes the same records as the server, and calls none of the server's code.
+// A slow model of one capture, which follows every sector and charges every waiting request and
+// every open as time passes. It takes the same records as the server, and calls none of its code.
 import ./requests { Operation }
 import ./wire { Event, Record }
 
@@ -24,6 +24,18 @@ pub data ModelPiece { queue: u8 = 0, sectors: List<Int>, is_on_device: Bool = fa
 pub data Sample { level: Int, span: Int = 0 }
 pub data History { waiting: List<Sample> = [], on_device: List<Sample> = [] }
 
+// Some of an open's time. `state` is "waiting", "service" or "other".
+pub data Stretch { state: Text, culprit: Int, time: Int }
+
+pub data ModelOpen {
+  mark: u32,
+  activity: Int,
+  began_at: Int,
+  stopped_at: Int = 0,
+  status: Text = "unfinished",
+  stretches: List<Stretch> = [],
+}
+
 pub data Model {
   now: Int = 0,
   culprits: List<Text> = ["idle", "unknown"],
@@ -32,6 +44,7 @@ pub data Model {
   pieces: Map<u32, ModelPiece> = Map(),
   finished: List<Outcome> = [],
   histories: Map<u8, History> = Map(),  // by queue
+  opens: List<ModelOpen> = [],
   observed: Int = 0,
   events: Int = 0,
   excluded: Int = 0,
@@ -61,7 +74,11 @@ pub fn Model.allows(self, record: Record) -> Bool {
   :event(time, event) = record else return true
   if time < @now { return false }
   match event {
-    :tick | :loss(_) | :begin_open(_, _) | :stop_open(_) => true
+    :tick | :loss(_) | :stop_open(_) => true
+    :begin_open(mark, id) => {
+      marks = @opens.filter(open => open.status == "unfinished").map(open => open.mark)
+      @culprit_by_id.has(id) and not marks.has(mark) and marks.size < 64 and @opens.size < 10_000
+    }
     :queue(tag, _, id, _, _) => @culprit_by_id.has(id) and not @pieces.has(tag)
     :merge(tag, into, _) => tag != into and not @is_on_device(tag) and not @is_on_device(into)
     :split(tag, new_tag, kept) => {
@@ -117,6 +134,16 @@ fn Model.pass(edit self, span: Int) {
     }
   }
 
+  states = List.filled_by(max_culprits, activity => @state_of(activity))
+  for edit open in @opens {
+    if open.status != "unfinished" { continue }
+    for culprit, time in shares {
+      if time > 0 {
+        open.stretches.push(Stretch { state: states[open.activity], culprit, time })
+      }
+    }
+  }
+
   @observed += span
   for _, edit history in @histories {
     history.waiting[history.waiting.size - 1].span = span
@@ -134,11 +161,20 @@ fn Model.sample_depths(edit self) {
 
 fn Model.follow(edit self, event: Event) {
   match event {
-    :tick | :begin_open(_, _) | :stop_open(_) => {}
+    :tick => {}
+    :begin_open(mark, id) => {
+      @opens.push(ModelOpen { mark, activity: @culprit_by_id[id], began_at: @now })
+    }
+    :stop_open(mark) => for edit open in @opens {
+      if open.status != "unfinished" or open.mark != mark { continue }
+      open.status = "measured"
+      open.stopped_at = @now
+    }
     :loss(events) => {
       @losses.push(events)
       @exclude(List.filled_by(@requests.size, id => id))
       @pieces.clear()
+      for activity in 0..max_culprits { @exclude_opens(activity) }
     }
     :queue(tag, queue, id, operation, sectors) => {
       @pieces[tag] = ModelPiece { queue, sectors: List.filled(sectors, Int(@requests.size)) }
@@ -171,8 +207,16 @@ fn Model.follow(edit self, event: Event) {
 
 fn Model.exclude(edit self, ids: [Int]) {
   for id in ids {
-    if @requests[id].is_open { @excluded += 1 }
+    if not @requests[id].is_open { continue }
+    @excluded += 1
     @requests[id].is_open = false
+    if @requests[id].outcome.operation is :read { @exclude_opens(@requests[id].outcome.activity) }
+  }
+}
+
+fn Model.exclude_opens(edit self, activity: Int) {
+  for edit open in @opens {
+    if open.status == "unfinished" and open.activity == activity { open.status = "excluded" }
   }
 }
 
@@ -186,6 +230,11 @@ fn Model.complete(edit self, tag: u32) {
       wait = request.outcome.waits.sum()
       request.outcome.waits = List.filled(max_culprits, 0)
       request.outcome.waits[1] = wait
+    }
+
+    for edit open in @opens {
+      if open.status != "unfinished" { continue }
+      for edit stretch in open.stretches { stretch.culprit = 1 }
     }
 
     return

@@ -1,6 +1,6 @@
 // What the model says that engineers should read. It works each answer out afresh from the finished
 // requests, and puts one space between columns.
-import ./model { Model, Outcome, max_culprits }
+import ./model { Model, ModelOpen, Outcome, max_culprits }
 
 // Returns the lines of one of the server's answers, in the same form.
 pub fn lines_of(answer: Str) -> List<Text> {
@@ -77,6 +77,44 @@ pub fn depths(model: Model) -> List<Text> {
   lines
 }
 
+pub fn open(model: Model, number: Int) -> List<Text> {
+  if number < 1 or number > model.opens.size { return ["error: no such open"] }
+  one = model.opens[number - 1]
+  if one.status != "measured" { return ["error: the open is {one.status}"] }
+
+  var lines: List<Text> = ["state on_device time_ms share"]
+  for state in ["waiting", "service", "other"] {
+    rows = if state == "other" {
+      [("-", time_in(one, state))]
+    } else {
+      on_device(model, one, state)
+    }
+
+    for (culprit, time) in rows {
+      if time == 0 { continue }
+      tenths = time.mul_div(1000, length(one), :half_even) else panic("it took some time")
+      lines.push("{state} {culprit} {ms(time)} {decimal(tenths, 1)}%")
+    }
+  }
+
+  lines
+}
+
+fn length(one: ModelOpen) -> Int { one.stopped_at - one.began_at }
+
+fn time_in(one: ModelOpen, state: Str) -> Int {
+  one.stretches.filter(stretch => stretch.state == state).sum(stretch => stretch.time)
+}
+
+fn on_device(model: Model, one: ModelOpen, state: Str) -> List<(Text, Int)> {
+  var times = List.filled(max_culprits, 0)
+  for stretch in one.stretches {
+    if stretch.state == state { times[stretch.culprit] += stretch.time }
+  }
+
+  longest_first(model, times)
+}
+
 pub fn foreground_reads(model: Model) -> List<Outcome> {
   model.finished.filter(one => owner(model, one).starts_with("fg:") and one.operation is :read)
 }
@@ -100,9 +138,12 @@ fn groups(model: Model) -> List<List<Outcome>> {
 }
 
 fn waited_for(model: Model, group: [Outcome]) -> List<(Text, Int)> {
+  longest_first(model, List.filled_by(max_culprits, at => group.sum(one => one.waits[at])))
+}
+
+fn longest_first(model: Model, waits: [Int]) -> List<(Text, Int)> {
   var found = List<(Text, Int)>()
-  for culprit in 0..max_culprits {
-    wait = group.sum(one => one.waits[culprit])
+  for culprit, wait in waits {
     if wait != 0 { found.push((model.culprits[culprit], wait)) }
   }
 

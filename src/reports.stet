@@ -3,10 +3,11 @@ import unicode
 import ./activities { activity_of }
 import ./collector { Findings }
 import ./depths { Depths, Gauge }
+import ./reads { Phase }
 import ./requests { Operation }
 import ./state { Capture }
 import ./statistics { Totals, Worst }
-import ./units { Culprit, idle }
+import ./units { Culprit, Nanos, idle }
 
 pub type Report = summary | blame | delays | totals | worst_foreground_reads | worst | depths
 
@@ -117,7 +118,7 @@ fn worst(findings: Findings, list: Worst) -> Text {
     ["activity", "operation", "queued_at_ms", "wait_ms", "service_ms", "total_ms", "waited_for"],
   ]
   for life in list.lives {
-    shares = ranked(life.waits.map(wait => i128(wait)))
+    shares = ranked_times(life.waits)
       .map(((culprit, wait)) => "{label(findings, culprit)}={milliseconds(wait)}")
     rows.push([
       label(findings, life.job.activity),
@@ -131,6 +132,30 @@ fn worst(findings: Findings, list: Worst) -> Text {
   }
 
   unicode.format_table(rows, [:left, :left, :right, :right, :right, :right])
+}
+
+// Where one open's time went, or why that can't be shown.
+pub fn open_table(findings: Findings, number: Int) -> Text {
+  open = findings.opens.get(number - 1) else return "error: no such open\n"
+  :measured(breakdown) = open.status else return "error: the open is {open.status.name}\n"
+  var rows: List<List<Text>> = [["state", "on_device", "time_ms", "share"]]
+  for (culprit, time) in ranked_times(breakdown.waiting) {
+    rows.push(open_row(:waiting, label(findings, culprit), time, breakdown.length))
+  }
+
+  for (culprit, time) in ranked_times(breakdown.service) {
+    rows.push(open_row(:service, label(findings, culprit), time, breakdown.length))
+  }
+
+  if breakdown.other > 0 {
+    rows.push(open_row(:other, "-", breakdown.other, breakdown.length))
+  }
+
+  unicode.format_table(rows, [:left, :left, :right, :right])
+}
+
+fn open_row(phase: Phase, on_device: Str, time: i128, length: Nanos) -> List<Text> {
+  [phase.name, on_device, milliseconds(time), percent(time, length)]
 }
 
 fn depths_table(depths: Depths) -> Text {
@@ -163,6 +188,8 @@ fn ranked(waits: [i128]) -> List<(Culprit, i128)> {
 
   found.sorted_by(((_, wait)) => -wait)
 }
+
+fn ranked_times(times: [Nanos]) -> List<(Culprit, i128)> { ranked(times.map(time => i128(time))) }
 
 fn label(findings: Findings, culprit: Culprit) -> Text {
   activity = activity_of(findings.activities, culprit) else {

@@ -42,6 +42,11 @@ fn compare(collector: Collector, model: Model) {
       :depths => expected.depths(model)
     }
   }
+
+  for number in 0..=model.opens.size + 1 {
+    expect expected.lines_of(open_table(capture.findings.value, number))
+      == expected.open(model, number)
+  }
 }
 
 test "the reports agree with the model after each of any records" (steps: List<Step>) {
@@ -62,4 +67,5 @@ test "the reports agree with the model on a long stream" {
   }
 
   expect model.finished.count(one => one.waits.sum() > 0) > 20
+  expect model.opens.count(open => open.status == "measured") > 5
 }

@@ -20,7 +20,12 @@ pub const options: listener.Options = listener.Options {
 }
 
 type Command = capture(phone: Name) | engineer(Request)
-type Request = captures | report(Report, capture_id: Int) | forget(capture_id: Int)
+
+type Request =
+  | captures
+  | report(Report, capture_id: Int)
+  | open(capture_id: Int, number: Int)
+  | forget(capture_id: Int)
 
 fn parse_command(line: [u8]) -> Command? {
   match (try line.utf8()).words().list() {
@@ -33,6 +38,7 @@ fn parse_command(line: [u8]) -> Command? {
     ["worst", id] => :engineer(:report(:worst_foreground_reads, try parse_id(id)))
     ["worst", id, "all"] => :engineer(:report(:worst, try parse_id(id)))
     ["depths", id] => :engineer(:report(:depths, try parse_id(id)))
+    ["open", id, number] => :engineer(:open(try parse_id(id), try parse_id(number)))
     ["forget", id] => :engineer(:forget(try parse_id(id)))
     else => none
   }
@@ -68,6 +74,10 @@ fn answer(edit connection: listener.Connection, request: Request) -> Text {
       capture = shared_state.read(Shared, state => state.capture(id)) else return no_such_capture
       connection.reserve_memory(reports.memory_needed(report, capture))
       reports.lay_out(report, capture)
+    }
+    :open(id, number) => {
+      capture = shared_state.read(Shared, state => state.capture(id)) else return no_such_capture
+      reports.open_table(capture.findings.value, number)
     }
     :forget(id) => {
       was_there = shared_state.change(Shared, (state, _) => state.forget(id))

@@ -53,6 +53,7 @@ fn compare(edit tracker: Tracker, edit model: Model, step: Step) {
   record = record_of(step, model)
   :event(time, event) = record else return model.apply(record)
   if event is :queue(_, _, id, _, _) and not model.culprit_by_id.has(id) { return }
+  if event is :begin_open(_, _) and not model.allows(record) { return }  // Nor does it know marks.
   if not model.allows(record) {
     expect check(tracker, time, event) fails _
     return
