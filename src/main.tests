@@ -211,6 +211,7 @@ fn expect_reports(id: Int, model: Model, phone: Str, status: Str) {
   expect ask("worst {id}") == expected.worst(model, expected.foreground_reads(model))
   expect ask("worst {id} all") == expected.worst(model, model.finished)
   expect ask("depths {id}") == expected.depths(model)
+  expect ask("opens {id}") == expected.opens(model)
   for number in 0..=model.opens.size + 1 {
     expect ask("open {id} {number}") == expected.open(model, number)
   }

@@ -77,6 +77,24 @@ pub fn depths(model: Model) -> List<Text> {
   lines
 }
 
+pub fn opens(model: Model) -> List<Text> {
+  var measured = List<(Int, Int, Text)>(), others = List<Text>()
+  for index, one in model.opens {
+    start = "{index + 1} {model.culprits[one.activity]} {one.status} {ms(one.began_at)}"
+    if one.status == "measured" {
+      parts = ["waiting", "service", "other"].map(state => ms(time_in(one, state))).join(" ")
+      culprits = on_device(model, one, "waiting").map(((culprit, _)) => culprit) + ["-"]
+      measured.push((-length(one), index, "{start} {ms(length(one))} {parts} {culprits[0]}"))
+    } else {
+      others.push("{start} - - - - -")
+    }
+  }
+
+  ["open activity status began_at_ms total_ms waiting_ms service_ms other_ms most_waited_for"]
+    + measured.sorted().map(((_, _, line)) => line)
+    + others
+}
+
 pub fn open(model: Model, number: Int) -> List<Text> {
   if number < 1 or number > model.opens.size { return ["error: no such open"] }
   one = model.opens[number - 1]

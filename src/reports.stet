@@ -1,21 +1,33 @@
 // Lays out what engineers read.
 import unicode
 import ./activities { activity_of }
+import ./breakdown { Breakdown }
 import ./collector { Findings }
 import ./depths { Depths, Gauge }
+import ./opens { Open }
 import ./reads { Phase }
 import ./requests { Operation }
 import ./state { Capture }
 import ./statistics { Totals, Worst }
 import ./units { Culprit, Nanos, idle }
 
-pub type Report = summary | blame | delays | totals | worst_foreground_reads | worst | depths
+pub type Report =
+  | summary
+  | blame
+  | delays
+  | totals
+  | worst_foreground_reads
+  | worst
+  | depths
+  | opens
 
 // The bytes that it takes to lay out and send a row with the longest names.
 pub const memory_per_row = 768
 
-// Only `delays` can outgrow a connection's own share, since it has a row for each pair.
+// Only two can outgrow a connection's own share. `delays` has a row for each pair, and `opens` has
+// one for each open, which is twice as wide.
 pub fn memory_needed(report: Report, capture: Capture) -> Int {
+  if report is :opens { return capture.findings.opens.size * 2 * memory_per_row }
   if report is not :delays { return 0 }
   rows = capture.findings.statistics.totals.map((_, totals) => totals.waits.count(wait => wait > 0))
   rows.sum() * memory_per_row
@@ -38,6 +50,7 @@ pub fn lay_out(report: Report, capture: Capture) -> Text {
     :worst_foreground_reads => worst(findings, findings.statistics.worst_foreground_reads)
     :worst => worst(findings, findings.statistics.worst)
     :depths => depths_table(findings.depths)
+    :opens => opens_table(findings)
   }
 }
 
@@ -132,6 +145,50 @@ fn worst(findings: Findings, list: Worst) -> Text {
   }
 
   unicode.format_table(rows, [:left, :left, :right, :right, :right, :right])
+}
+
+fn opens_table(findings: Findings) -> Text {
+  var rows: List<List<Text>> = [
+    [
+      "open", "activity", "status", "began_at_ms", "total_ms", "waiting_ms", "service_ms",
+      "other_ms", "most_waited_for",
+    ],
+  ]
+  indexes = List.filled_by(findings.opens.size, index => index)
+  for index in indexes.sorted_by(index => place(findings.opens[index])) {
+    open = findings.opens[index]
+    var row: List<Text> = [
+      "{index + 1}",
+      label(findings, open.activity),
+      open.status.name,
+      milliseconds(open.began_at),
+    ]
+    row.append(match open.status {
+      :measured(breakdown) => breakdown_cells(findings, breakdown)
+      :excluded | :unfinished => List.filled(5, "-")
+    })
+
+    rows.push(row)
+  }
+
+  unicode.format_table(rows, [:left, :left, :left, :right, :right, :right, :right, :right])
+}
+
+// Measured opens come first, longest first. The sort is stable, so ties stay in order of number.
+fn place(open: Open) -> Int {
+  if open.status is :measured(breakdown) { -breakdown.length } else { 1 }
+}
+
+fn breakdown_cells(findings: Findings, breakdown: Breakdown) -> List<Text> {
+  most_waited_for =
+    ranked_times(breakdown.waiting).first().map(((culprit, _)) => label(findings, culprit))
+  [
+    milliseconds(breakdown.length),
+    milliseconds(breakdown.waiting.sum()),
+    milliseconds(breakdown.service.sum()),
+    milliseconds(breakdown.other),
+    most_waited_for else "-",
+  ]
 }
 
 // Where one open's time went, or why that can't be shown.

@@ -40,6 +40,7 @@ fn compare(collector: Collector, model: Model) {
       :worst_foreground_reads => expected.worst(model, expected.foreground_reads(model))
       :worst => expected.worst(model, model.finished)
       :depths => expected.depths(model)
+      :opens => expected.opens(model)
     }
   }
 
@@ -68,4 +69,25 @@ test "the reports agree with the model on a long stream" {
 
   expect model.finished.count(one => one.waits.sum() > 0) > 20
   expect model.opens.count(open => open.status == "measured") > 5
+}
+
+test "marks change no other report than ticks in their place would" {
+  var rng = random.new(u64(each(0..10))), marked = Collector(), ticked = Collector()
+  var model = Model {}
+  for at in 0..1000 {
+    record = record_of(opening.get(at) else likely_step(edit rng, model), model)
+    if not model.allows(record) { continue }
+    model.apply(record)
+    apply(edit marked, record)
+    apply(edit ticked, match record {
+      :event(time, :begin_open(_, _) | :stop_open(_)) => :event(time, :tick)
+      else => record
+    })
+  }
+
+  with_marks = Capture { phone: "pixel", findings: Frozen.of(marked.findings()) }
+  with_ticks = Capture { phone: "pixel", findings: Frozen.of(ticked.findings()) }
+  for report in Report.all {
+    expect (lay_out(report, with_marks) == lay_out(report, with_ticks)) == (report is not :opens)
+  }
 }

@@ -38,6 +38,7 @@ fn parse_command(line: [u8]) -> Command? {
     ["worst", id] => :engineer(:report(:worst_foreground_reads, try parse_id(id)))
     ["worst", id, "all"] => :engineer(:report(:worst, try parse_id(id)))
     ["depths", id] => :engineer(:report(:depths, try parse_id(id)))
+    ["opens", id] => :engineer(:report(:opens, try parse_id(id)))
     ["open", id, number] => :engineer(:open(try parse_id(id), try parse_id(number)))
     ["forget", id] => :engineer(:forget(try parse_id(id)))
     else => none
