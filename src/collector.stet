@@ -178,7 +178,9 @@ fn Collector.complete(edit self, tag: Tag) {
 // lists may have as much again to spare, and the rows are also copied into the findings.
 pub fn Collector.memory_needed(self) -> Size {
   culprits = 2 + @activities.all.size
-  @tracker.in_flight() * (512 + 16 * culprits) + @statistics.totals.size * 48 * culprits
+  @tracker.in_flight() * (512 + 16 * culprits)
+    + @statistics.totals.size * 48 * culprits
+    + @opens.memory_needed(culprits)
 }
 
 pub fn Collector.findings(self) -> Findings {

@@ -34,6 +34,7 @@ type UnderWay { index: Size, activity: Culprit, so_far: Breakdown = Breakdown() 
 pub type Opens {
   pub readonly all: List<Open> = [],  // in the order of their numbers
   under_way: Map<Mark, UnderWay> = Map(),
+  times_kept: Size = 0,  // how many times by culprit the measured opens have
 }
 
 pub fn Opens.new() -> Opens { Opens {} }
@@ -62,7 +63,8 @@ pub fn Opens.begin(edit self, mark: Mark, activity: Culprit, now: Time) {
 // Does nothing if the mark isn't in use.
 pub fn Opens.stop(edit self, mark: Mark) {
   open = @under_way.swap_remove(mark) else return
-  @all[open.index].status = :measured(Frozen.of(open.so_far))
+  @times_kept += open.so_far.waiting.size + open.so_far.service.size
+  @all[open.index].status = :measured(Frozen.of(copy open.so_far))  // A copy has no spare room.
 }
 
 // Gives up on saying who has had the device during the opens under way.
@@ -83,4 +85,11 @@ pub fn Opens.exclude_all(edit self) {
   for _, open in @under_way { @all[open.index].status = :excluded }
 
   @under_way.clear()
+}
+
+// An estimate, on the high side, of the bytes that the opens take. A time takes 8, and the
+// allocator adds less than half of that. An open under way may get two for every culprit, and as
+// much to spare.
+pub fn Opens.memory_needed(self, culprits: Size) -> Size {
+  @all.size * 320 + @times_kept * 12 + @under_way.size * 32 * culprits
 }

@@ -15,7 +15,7 @@ pub const options: listener.Options = listener.Options {
   shutdown_timeout: 4s,
   files_per_connection: 0,
   memory_per_connection: phone.memory_share,
-  // A phone at every limit books 300 MB.
+  // A phone at every limit books 300 MB, and 64 MB more for its opens, which don't count here.
   limits: tasks.Limits { cpu: :per_slice(10s), memory: 384 << 20 },
 }
 

@@ -9,6 +9,7 @@ import unix
 
 const max_activities = 256
 const max_in_flight = 65_536
+const max_opens = 10_000
 
 // The records that a phone sends. Its clock goes on by a microsecond after each event.
 type Trace { bytes: List<u8> = [], records: Int = 0, now: u64 = 0 }
@@ -42,6 +43,14 @@ fn Trace.serve(edit self, tag: Int) {
   @event("C", word(tag))
 }
 
+// An open of the first activity, in which one read waits and is served.
+fn Trace.open(edit self) {
+  @event("B", concat([word(64), [0, 0]]))
+  @queue(0, 0)
+  @serve(0)
+  @event("S", word(64))
+}
+
 // Only the first activity is in the foreground.
 fn with_activities(count: Int) -> Trace {
   var trace = Trace {}
@@ -72,8 +81,7 @@ fn steady() -> Trace {
 }
 
 // As many requests as fit all wait at once, and every activity delays every other.
-fn crowded() -> Trace {
-  var trace = with_activities(max_activities)
+fn crowded(take trace: Trace = with_activities(max_activities)) -> Trace {
   for tag in 0..max_activities { trace.queue(tag, tag) }
 
   for tag in 0..max_activities { trace.serve(tag) }
@@ -81,6 +89,25 @@ fn crowded() -> Trace {
   for tag in 0..max_in_flight { trace.queue(tag, tag / 2 % max_activities) }
 
   for tag in 0..max_in_flight { trace.serve(tag) }
+
+  trace
+}
+
+// Every activity is on the device throughout these opens, so each open keeps a time for them all.
+fn busy_opens(opens: Int, also_under_way: Int = 0) -> Trace {
+  var trace = with_activities(max_activities)
+  for activity in 0..max_activities {
+    trace.queue(2 * activity + 1, activity)
+    trace.event("D", word(2 * activity + 1))
+  }
+
+  for mark in 0..also_under_way { trace.event("B", concat([word(mark), [0, 0]])) }
+
+  for _ in 0..opens { trace.open() }
+
+  for mark in 0..also_under_way { trace.event("S", word(mark)) }
+
+  for activity in 0..max_activities { trace.event("C", word(2 * activity + 1)) }
 
   trace
 }
@@ -241,6 +268,13 @@ fn check_largest_tables(port: net.Port) {
   check_size(port, "depths {id}", 256)
 }
 
+fn check_most_opens(port: net.Port) {
+  id = upload(port, busy_opens(max_opens - 63, also_under_way: 63))
+  check_size(port, "opens {id}", max_opens)
+  check_size(port, "open {id} {max_opens}", 2 * max_activities + 1)
+  check_line(port, "open {id} {max_opens}", "other - 0.002000 50.0%")
+}
+
 fn check_largest_piece(port: net.Port) {
   check_line(port, "summary {upload(port, one_huge_piece())}", "measured {max_in_flight - 1}")
   check_line(port, "summary {upload(port, peeled(12_000))}", "unfinished 12000")
@@ -325,6 +359,41 @@ fn check_largest_in_turn(port: net.Port) {
   }
 }
 
+// Together, these phones' opens would need more memory than the server has. One that's told so
+// still has the reports that its accepted records give.
+fn check_greedy_opens(port: net.Port) {
+  ordinary = net.connect("127.0.0.1", port)
+  id = begin(ordinary)
+  trace = busy_opens(max_opens)
+  alone = ask(port, "opens {upload(port, trace)}")
+  var phones = List<net.Conn>(), refused = 0
+  for greedy_id in id + 2..id + 22 {
+    phone = net.connect("127.0.0.1", port)
+    summary = hold(port, phone, trace)
+    phones.push(phone)
+    if summary[1] != "status live" {
+      if not summary[1].ends_with("the server is short of memory") { panic("it has {summary[1]}") }
+      refused += 1
+    }
+
+    events = summary[2].trim_prefix("events ").to_int() else panic("it has {summary[2]}")
+    stopped = min((events - 2 * max_activities) / 5, max_opens)
+    measured = ask(port, "opens {greedy_id}").filter(line => not line.contains("unfinished"))
+    if measured != alone[..1 + stopped] { panic("capture {greedy_id} has other opens than alone") }
+  }
+
+  if refused == 0 { panic("the server was never short of memory") }
+  ordinary.add(busy_opens(12).bytes)
+  ordinary.add([1, 'E'])
+  if not read_until(ordinary, "\n").starts_with("ok ") { panic("the ordinary phone was refused") }
+  check_size(port, "opens {id}", 12)
+}
+
+fn check_every_limit(port: net.Port) {
+  id = upload(port, crowded(busy_opens(max_opens - 63, also_under_way: 63)))
+  check_size(port, "opens {id}", max_opens)
+}
+
 // Each of these engineers asks for the largest table, and stops reading it, as a pager does.
 // Together, their answers would need more memory than the server has.
 fn check_stalled_readers(port: net.Port) {
@@ -356,8 +425,8 @@ fn with_server(port: net.Port, variables: List<exec.EnvVar>, work: fn() fails er
   }
 }
 
-fn with_one_gigabyte(port: net.Port, work: fn() fails error.Error) {
-  with_server(port, [exec.EnvVar { name: "STET_MEMORY", value: "1G" }], work)
+fn with_memory(port: net.Port, limit: Setting, work: fn() fails error.Error) {
+  with_server(port, [exec.EnvVar { name: "STET_MEMORY", value: limit }], work)
 }
 
 fn main() {
@@ -365,13 +434,16 @@ fn main() {
   with_server(port, [], () => {
     timed("eight phones at once", () => check_phones_at_once(port))
     timed("the largest tables", () => check_largest_tables(port))
+    timed("the most opens", () => check_most_opens(port))
     timed("the largest piece", () => check_largest_piece(port))
     timed("the limits", () => check_limits(port))
     timed("the most captures", () => check_most_captures(port))
   })
 
-  with_one_gigabyte(port, () => timed("the largest in turn", () => check_largest_in_turn(port)))
-  with_one_gigabyte(port, () => timed("stalled readers", () => check_stalled_readers(port)))
-  with_one_gigabyte(port, () => timed("drawn phones", () => check_nobody_is_cut_off(port)))
-  with_one_gigabyte(port, () => timed("greedy phones", () => check_greedy_phones(port)))
+  with_memory(port, "1G", () => timed("the largest in turn", () => check_largest_in_turn(port)))
+  with_memory(port, "1G", () => timed("stalled readers", () => check_stalled_readers(port)))
+  with_memory(port, "1G", () => timed("drawn phones", () => check_nobody_is_cut_off(port)))
+  with_memory(port, "1G", () => timed("greedy phones", () => check_greedy_phones(port)))
+  with_memory(port, "1G", () => timed("greedy opens", () => check_greedy_opens(port)))
+  with_memory(port, "1200M", () => timed("every limit", () => check_every_limit(port)))
 }
