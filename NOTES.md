@@ -95,6 +95,8 @@ Captures:
 - A phone that needs more than its 4 MB, counting its opens, books the rest, and keeps its largest
   booking until its connection ends. The bookings together may take half of the memory that's left
   for captures.
+- Every connected phone's 4 MB is kept for it. A new capture or a booking that would eat into that is
+  refused.
 - A large answer waits until there's memory for it. While memory is short, an engineer who stops
   reading one is disconnected after a few seconds.
 - Forgetting a live capture disconnects its phone when that next sends something.

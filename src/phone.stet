@@ -5,7 +5,7 @@ import server/config
 import server/listener
 import ./collector { Collector }
 import ./names { Name }
-import ./state { Shared, Status }
+import ./state { Promised, Shared, Status }
 import ./wire
 
 // The memory that any connection may use. A phone that needs more has to book it.
@@ -24,9 +24,10 @@ fn end(id: Int, status: Status) {
   shared_state.change(Shared, (state, _) => state.end(id, status))
 }
 
+// A capture's findings may keep most of its phone's share, so there has to be room for every share.
 fn start(phone: Name) -> Recording? {
-  booked = shared_state.read(Shared, state => state.booked())
-  if not config.has_memory_for_growth(booked) { return none }
+  Promised { phones, booked } = shared_state.read(Shared, state => state.promised())
+  if not config.has_memory_for_growth(booked + (phones + 1) * memory_share) { return none }
   Recording { id: try shared_state.change(Shared, (state, _) => state.start(phone)) }
 }
 
@@ -42,11 +43,12 @@ ShortOfMemory is Shown {
   fn text(self) -> Text { "the server is short of memory" }
 }
 
-// The bookings together may take half of the memory that's left, which keeps the rest for the
-// phones that stay within their share. One that fails ends its capture, and is canceled with that.
+// The bookings together may take half of the memory that's left, but none of what's kept for the
+// phones' shares. One that fails ends its capture, and is canceled with that.
 fn Recording.book(self, bytes: Size) {
-  booked = shared_state.change(Shared, (state, _) => state.book(@id, bytes))
-  if not config.has_memory_for_growth(2 * booked) { fail ShortOfMemory {} }
+  Promised { phones, booked } = shared_state.change(Shared, (state, _) => state.book(@id, bytes))
+  kept_free = max(booked, phones * memory_share)
+  if not config.has_memory_for_growth(booked + kept_free) { fail ShortOfMemory {} }
 }
 
 pub fn record(edit connection: listener.Connection, phone: Name) {

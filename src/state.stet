@@ -15,12 +15,16 @@ pub data Capture {
   findings: Frozen<Findings> = Frozen.of(Findings {}),
 }
 
+// The memory that has been promised: a share for each of these phones, and the bytes that they
+// booked.
+pub data Promised { phones: Size, booked: Int }
+
 pub type State {
   captures: Table<Int, Capture> = Table(),
   last_id: Int = 0,
-  // The bytes that connections have booked beyond their own share, by capture. A booking lasts as
-  // long as its connection, even if the capture is forgotten.
-  bookings: Map<Int, Size> = Map(),
+  // The bytes that each connected phone has booked beyond its own share, by capture. A booking
+  // lasts as long as its connection, even if the capture is forgotten.
+  bookings: Table<Int, Size> = Table(),
 }
   claim @captures.size() <= max_captures
   claim every id: Int { id <= @last_id or not @captures.has(id) }
@@ -33,7 +37,10 @@ spec fn keeps_others(before: State, after: State, id: Int) -> Bool {
   }
 }
 
-fn State.visit_tables(edit self, edit visitor: Visitor) { @captures.visit(edit visitor) }
+fn State.visit_tables(edit self, edit visitor: Visitor) {
+  @captures.visit(edit visitor)
+  @bookings.visit(edit visitor)
+}
 
 pub fn new() -> SharedState<State> { shared_state.new(State {}, State.visit_tables) }
 
@@ -50,6 +57,7 @@ pub fn State.start(edit self, phone: Name) -> Int? {
   if @captures.size() >= max_captures { return none }
   @last_id += 1
   @captures.put(@last_id, Capture { phone })
+  @bookings.put(@last_id, 0)
   @last_id
 }
 
@@ -90,21 +98,23 @@ pub fn State.end(edit self, id: Int, take status: Status) {
   if capture.status is :live { capture.status = status }
 }
 
-// Replaces a connection's booking, and returns how much is now booked in all.
-pub fn State.book(edit self, id: Int, bytes: Size) -> Int {
+// Replaces a connection's booking, and returns how much is now promised in all.
+pub fn State.book(edit self, id: Int, bytes: Size) -> Promised {
   claim identical(@captures, old @captures)
 
-  @bookings[id] = bytes
-  @booked()
+  @bookings.put(id, bytes)
+  @promised()
 }
 
 pub fn State.cancel_booking(edit self, id: Int) {
   claim identical(@captures, old @captures)
 
-  @bookings.swap_remove(id)
+  @bookings.remove(id)
 }
 
-pub fn State.booked(self) -> Int { @bookings.values().sum() }
+pub fn State.promised(self) -> Promised {
+  Promised { phones: @bookings.size(), booked: @bookings.keys().sum(id => @bookings.at(id)) }
+}
 
 pub fn State.capture(self, id: Int) -> Capture? { @captures.get(id) }
 

@@ -389,6 +389,33 @@ fn check_greedy_opens(port: net.Port) {
   check_size(port, "opens {id}", 12)
 }
 
+// On a server that's half full, more phones connect than there are shares left, and only then use
+// them. Each is either followed to its end, or told at the start that there's no room.
+fn check_shares_are_kept(port: net.Port) {
+  // This nearly fills a share, since each open keeps a time for every activity up to the last.
+  var trace = with_activities(max_activities)
+  trace.queue(1, max_activities - 1)
+  trace.event("D", word(1))
+  for _ in 0..600 { trace.open() }
+
+  for _ in 0..20 { _ = upload(port, trace) }
+
+  var phones = List<net.Conn>()
+  for _ in 0..15 {
+    phone = net.connect("127.0.0.1", port)
+    phone.add("capture pixel\n")
+    if read_until(phone, "\n") != "error: no room for another capture\n" { phones.push(phone) }
+  }
+
+  if phones.is_empty() { panic("no phone was let in") }
+  for phone in phones {
+    phone.add(concat([trace.bytes, [1, 'E']]))
+    if not read_until(phone, "\n").starts_with("ok ") { panic("a phone was refused its share") }
+  }
+
+  check_size(port, "opens {20 + phones.size}", 600)
+}
+
 fn check_every_limit(port: net.Port) {
   id = upload(port, crowded(busy_opens(max_opens - 63, also_under_way: 63)))
   check_size(port, "opens {id}", max_opens)
@@ -445,5 +472,6 @@ fn main() {
   with_memory(port, "1G", () => timed("drawn phones", () => check_nobody_is_cut_off(port)))
   with_memory(port, "1G", () => timed("greedy phones", () => check_greedy_phones(port)))
   with_memory(port, "1G", () => timed("greedy opens", () => check_greedy_opens(port)))
+  with_memory(port, "128M", () => timed("shares", () => check_shares_are_kept(port)))
   with_memory(port, "1200M", () => timed("every limit", () => check_every_limit(port)))
 }
