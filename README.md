@@ -16,7 +16,7 @@ demo/phone.py plays a phone whose camera opens slowly, and demo/ask.py sends one
 
     $ demo/phone.py 127.0.0.1 9000
     capture 1
-    ok 21 records
+    ok 25 records
     $ demo/ask.py 127.0.0.1 9000 blame 1
     waited_for      wait_ms  share
     bg:update   1035.000000  52.3%
@@ -26,6 +26,20 @@ demo/phone.py plays a phone whose camera opens slowly, and demo/ask.py sends one
     activity   operation  queued_at_ms     wait_ms  service_ms     total_ms  waited_for
     fg:camera  read        1100.000000  995.000000    5.000000  1000.000000  bg:update=517.500000 bg:backup=472.500000 idle=5.000000
     fg:camera  read        1110.000000  985.000000    5.000000   990.000000  bg:update=517.500000 bg:backup=462.500000 idle=5.000000
+
+The phone also marks where each app open begins and stops, so one slow open can be picked out:
+
+    $ demo/ask.py 127.0.0.1 9000 opens 1
+    open  activity   status    began_at_ms     total_ms  waiting_ms  service_ms   other_ms  most_waited_for
+    1     fg:camera  measured  1080.000000  1050.000000  995.000000    5.000000  50.000000  bg:update
+    2     fg:camera  excluded  2190.000000            -           -           -          -  -
+    $ demo/ask.py 127.0.0.1 9000 open 1 1
+    state    on_device     time_ms  share
+    waiting  bg:update  517.500000  49.3%
+    waiting  bg:backup  472.500000  45.0%
+    waiting  idle         5.000000   0.5%
+    service  fg:camera    5.000000   0.5%
+    other    -           50.000000   4.8%
 
 ## What engineers can ask
 
@@ -43,6 +57,8 @@ connection.
 | `worst N` | The 20 foreground reads that waited longest, and who they waited for |
 | `worst N all` | The same, among all requests |
 | `depths N` | For each queue, the pieces waiting and on the device: now, at the peak and on average |
+| `opens N` | Each app open's status and times, with the longest first |
+| `open N K` | Where the time of open K went, and who was on the device |
 | `forget N` | Removes the capture |
 
 A request is in *service* while any of it is on the device, and *waits* for the rest of its life.
@@ -50,6 +66,15 @@ Each moment of a wait is shared among the activities on the device, by their sec
 to `idle` if nothing was seen on the device, and to `unknown` if work was there whose events were
 lost. Such work may only show when it completes, so a request that finishes before that can have
 `idle` in its place. NOTES.md has the details.
+
+Each moment of an *open* is `waiting` if any of its activity's reads is waiting, or else `service` if
+any is in service, or else `other`. So overlapping waits count once. Both `waiting` and `service` are
+shared among all that's on the device, as a wait is, so a deep device queue can't hide a culprit. An
+open is `measured` once it stops, `excluded` if events were lost during it or one of its reads merged
+with an unknown tag, and otherwise `unfinished`. `most_waited_for` is its first `waiting` culprit.
+
+Instead of a table, `open N K` may answer `error: no such capture`, `error: no such open`,
+`error: the open is excluded` or `error: the open is unfinished`, and the connection stays.
 
 ## What a phone sends
 
@@ -59,7 +84,7 @@ letter for its kind, and these fields in little-endian order.
 
 | Kind | Fields | Meaning |
 |-|-|-|
-| `A` | activity u16, foreground u8, name | Declares an activity, before its first request |
+| `A` | activity u16, foreground u8, name | Declares an activity, before its first request or open |
 | `Q` | time u64, tag u32, queue u8, activity u16, write u8, sectors u32 | A request is queued |
 | `M` | time u64, tag u32, into u32 | `tag` is merged onto the back of `into`, which frees `tag` |
 | `F` | time u64, tag u32, into u32 | The same, onto the front |
@@ -68,6 +93,8 @@ letter for its kind, and these fields in little-endian order.
 | `C` | time u64, tag u32 | `tag` completes, which frees it |
 | `L` | time u64, events u32 | Events were lost between the previous one and this time |
 | `T` | time u64 | Time has passed. A quiet phone sends this, since a minute's silence disconnects it |
+| `B` | time u64, mark u32, activity u16 | An open of the activity begins, and takes the capture's next open number, from 1 |
+| `S` | time u64, mark u32 | The open with that mark stops, which frees the mark. If there's none, only time passes |
 | `E` | | The capture ends |
 
 A time is in nanoseconds on the phone's own clock, below 2^63. `foreground` and `write` are 0 or 1,
@@ -77,12 +104,14 @@ printable ASCII, with no spaces.
 The server answers `E` with `ok N records`, and closes. A phone has to read that before it closes its
 own socket, or TCP may drop the end of what it sent. If a record is malformed or contradicts what's
 in flight, the server answers `error: record N: reason` and closes, and keeps what came before. A
-capture can have 256 activities, and 65,536 requests and pieces in flight. The server keeps 10,000
-captures.
+capture can have 256 activities, 65,536 requests and pieces in flight, and 10,000 opens, with 64
+under way at once. The server keeps 10,000 captures.
 
 Each phone may use 4 MB of memory, which is enough for 2,500 requests in flight among 60 activities.
-One that needs more is refused if the server is short of memory. A phone at every limit needs a
-server with 1 GB. The server may use all of the machine's memory, unless `STET_MEMORY` sets a limit.
+Its opens count too, at 0.3 to 6.5 KB each. One that needs more is refused if the server is short of
+memory, and keeps what came before. A phone at every other limit needs a server with 1 GB, or 1.2 GB
+with the most and largest opens as well. The server may use all of the machine's memory, unless
+`STET_MEMORY` sets a limit.
 
 ## What's proved
 

@@ -32,6 +32,8 @@ RECORDS = [
     queue(1000, 1, 0, BACKUP, WRITE, 512),
     event(b"X", 1000, "III", 1, 2, 256),
     event(b"D", 1000, "I", 1),
+    # The camera begins to open, with mark 7.
+    event(b"B", 1080, "IH", 7, CAMERA),
     # The camera's two reads are merged, and the update reuses the tag that this frees.
     queue(1100, 3, 1, CAMERA, READ, 8),
     queue(1110, 4, 1, CAMERA, READ, 8),
@@ -44,10 +46,13 @@ RECORDS = [
     event(b"C", 2090, "I", 4),
     event(b"D", 2095, "I", 3),
     event(b"C", 2100, "I", 3),
-    # Some events are lost while another read is in flight.
+    event(b"S", 2130, "I", 7),
+    # Some events are lost during another open, while its read is in flight.
+    event(b"B", 2190, "IH", 7, CAMERA),
     queue(2200, 1, 1, CAMERA, READ, 8),
     event(b"L", 2500, "I", 40),
     event(b"C", 2510, "I", 1),
+    event(b"S", 2520, "I", 7),
     record(b"E"),
 ]
 
