@@ -13,7 +13,7 @@ import ./pieces {
   Part, Piece, RequestId, Side, is_boundary, is_compact, is_merged, is_split, sectors_for,
   sectors_of,
 }
-import ./reads { Reads }
+import ./reads { Reads, counts_as }
 import ./requests { Job, Life, Request }
 import ./units { Culprit, Sectors, Time, entry, idle, unknown }
 
@@ -118,6 +118,8 @@ pub type Tracker {
     @depths.level(queue, false) == depth(@pieces, queue, false)
       and @depths.level(queue, true) == depth(@pieces, queue, true)
   }
+  // The reads that are counted are just those of the requests that are followed.
+  claim has_counted(@reads, @requests)
 
 pub fn Tracker.new() -> Tracker { Tracker {} }
 
@@ -126,6 +128,22 @@ pub fn Tracker.open(self) -> Size { @requests.size }
 
 // How much counts toward the limit on what's in flight.
 pub fn Tracker.in_flight(self) -> Size { @part_count + @strays_on_device.size }
+
+// An activity is waiting if any of its reads has no piece on the device, or else in service if it
+// has any read at all.
+pub proof fn phase_follows_reads(tracker: Tracker, activity: Culprit) {
+  claim (tracker.reads.phase(activity) is :waiting) == any id, request in tracker.requests {
+    is_read_of(request.job, activity) and serving(tracker.pieces, id) == 0
+  }
+
+  claim (tracker.reads.phase(activity) is not :other)
+    == any _, request in tracker.requests { is_read_of(request.job, activity) }
+
+  prove (tracker.reads.count(activity, false) > 0)
+    == any _, request in tracker.requests { counts_as(request, activity, false) }
+  prove (tracker.reads.count(activity, true) > 0)
+    == any _, request in tracker.requests { counts_as(request, activity, true) }
+}
 
 // Call this with each event's time, before the method for the event.
 pub fn Tracker.advance(edit self, to: Time) {
@@ -248,6 +266,8 @@ pub fn Tracker.merge(edit self, tag: Tag, into: Tag, side: Side) -> List<Job> {
     @requests.has(id) == not (meets_stray and is_in_it)
   }
 
+  claim lists_excluded(old @requests, @requests, result)
+
   if @pieces.has(tag) and @pieces.has(into) {
     piece = @pieces.swap_remove(tag) else panic("it's there")
     @depths.add(piece.queue, waiting: -1)
@@ -270,6 +290,9 @@ fn Tracker.exclude(edit self, tag: Tag) -> List<Job> {
     @requests.has(id) == ((old @requests).has(id) and not (old self).holds(tag, id))
   }
 
+  claim lists_excluded(old @requests, @requests, result)
+  claim every id, request in @requests { (old @requests).get(id) == request }
+
   piece = @pieces.swap_remove(tag) else return []
   @part_count -= piece.parts.size
   @depths.add(piece.queue, waiting: -1)
@@ -279,6 +302,11 @@ fn Tracker.exclude(edit self, tag: Tag) -> List<Job> {
       @requests.has(id)
         == ((old @requests).has(id) and every done in 0..at { piece.parts[done].request != id })
     }
+
+    invariant every id, request in @requests { (old @requests).get(id) == request }
+
+    invariant lists_excluded(old @requests, @requests, jobs)
+    invariant has_counted(@reads, @requests)
 
     request = @requests.swap_remove(part.request) else continue
     @reads.remove(request)
@@ -338,6 +366,8 @@ pub fn Tracker.dispatch(edit self, tag: Tag) {
     invariant every id, request in @requests {
       (old @requests).get(id) is some(was) and has_same_times(was, old @device, request, @device)
     }
+
+    invariant has_counted(@reads, @requests)
 
     @device.occupy(part.activity, part.sectors)
     edit request = @requests.get(part.request) else continue  // It has been excluded.
@@ -428,6 +458,8 @@ pub fn Tracker.complete(edit self, tag: Tag) -> List<Life> {
     }
 
     invariant every id, _ in old @requests { @requests.has(id) or held(@pieces, id) == 0 }
+
+    invariant has_counted(@reads, @requests)
 
     prove every id: Int {
       held(@pieces, id) >= 0 and sectors_of(piece.parts[at + 1..], id) >= 0

@@ -22,6 +22,30 @@ spec fn depth(pieces: Map<Tag, Piece>, queue: u8, is_on_device: Bool) -> Int {
   pieces.values().count(piece => piece.queue == queue and piece.is_on_device == is_on_device)
 }
 
+spec fn has_counted(reads: Reads, requests: Map<RequestId, Request>) -> Bool {
+  every activity: Int {
+    every is_in_service: Bool {
+      reads.count(activity, is_in_service)
+        == requests.values().count(request => counts_as(request, activity, is_in_service))
+    }
+  }
+}
+
+pub spec fn is_read_of(job: Job, activity: Int) -> Bool {
+  job.operation is :read and job.activity == activity
+}
+
+// Whether these are the jobs of the requests that have gone, and no others.
+spec fn lists_excluded(
+  before: Map<RequestId, Request>,
+  after: Map<RequestId, Request>,
+  jobs: [Job],
+) -> Bool {
+  (every id, request in before { after.has(id) or jobs.has(request.job) }) and every job in jobs {
+    any id, request in before { not after.has(id) and request.job == job }
+  }
+}
+
 spec fn parts_in(pieces: Map<Tag, Piece>) -> Int { pieces.values().sum(piece => piece.parts.size) }
 
 spec fn Tracker.holds(self, tag: Tag, request: Int) -> Bool {
