@@ -1,6 +1,7 @@
 // Where the time of one open went.
+import ./device { Device, is_due }
 import ./reads { Phase }
-import ./units { Culprit, Nanos, unknown }
+import ./units { Culprit, Nanos, entry, unknown }
 
 pub type Breakdown {
   pub readonly waiting: List<Nanos> = [],  // by culprit
@@ -8,11 +9,75 @@ pub type Breakdown {
   pub readonly other: Nanos = 0,
   pub readonly length: Nanos = 0,
 }
+  // The rows add up exactly to the length.
+  claim @waiting.sum() + @service.sum() + @other == @length
+
+// Whether a span has passed in one phase, and has been shared among what's on the device.
+pub spec fn has_passed(
+  was: Breakdown,
+  now: Breakdown,
+  phase: Phase,
+  device: Device,
+  span: Int,
+) -> Bool {
+  now.length == was.length + span
+    and now.other == was.other + (if phase is :other { span } else { 0 })
+    and every culprit: Culprit {
+      waited = entry(now.waiting, culprit) - entry(was.waiting, culprit)
+      served = entry(now.service, culprit) - entry(was.service, culprit)
+      match phase {
+        :waiting => is_due(device, culprit, waited, span) and served == 0
+        :service => is_due(device, culprit, served, span) and waited == 0
+        :other => waited == 0 and served == 0
+      }
+    }
+}
+
+// Whether the waiting and the service are as long as they were, and are all charged to `unknown`.
+pub spec fn is_moved_to_unknown(was: Breakdown, now: Breakdown) -> Bool {
+  now.length == was.length and now.other == was.other and every culprit: Int {
+    entry(now.waiting, culprit) == (if culprit == unknown { was.waiting.sum() } else { 0 })
+      and entry(now.service, culprit) == (if culprit == unknown { was.service.sum() } else { 0 })
+  }
+}
+
+// Whether these shares, by culprit, have been added in one phase.
+pub spec fn has_added(was: Breakdown, now: Breakdown, phase: Phase, shares: [Nanos]) -> Bool {
+  now.length == was.length + shares.sum()
+    and now.other == was.other + (if phase is :other { shares.sum() } else { 0 })
+    and every culprit: Int {
+      share = entry(shares, culprit)
+      entry(now.waiting, culprit)
+          == entry(was.waiting, culprit) + (if phase is :waiting { share } else { 0 })
+        and entry(now.service, culprit)
+          == entry(was.service, culprit) + (if phase is :service { share } else { 0 })
+    }
+}
+
+pub spec fn has_one_more(
+  was: Breakdown,
+  now: Breakdown,
+  phase: Phase,
+  culprit: Int,
+  share: Int,
+) -> Bool {
+  now.length == was.length + share
+    and now.other == was.other + (if phase is :other { share } else { 0 })
+    and every other: Int {
+      added = if other == culprit { share } else { 0 }
+      entry(now.waiting, other)
+          == entry(was.waiting, other) + (if phase is :waiting { added } else { 0 })
+        and entry(now.service, other)
+          == entry(was.service, other) + (if phase is :service { added } else { 0 })
+    }
+}
 
 pub fn Breakdown.new() -> Breakdown { Breakdown {} }
 
 // Adds a culprit's share of some time that was spent in one phase. Nobody is blamed for `other`.
 pub fn Breakdown.add(edit self, phase: Phase, culprit: Culprit, share: Nanos) {
+  claim has_one_more(old self, self, phase, culprit, share)
+
   match phase {
     :waiting => add_share(edit @waiting, culprit, share)
     :service => add_share(edit @service, culprit, share)
@@ -23,12 +88,19 @@ pub fn Breakdown.add(edit self, phase: Phase, culprit: Culprit, share: Nanos) {
 }
 
 fn add_share(edit times: List<Nanos>, culprit: Culprit, share: Nanos) {
+  claim times.sum() == (old times).sum() + share
+  claim every other: Int {
+    entry(times, other) == entry(old times, other) + if other == culprit { share } else { 0 }
+  }
+
   times.grow_to(culprit + 1, 0)
   times[culprit] += share
 }
 
 // Gives up on saying who had the device during the waiting and the service so far.
 pub fn Breakdown.blame_unknown(edit self) {
+  claim is_moved_to_unknown(old self, self)
+
   @waiting = all_unknown(@waiting)
   @service = all_unknown(@service)
 }

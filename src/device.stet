@@ -48,6 +48,9 @@ pub fn Device.advance(edit self, to: Time) {
 
 // Returns what each culprit would be charged if a span passed now.
 pub fn Device.shares(self, span: Nanos) -> List<Nanos> {
+  claim result.sum() == span
+  claim every culprit: Culprit { is_due(self, culprit, entry(result, culprit), span) }
+
   var shares: List<Nanos> = List.filled(@loads.size, 0)
   charge(edit shares, span, @loads, @strays)
   shares

@@ -1,10 +1,10 @@
 // Follows the app opens that a phone marks.
 //
 // A mark names an open while that's under way, and may then be reused. An open's number is its own.
-import ./breakdown { Breakdown }
+import ./breakdown { Breakdown, has_added, has_one_more, has_passed, is_moved_to_unknown }
 import ./device { Device }
 import ./reads { Reads }
-import ./units { Culprit, Time }
+import ./units { Culprit, Nanos, Time, entry }
 
 const max_under_way = 64
 const max_opens = 10_000
@@ -29,18 +29,49 @@ pub type OpenStatus = unfinished | excluded | measured(Frozen<Breakdown>)
 pub data Open { activity: Culprit, began_at: Time, status: OpenStatus = :unfinished }
 
 // `index` is the open's place in `Opens.all`.
-type UnderWay { index: Size, activity: Culprit, so_far: Breakdown = Breakdown() }
+pub data UnderWay { index: Size, activity: Culprit, so_far: Breakdown = Breakdown() }
 
 pub type Opens {
   pub readonly all: List<Open> = [],  // in the order of their numbers
-  under_way: Map<Mark, UnderWay> = Map(),
+  pub readonly under_way: Map<Mark, UnderWay> = Map(),
   times_kept: Size = 0,  // how many times by culprit the measured opens have
+}
+  claim @all.size <= 10_000 and @under_way.size <= 64
+  // Each mark in use stands for an unfinished open of its own.
+  claim every _, open in @under_way {
+    @all.get(open.index) is some(it) and it.activity == open.activity and it.status is :unfinished
+  }
+  claim every mark, open in @under_way {
+    every other_mark, other in @under_way { mark == other_mark or open.index != other.index }
+  }
+  claim every index, open in @all {
+    open.status is not :unfinished or any _, other in @under_way { other.index == index }
+  }
+  claim every method { keeps_opens(old @all, @all) }
+
+// Whether each open still has its number, its activity and its beginning, and none that had stopped
+// or been excluded has changed at all.
+pub spec fn keeps_opens(before: [Open], after: [Open]) -> Bool {
+  before.size <= after.size and every index, was in before {
+    after[index].activity == was.activity
+      and after[index].began_at == was.began_at
+      and (was.status is :unfinished or after[index] == was)
+  }
+}
+
+// Whether the same marks stand for the same opens.
+pub spec fn keeps_marks(before: Opens, after: Opens) -> Bool {
+  after.all == before.all and after.under_way.size == before.under_way.size and every mark: Mark {
+    after.under_way.get(mark)?.index == before.under_way.get(mark)?.index
+  }
 }
 
 pub fn Opens.new() -> Opens { Opens {} }
 
 // Fails if another open can't begin with this mark.
 pub fn Opens.check_begin(self, mark: Mark) {
+  claim fails == (@under_way.has(mark) or @under_way.size == 64 or @all.size == 10_000)
+
   if @under_way.has(mark) { fail OpenRefusal.mark_in_use(mark) }
   if @under_way.size >= max_under_way { fail OpenRefusal.too_many_under_way }
   if @all.size >= max_opens { fail OpenRefusal.too_many_opens }
@@ -48,20 +79,73 @@ pub fn Opens.check_begin(self, mark: Mark) {
 
 // Call this with each event's time, while the device and the reads are still as they were.
 pub fn Opens.advance(edit self, to: Time, device: Device, reads: Reads) {
+  proved require to >= device.now
+  claim keeps_marks(old self, self)
+  claim every mark, open in @under_way {
+    was = (old @under_way)[mark].so_far
+    has_passed(was, open.so_far, reads.phase(open.activity), device, to - device.now)
+  }
+
   if @under_way.is_empty() or to == device.now { return }
-  for culprit, share in device.shares(to - device.now) {
+  shares = device.shares(to - device.now)
+  for culprit, share in shares {
+    invariant keeps_marks(old self, self)
+    invariant every mark, open in @under_way {
+      was = (old @under_way)[mark]
+      open.activity == was.activity
+        and has_added(was.so_far, open.so_far, reads.phase(open.activity), shares[..culprit])
+    }
+
+    prove shares[..culprit + 1].sum() == shares[..culprit].sum() + share
+    prove every other: Int {
+      entry(shares[..culprit + 1], other)
+        == entry(shares[..culprit], other) + if other == culprit { share } else { 0 }
+    }
+
     if share == 0 { continue }  // Few activities are on the device at once.
-    for _, edit open in @under_way { open.so_far.add(reads.phase(open.activity), culprit, share) }
+    @add_share(culprit, share, reads)
   }
 }
 
+fn Opens.add_share(edit self, culprit: Culprit, share: Nanos, reads: Reads) {
+  claim keeps_marks(old self, self)
+  claim every mark, open in @under_way {
+    was = (old @under_way)[mark]
+    open.activity == was.activity
+      and has_one_more(was.so_far, open.so_far, reads.phase(open.activity), culprit, share)
+  }
+
+  for _, edit open in @under_way { open.so_far.add(reads.phase(open.activity), culprit, share) }
+}
+
 pub fn Opens.begin(edit self, mark: Mark, activity: Culprit, now: Time) {
+  proved require @check_begin(mark) returns _
+  claim @all == old @all + [Open { activity, began_at: now }]
+  claim @under_way[mark].index == old @all.size and @under_way[mark].so_far.length == 0
+  claim every other: Mark {
+    other == mark or @under_way.get(other) == (old @under_way).get(other)
+  }
+
   @under_way[mark] = UnderWay { index: @all.size, activity }
   @all.push(Open { activity, began_at: now })
 }
 
 // Does nothing if the mark isn't in use.
 pub fn Opens.stop(edit self, mark: Mark) {
+  claim not @under_way.has(mark) and @all.size == old @all.size
+  claim every other: Mark {
+    other == mark or @under_way.get(other) == (old @under_way).get(other)
+  }
+
+  // The mark's open is measured as it stands, and no other changes.
+  claim every index, open in @all {
+    if (old @under_way).get(mark) is some(stopped) and stopped.index == index {
+      open.status is :measured(breakdown) and breakdown.value == stopped.so_far
+    } else {
+      open == (old @all)[index]
+    }
+  }
+
   open = @under_way.swap_remove(mark) else return
   @times_kept += open.so_far.waiting.size + open.so_far.service.size
   @all[open.index].status = :measured(Frozen.of(copy open.so_far))  // A copy has no spare room.
@@ -69,11 +153,25 @@ pub fn Opens.stop(edit self, mark: Mark) {
 
 // Gives up on saying who has had the device during the opens under way.
 pub fn Opens.blame_unknown(edit self) {
+  claim keeps_marks(old self, self)
+  claim every mark, open in @under_way {
+    is_moved_to_unknown((old @under_way)[mark].so_far, open.so_far)
+  }
+
   for _, edit open in @under_way { open.so_far.blame_unknown() }
 }
 
 // Excludes an activity's opens under way, and frees their marks.
 pub fn Opens.exclude(edit self, activity: Culprit) {
+  claim @all.size == old @all.size
+  claim every index, open in @all {
+    was = (old @all)[index]
+    is_hit = was.status is :unfinished and was.activity == activity
+    open == if is_hit { Open { ..was, status: :excluded } } else { was }
+  }
+
+  claim every mark, open in @under_way { (old @under_way).get(mark) == open }
+
   for _, open in @under_way {
     if open.activity == activity { @all[open.index].status = :excluded }
   }
@@ -82,6 +180,12 @@ pub fn Opens.exclude(edit self, activity: Culprit) {
 }
 
 pub fn Opens.exclude_all(edit self) {
+  claim @under_way.size == 0 and @all.size == old @all.size
+  claim every index, open in @all {
+    was = (old @all)[index]
+    open == if was.status is :unfinished { Open { ..was, status: :excluded } } else { was }
+  }
+
   for _, open in @under_way { @all[open.index].status = :excluded }
 
   @under_way.clear()
