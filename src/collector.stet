@@ -1,12 +1,15 @@
 // Applies one phone's records, and keeps what they show.
+part collector_terms
+
 import ./activities { Activities, Activity, activity_of }
+import ./breakdown { Breakdown, has_passed, is_moved_to_unknown }
 import ./depths { Depths }
-import ./opens { Open, Opens }
+import ./opens { Open, Opens, keeps_marks, keeps_opens }
 import ./pieces { Side }
 import ./requests { Job }
 import ./statistics { Statistics }
-import ./tracker { Tag, Tracker }
-import ./units { Time }
+import ./tracker { Tag, Tracker, drops_read, is_read_of }
+import ./units { Time, entry, unknown }
 import ./wire { Event }
 
 pub data Counts {
@@ -40,6 +43,16 @@ pub type Collector {
 }
   // The statistics have as many requests as have finished, and so none that was excluded.
   claim @statistics.requests() == @tracker.finished
+  // An open under way has accounted for all the time since it began, and doesn't span a loss.
+  claim every _, open in @opens.under_way {
+    began_at = @opens.all[open.index].began_at
+    began_at + open.so_far.length == @tracker.device.now and began_at >= @tracker.lost_until
+  }
+  claim every method except [apply, advance] {
+    @tracker.device.now == old @tracker.device.now
+      and @tracker.lost_until == old @tracker.lost_until
+  }
+  claim every method { keeps_opens(old @opens.all, @opens.all) }
 
 pub fn Collector.new() -> Collector { Collector {} }
 
@@ -70,6 +83,16 @@ pub fn Collector.apply(edit self, time: Time, event: Event) {
     @losses == old @losses and @events_lost == old @events_lost
   }
 
+  // Only a `B` adds an open, and it's of the activity that the id stands for now.
+  claim if succeeds and event is :begin_open(mark, id) {
+    @opens.all == old @opens.all + [Open { activity: @activities.culprit(id), began_at: time }]
+      and @opens.under_way[mark].index == old @opens.all.size
+  } else {
+    @opens.all.size == old @opens.all.size
+  }
+
+  claim if succeeds { moves_opens_on(old self, self, time, event) }
+
   // The tracker is told the event's time, and what the phone sent.
   claim if succeeds and event is not :loss(_) { Tracker.advance(_, time) returned _ }
   claim if succeeds {
@@ -88,10 +111,7 @@ pub fn Collector.apply(edit self, time: Time, event: Event) {
   }
 
   @check(time, event)
-  if event is not :loss(_) {
-    @opens.advance(time, @tracker.device, @tracker.reads)
-    @tracker.advance(time)
-  }
+  if event is not :loss(_) { @advance(time) }
 
   // Passing time doesn't change whether the event would be refused.
   prove @check(time, event) returns _
@@ -150,16 +170,62 @@ fn Collector.check(self, time: Time, event: Event) {
   }
 }
 
+fn Collector.advance(edit self, to: Time) {
+  proved require @tracker.check_time(to) returns _
+  claim keeps_marks(old @opens, @opens)
+  claim every mark, open in @opens.under_way {
+    (old self).passes(open.activity, (old @opens.under_way)[mark].so_far, open.so_far, to)
+  }
+
+  @opens.advance(to, @tracker.device, @tracker.reads)
+  @tracker.advance(to)
+}
+
 fn Collector.merge(edit self, tag: Tag, into: Tag, side: Side) {
   proved require @tracker.check_merge(tag, into) returns _
+  claim @opens.all.size == old @opens.all.size
+  claim every mark, open in @opens.under_way { (old @opens.under_way).get(mark) == open }
+  claim every mark, was in old @opens.under_way {
+    @opens.under_way.has(mark) == not drops_read(old @tracker, @tracker, was.activity)
+  }
 
-  for job in @tracker.merge(tag, into, side) {
+  claim every index, open in @opens.all {
+    was = (old @opens.all)[index]
+    is_hit = was.status is :unfinished and drops_read(old @tracker, @tracker, was.activity)
+    open == if is_hit { Open { ..was, status: :excluded } } else { was }
+  }
+
+  jobs = @tracker.merge(tag, into, side)
+  for at, job in jobs {
+    invariant @opens.all.size == old @opens.all.size
+    invariant every mark, open in @opens.under_way { (old @opens.under_way).get(mark) == open }
+
+    invariant every mark, was in old @opens.under_way {
+      @opens.under_way.has(mark) == every done in 0..at { not is_read_of(jobs[done], was.activity) }
+    }
+
+    invariant every index, open in @opens.all {
+      was = (old @opens.all)[index]
+      is_hit = was.status is :unfinished
+        and any done in 0..at { is_read_of(jobs[done], was.activity) }
+      open == if is_hit { Open { ..was, status: :excluded } } else { was }
+    }
+
     if job.operation is :read { @opens.exclude(job.activity) }
   }
 }
 
 fn Collector.complete(edit self, tag: Tag) {
   proved require @tracker.check_complete(tag) returns _
+  claim keeps_marks(old @opens, @opens)
+  claim every mark, open in @opens.under_way {
+    was = (old @opens.under_way)[mark].so_far
+    if (old @tracker).is_in_use(tag) {
+      open.so_far == was
+    } else {
+      is_moved_to_unknown(was, open.so_far)
+    }
+  }
 
   revision = @tracker.device.revision
   lives = @tracker.complete(tag)
@@ -187,6 +253,7 @@ pub fn Collector.findings(self) -> Findings {
   // Every request that was queued is counted exactly once.
   claim result.counts.queued
     == result.counts.measured + result.counts.excluded + result.counts.unfinished
+  claim result.opens == @opens.all
   claim result.statistics.requests() == result.counts.measured
   claim result.counts.excluded == @tracker.excluded and result.counts.events_lost == @events_lost
 
@@ -208,4 +275,22 @@ pub fn Collector.findings(self) -> Findings {
     statistics: @statistics,
     opens: @opens.all,
   }
+}
+
+// Only proofs use this. A mark that's accepted does just what a tick would to all but the opens.
+pub fn acts_as_a_tick(collector: Collector, time: Time, mark: Event) -> ProofOnly<Bool> {
+  require mark is :begin_open(_, _) | :stop_open(_)
+  claim if succeeds { result }
+
+  var marked = copy collector, ticked = copy collector
+  marked.apply(time, mark)
+  ticked.apply(time, :tick)
+  proof_only(
+    identical(marked.tracker, ticked.tracker)
+      and identical(marked.statistics, ticked.statistics)
+      and identical(marked.activities, ticked.activities)
+      and marked.events == ticked.events
+      and marked.losses == ticked.losses
+      and marked.events_lost == ticked.events_lost
+  )
 }

@@ -4,7 +4,7 @@
 import ./breakdown { Breakdown, has_added, has_one_more, has_passed, is_moved_to_unknown }
 import ./device { Device }
 import ./reads { Reads }
-import ./units { Culprit, Nanos, Time, entry }
+import ./units { Culprit, Nanos, Time, entry, unknown }
 
 const max_under_way = 64
 const max_opens = 10_000
@@ -84,6 +84,17 @@ pub fn Opens.advance(edit self, to: Time, device: Device, reads: Reads) {
   claim every mark, open in @under_way {
     was = (old @under_way)[mark].so_far
     has_passed(was, open.so_far, reads.phase(open.activity), device, to - device.now)
+  }
+
+  // No open blames an activity that has nothing on the device.
+  claim every mark, open in @under_way {
+    was = (old @under_way)[mark].so_far
+    every activity: Culprit {
+      if activity > unknown and entry(device.loads, activity) == 0 {
+        entry(open.so_far.waiting, activity) == entry(was.waiting, activity)
+          and entry(open.so_far.service, activity) == entry(was.service, activity)
+      }
+    }
   }
 
   if @under_way.is_empty() or to == device.now { return }
@@ -170,7 +181,10 @@ pub fn Opens.exclude(edit self, activity: Culprit) {
     open == if is_hit { Open { ..was, status: :excluded } } else { was }
   }
 
-  claim every mark, open in @under_way { (old @under_way).get(mark) == open }
+  claim every mark: Mark {
+    was = (old @under_way).get(mark)
+    @under_way.get(mark) == if was is some(open) and open.activity == activity { none } else { was }
+  }
 
   for _, open in @under_way {
     if open.activity == activity { @all[open.index].status = :excluded }

@@ -54,7 +54,7 @@ pub type Tracker {
   part_count: Size = 0,
   requests: Map<RequestId, Request> = Map(),  // those that haven't finished or been excluded
   strays_on_device: Set<Tag> = Set(),
-  lost_until: Time = 0,  // when the latest loss ended
+  pub readonly lost_until: Time = 0,  // when the latest loss ended
   pub readonly depths: Depths = Depths(),
   pub readonly reads: Reads = Reads(),
   pub readonly queued: Size = 0,
@@ -73,6 +73,7 @@ pub type Tracker {
   // No request that's still followed spans a loss.
   claim @lost_until <= @device.now
   claim every _, request in @requests { request.queued_at >= @lost_until }
+  claim every method except [advance, lose] { @device.now == old @device.now }
   claim every method except [lose] { @lost_until == old @lost_until }
   // What's left of a request is exactly what the pieces hold of it, and they hold something.
   claim every id, request in @requests { 0 < request.remaining == held(@pieces, id) }
@@ -413,6 +414,7 @@ pub fn Tracker.complete(edit self, tag: Tag) -> List<Life> {
 
   // Work that wasn't seen being dispatched puts the waits so far in doubt, and nothing else does.
   claim @device.now == old @device.now
+  claim (@device.revision == old @device.revision) == (old self).is_in_use(tag)
   claim if (old self).is_in_use(tag) {
     keeps_times(old self, self)
   } else {

@@ -35,6 +35,13 @@ pub spec fn is_read_of(job: Job, activity: Int) -> Bool {
   job.operation is :read and job.activity == activity
 }
 
+// Whether one of an activity's reads was followed before, and isn't now.
+pub spec fn drops_read(before: Tracker, after: Tracker, activity: Int) -> Bool {
+  any id, request in before.requests {
+    not after.requests.has(id) and is_read_of(request.job, activity)
+  }
+}
+
 // Whether these are the jobs of the requests that have gone, and no others.
 spec fn lists_excluded(
   before: Map<RequestId, Request>,
@@ -55,7 +62,9 @@ spec fn Tracker.holds(self, tag: Tag, request: Int) -> Bool {
 // The limit is README.md's, so that a slip in `max_parts` can't change both.
 spec fn Tracker.is_full(self) -> Bool { parts_in(@pieces) + @strays_on_device.size == 65_536 }
 
-spec fn Tracker.is_in_use(self, tag: Tag) -> Bool { @pieces.has(tag) or @strays_on_device.has(tag) }
+pub spec fn Tracker.is_in_use(self, tag: Tag) -> Bool {
+  @pieces.has(tag) or @strays_on_device.has(tag)
+}
 
 spec fn Tracker.is_on_device(self, tag: Tag) -> Bool {
   if @pieces.get(tag) is some(piece) { piece.is_on_device } else { @strays_on_device.has(tag) }
