@@ -67,11 +67,12 @@ to `idle` if nothing was seen on the device, and to `unknown` if work was there 
 lost. Such work may only show when it completes, so a request that finishes before that can have
 `idle` in its place. NOTES.md has the details.
 
-Each moment of an *open* is `waiting` if any of its activity's reads is waiting, or else `service` if
-any is in service, or else `other`. So overlapping waits count once. Both `waiting` and `service` are
-shared among all that's on the device, as a wait is, so a deep device queue can't hide a culprit. An
-open is `measured` once it stops, `excluded` if events were lost during it or one of its reads merged
-with an unknown tag, and otherwise `unfinished`. `most_waited_for` is its first `waiting` culprit.
+Each moment of an *open* is `waiting` if any of its activity's reads is waiting, or else `service`
+if any is in service, or else `other`. So overlapping waits count once. Both `waiting` and `service`
+are shared among all that's on the device, as a wait is, so a deep device queue can't hide a
+culprit. An open is `measured` once it stops, `excluded` if events were lost during it or one of its
+reads merged with an unknown tag, and otherwise `unfinished`. `most_waited_for` is its first
+`waiting` culprit.
 
 Instead of a table, `open N K` may answer `error: no such capture`, `error: no such open`,
 `error: the open is excluded` or `error: the open is unfinished`, and the connection stays.
@@ -137,13 +138,29 @@ Requests and pieces:
 - Every queued request is counted once, as measured, excluded or unfinished.
 - A queue's depths now are the numbers of its pieces that are waiting and on the device.
 
+Opens:
+- A measured open's waiting, service and other time add up exactly to the time from its `B` to its
+  `S`, however many of its reads overlap.
+- Each moment is `waiting` if one of its reads has no piece on the device, or else `service` if it
+  has a read in flight, or else `other`. Excluded reads don't count.
+- Its waiting and service are shared as a request's wait is, so an activity with nothing on the
+  device is never blamed. If a stray completes without having been seen dispatched, both go to
+  `unknown` for each open under way.
+- An open is measured by the `S` with its mark, and by nothing else. It's excluded exactly when a
+  loss, or a merge that excludes one of its activity's reads, comes first. So no open that spans a
+  loss is measured.
+- Only a `B` adds an open, which keeps its number, its activity and its beginning. Once it has
+  stopped or been excluded, it never changes.
+- A mark that's accepted does just what a `T` would to the requests, depths, statistics and counts.
+
 Totals and refusals:
 - The statistics count as many requests as have finished. Adding one changes its activity's totals
   and longest wait by just its own times, and no other activity's. `events_lost` adds up every loss.
 - Unless the server is short of memory, an event is refused only if its time goes back, it
   contradicts what's known of its tags, its activity wasn't declared, or it would put more in flight
   than a capture may have. That counts the strays on the device, and each unbroken run of a
-  request's sectors in a piece. A refused event changes nothing.
+  request's sectors in a piece. A `B` is also refused if its mark is in use, 64 opens are under way
+  or the capture has 10,000. A refused event changes nothing.
 - Starting, updating, ending or forgetting one capture changes no other, and no number is reused.
   An update stores just the findings that it's given. Ending a capture keeps them, and a second
   ending changes nothing.
@@ -160,10 +177,11 @@ of numbers are checked as the server runs, and a failure there ends only that co
 - That the collector gives the tracker an event's time before the event, and gives the statistics
   each finished request as it is, with whether it was in the foreground.
 - The depths' peaks and means, `observed_ms`, and which waits are the worst.
-- That phones which need a lot of memory leave enough for the others.
+- The order of the opens and of their rows, and `most_waited_for`.
+- That phones which need a lot of memory, for requests or for opens, leave enough for the others.
 - Copying the counts into the summary, and all that's printed.
 
-A slow model follows every sector, and works out each report for itself. On drawn records, it's
-compared with each request's life, with every line of every report, and with the whole server while
-three phones stream at once. Example tests cover the wire format, the extreme values and the
-commands. test/run.stet runs the built server at its limits, and short of memory.
+A slow model follows every sector and every open, and works out each report for itself. On drawn
+records, it's compared with each request's life, with every line of every report, and with the whole
+server while three phones stream at once. Example tests cover the wire format, the extreme values
+and the commands. test/run.stet runs the built server at its limits, and short of memory.

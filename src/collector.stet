@@ -57,6 +57,8 @@ pub type Collector {
 pub fn Collector.new() -> Collector { Collector {} }
 
 pub fn Collector.declare(edit self, id: u16, activity: Activity) {
+  claim identical(@opens, old @opens)
+
   @activities.declare(id, activity)
 }
 
