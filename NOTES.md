@@ -17,6 +17,9 @@ None.
    the device.
 9. Marks change no report but `opens` and `open`, beyond what a `T` in their place would, and they
    don't noticeably slow a capture that has none.
+10. Without `decimals`, and with `decimals 6`, every answer shows each time to the nanosecond.
+11. No printed time is off by a whole unit of its last digit, or more.
+12. Asking with `decimals` changes nothing in a capture, or in any later answer.
 
 ## Other rules
 Tags and requests:
@@ -81,6 +84,20 @@ Opens:
   one whose reads were excluded already. Any other open that hasn't stopped is `unfinished`.
 - `opens` lists the measured ones first, longest first and with ties by number, and then the rest by
   number. `open` orders each state's rows as `blame` does, and leaves out rows of no time.
+
+Decimals:
+- Rules 1 and 7 hold for the printed times too, with any `decimals`. So a time goes to the nearest,
+  with a half going to the even digit, except where its sum then wouldn't add up.
+- The wait of a request or of a row of `totals` is always the nearest, and so is an open's total.
+- Service is what's left of the nearest total after the wait. If that would be a whole unit off,
+  which takes a half in both, the service is shown as it is, and the total's half goes to the odd
+  digit.
+- Other parts add up to their whole as it's printed, even if that's in another answer: `waited_for`
+  to its wait, `blame` to `foreground_read_wait_ms`, `delays` to the waits in `totals`, an open's
+  three times to its total, and the rows of `open` to those three.
+- Where the nearest parts don't add up, as few as possible are rounded the other way, starting with
+  the closest to a half. Of two that tie, the earlier one gets the unit.
+- Shares and the order of rows come from the true times.
 
 Captures:
 - Captures are kept in memory only, and don't survive a restart.
