@@ -96,7 +96,8 @@ Decimals:
   to its wait, `blame` to `foreground_read_wait_ms`, `delays` to the waits in `totals`, an open's
   three times to its total, and the rows of `open` to those three.
 - Where the nearest parts don't add up, as few as possible are rounded the other way, starting with
-  the closest to a half. Of two that tie, the earlier one gets the unit.
+  the closest to a half. Of two that tie, the unit goes to the first in the order `waiting`,
+  `service` and `other`, or `idle`, `unknown` and then as declared.
 - Shares and the order of rows come from the true times.
 
 Captures:

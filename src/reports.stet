@@ -7,6 +7,7 @@ import ./depths { Depths, Gauge }
 import ./opens { Open }
 import ./reads { Phase }
 import ./requests { Operation }
+import ./rounding { Decimals, apportion, nearest, open_times, request_times, unit_of }
 import ./state { Capture }
 import ./statistics { Totals, Worst }
 import ./units { Culprit, Nanos, idle }
@@ -40,21 +41,21 @@ pub fn captures(all: [(Int, Capture)]) -> Text {
   unicode.format_table(rows, [])
 }
 
-pub fn lay_out(report: Report, capture: Capture) -> Text {
+pub fn lay_out(report: Report, capture: Capture, decimals: Decimals) -> Text {
   findings = capture.findings.value
   match report {
-    :summary => summary(capture)
-    :blame => blame(findings)
-    :delays => delays(findings)
-    :totals => totals_table(findings)
-    :worst_foreground_reads => worst(findings, findings.statistics.worst_foreground_reads)
-    :worst => worst(findings, findings.statistics.worst)
+    :summary => summary(capture, decimals)
+    :blame => blame(findings, decimals)
+    :delays => delays(findings, decimals)
+    :totals => totals_table(findings, decimals)
+    :worst_foreground_reads => worst(findings, findings.statistics.worst_foreground_reads, decimals)
+    :worst => worst(findings, findings.statistics.worst, decimals)
     :depths => depths_table(findings.depths)
-    :opens => opens_table(findings)
+    :opens => opens_table(findings, decimals)
   }
 }
 
-fn summary(capture: Capture) -> Text {
+fn summary(capture: Capture, decimals: Decimals) -> Text {
   counts = capture.findings.counts
   reads = capture.findings.statistics.foreground_reads
   status = if capture.status is :refused(reason) { "refused {reason}" } else { capture.status.name }
@@ -63,7 +64,7 @@ fn summary(capture: Capture) -> Text {
       ["phone", capture.phone],
       ["status", status],
       ["events", "{counts.events}"],
-      ["observed_ms", milliseconds(capture.findings.depths.observed)],
+      ["observed_ms", milliseconds(capture.findings.depths.observed, decimals)],
       ["requests", "{counts.queued}"],
       ["measured", "{counts.measured}"],
       ["excluded", "{counts.excluded}"],
@@ -72,33 +73,39 @@ fn summary(capture: Capture) -> Text {
       ["events_lost", "{counts.events_lost}"],
       ["stray_completions", "{counts.stray_completions}"],
       ["foreground_reads", "{reads.requests}"],
-      ["foreground_read_wait_ms", milliseconds(reads.wait())],
+      ["foreground_read_wait_ms", milliseconds(reads.wait(), decimals)],
     ],
     [],
   )
 }
 
 // Who kept foreground reads waiting.
-fn blame(findings: Findings) -> Text {
+fn blame(findings: Findings, decimals: Decimals) -> Text {
   reads = findings.statistics.foreground_reads
   var rows: List<List<Text>> = [["waited_for", "wait_ms", "share"]]
+  rounded = apportion(reads.waits, nearest(reads.wait(), decimals), decimals)
   for (culprit, wait) in ranked(reads.waits) {
-    rows.push([label(findings, culprit), milliseconds(wait), percent(wait, reads.wait())])
+    rows.push([
+      label(findings, culprit),
+      milliseconds(rounded[culprit], decimals),
+      percent(wait, reads.wait()),
+    ])
   }
 
   unicode.format_table(rows, [:left, :right, :right])
 }
 
 // Who delayed whom.
-fn delays(findings: Findings) -> Text {
+fn delays(findings: Findings, decimals: Decimals) -> Text {
   var rows: List<List<Text>> = [["activity", "operation", "waited_for", "wait_ms", "share"]]
   for ((activity, operation), totals) in by_longest_total_wait(findings) {
+    rounded = apportion(totals.waits, nearest(totals.wait(), decimals), decimals)
     for (culprit, wait) in ranked(totals.waits) {
       rows.push([
         label(findings, activity),
         operation.name,
         label(findings, culprit),
-        milliseconds(wait),
+        milliseconds(rounded[culprit], decimals),
         percent(wait, totals.wait()),
       ])
     }
@@ -107,39 +114,44 @@ fn delays(findings: Findings) -> Text {
   unicode.format_table(rows, [:left, :left, :left, :right, :right])
 }
 
-fn totals_table(findings: Findings) -> Text {
+fn totals_table(findings: Findings, decimals: Decimals) -> Text {
   var rows: List<List<Text>> = [
     ["activity", "operation", "requests", "wait_ms", "service_ms", "total_ms", "longest_wait_ms"],
   ]
   for ((activity, operation), totals) in by_longest_total_wait(findings) {
+    times = request_times(totals.wait(), totals.service, decimals)
     rows.push([
       label(findings, activity),
       operation.name,
       "{totals.requests}",
-      milliseconds(totals.wait()),
-      milliseconds(totals.service),
-      milliseconds(totals.duration),
-      milliseconds(totals.longest_wait),
+      milliseconds(times.wait, decimals),
+      milliseconds(times.service, decimals),
+      milliseconds(times.total, decimals),
+      milliseconds(totals.longest_wait, decimals),
     ])
   }
 
   unicode.format_table(rows, [:left, :left, :right, :right, :right, :right, :right])
 }
 
-fn worst(findings: Findings, list: Worst) -> Text {
+fn worst(findings: Findings, list: Worst, decimals: Decimals) -> Text {
   var rows: List<List<Text>> = [
     ["activity", "operation", "queued_at_ms", "wait_ms", "service_ms", "total_ms", "waited_for"],
   ]
   for life in list.lives {
-    shares = ranked_times(life.waits)
-      .map(((culprit, wait)) => "{label(findings, culprit)}={milliseconds(wait)}")
+    times = request_times(life.wait(), life.service, decimals)
+    waits = widened(life.waits)
+    rounded = apportion(waits, times.wait, decimals)
+    shares = ranked(waits).map(
+      ((culprit, _)) => "{label(findings, culprit)}={milliseconds(rounded[culprit], decimals)}"
+    )
     rows.push([
       label(findings, life.job.activity),
       life.job.operation.name,
-      milliseconds(life.queued_at),
-      milliseconds(life.wait()),
-      milliseconds(life.service),
-      milliseconds(life.duration()),
+      milliseconds(life.queued_at, decimals),
+      milliseconds(times.wait, decimals),
+      milliseconds(times.service, decimals),
+      milliseconds(times.total, decimals),
       shares.join(" "),
     ])
   }
@@ -147,7 +159,7 @@ fn worst(findings: Findings, list: Worst) -> Text {
   unicode.format_table(rows, [:left, :left, :right, :right, :right, :right])
 }
 
-fn opens_table(findings: Findings) -> Text {
+fn opens_table(findings: Findings, decimals: Decimals) -> Text {
   var rows: List<List<Text>> = [
     [
       "open", "activity", "status", "began_at_ms", "total_ms", "waiting_ms", "service_ms",
@@ -161,10 +173,10 @@ fn opens_table(findings: Findings) -> Text {
       "{index + 1}",
       label(findings, open.activity),
       open.status.name,
-      milliseconds(open.began_at),
+      milliseconds(open.began_at, decimals),
     ]
     row.append(match open.status {
-      :measured(breakdown) => breakdown_cells(findings, breakdown)
+      :measured(breakdown) => breakdown_cells(findings, breakdown, decimals)
       :excluded | :unfinished => List.filled(5, "-")
     })
 
@@ -179,40 +191,42 @@ fn place(open: Open) -> Int {
   if open.status is :measured(breakdown) { -breakdown.length } else { 1 }
 }
 
-fn breakdown_cells(findings: Findings, breakdown: Breakdown) -> List<Text> {
+fn breakdown_cells(findings: Findings, breakdown: Breakdown, decimals: Decimals) -> List<Text> {
+  times = open_times(breakdown, decimals)
   most_waited_for =
-    ranked_times(breakdown.waiting).first().map(((culprit, _)) => label(findings, culprit))
+    ranked(widened(breakdown.waiting)).first().map(((culprit, _)) => label(findings, culprit))
   [
-    milliseconds(breakdown.length),
-    milliseconds(breakdown.waiting.sum()),
-    milliseconds(breakdown.service.sum()),
-    milliseconds(breakdown.other),
+    milliseconds(times.total, decimals),
+    milliseconds(times.waiting, decimals),
+    milliseconds(times.service, decimals),
+    milliseconds(times.other, decimals),
     most_waited_for else "-",
   ]
 }
 
 // Where one open's time went, or why that can't be shown.
-pub fn open_table(findings: Findings, number: Int) -> Text {
+pub fn open_table(findings: Findings, number: Int, decimals: Decimals) -> Text {
   open = findings.opens.get(number - 1) else return "error: no such open\n"
   :measured(breakdown) = open.status else return "error: the open is {open.status.name}\n"
   var rows: List<List<Text>> = [["state", "on_device", "time_ms", "share"]]
-  for (culprit, time) in ranked_times(breakdown.waiting) {
-    rows.push(open_row(:waiting, label(findings, culprit), time, breakdown.length))
-  }
-
-  for (culprit, time) in ranked_times(breakdown.service) {
-    rows.push(open_row(:service, label(findings, culprit), time, breakdown.length))
-  }
-
-  if breakdown.other > 0 {
-    rows.push(open_row(:other, "-", breakdown.other, breakdown.length))
+  times = open_times(breakdown, decimals)
+  for (phase, parts, whole) in [
+    (Phase.waiting, widened(breakdown.waiting), times.waiting),
+    (Phase.service, widened(breakdown.service), times.service),
+    (Phase.other, widened([breakdown.other]), times.other),
+  ] {
+    rounded = apportion(parts, whole, decimals)
+    for (culprit, time) in ranked(parts) {
+      rows.push([
+        phase.name,
+        if phase is :other { "-" } else { label(findings, culprit) },
+        milliseconds(rounded[culprit], decimals),
+        percent(time, breakdown.length),
+      ])
+    }
   }
 
   unicode.format_table(rows, [:left, :left, :right, :right])
-}
-
-fn open_row(phase: Phase, on_device: Str, time: i128, length: Nanos) -> List<Text> {
-  [phase.name, on_device, milliseconds(time), percent(time, length)]
 }
 
 fn depths_table(depths: Depths) -> Text {
@@ -246,7 +260,7 @@ fn ranked(waits: [i128]) -> List<(Culprit, i128)> {
   found.sorted_by(((_, wait)) => -wait)
 }
 
-fn ranked_times(times: [Nanos]) -> List<(Culprit, i128)> { ranked(times.map(time => i128(time))) }
+fn widened(times: [Nanos]) -> List<i128> { times.map(time => i128(time)) }
 
 fn label(findings: Findings, culprit: Culprit) -> Text {
   activity = activity_of(findings.activities, culprit) else {
@@ -261,7 +275,14 @@ fn percent(part: i128, whole: i128) -> Text {
   "{tenths / 10}.{tenths % 10}%"
 }
 
-// Shows every nanosecond, so that the printed times add up exactly too.
-fn milliseconds(nanos: i128) -> Text { "{nanos / 1_000_000}.{Int(nanos % 1_000_000).zero_pad(6)}" }
+// Shows the nearest. Times that are in a sum have to be rounded together first, so that the printed
+// times add up exactly too.
+fn milliseconds(nanos: i128, decimals: Decimals) -> Text {
+  rounded = nearest(nanos, decimals)
+  if decimals == 0 { return "{rounded / 1_000_000}" }
+  fraction = Int(rounded % 1_000_000) / unit_of(decimals)
+  "{rounded / 1_000_000}.{fraction.zero_pad(decimals)}"
+}
 
-expect milliseconds(0) == "0.000000" and milliseconds(1_200_000_034) == "1200.000034"
+expect milliseconds(0, 6) == "0.000000" and milliseconds(1_200_000_034, 6) == "1200.000034"
+expect milliseconds(1_049_000, 2) == "1.05" and milliseconds(9_500_000, 0) == "10"

@@ -4,6 +4,7 @@ import ./collector { Collector }
 import ./drawn { Step, likely_step, opening, record_of }
 import ./model { Model }
 import ./model_reports as expected
+import ./rounding { all_decimals }
 import ./wire { Record }
 
 fn apply(edit collector: Collector, record: Record) {
@@ -26,7 +27,7 @@ fn take_step(edit collector: Collector, edit model: Model, step: Step) {
 }
 
 fn printed(report: Report, capture: Capture) -> List<Text> {
-  expected.lines_of(lay_out(report, capture))
+  expected.lines_of(lay_out(report, capture, all_decimals))
 }
 
 fn compare(collector: Collector, model: Model) {
@@ -45,7 +46,7 @@ fn compare(collector: Collector, model: Model) {
   }
 
   for number in 0..=model.opens.size + 1 {
-    expect expected.lines_of(open_table(capture.findings.value, number))
+    expect expected.lines_of(open_table(capture.findings.value, number, all_decimals))
       == expected.open(model, number)
   }
 }
@@ -88,6 +89,7 @@ test "marks change no other report than ticks in their place would" {
   with_marks = Capture { phone: "pixel", findings: Frozen.of(marked.findings()) }
   with_ticks = Capture { phone: "pixel", findings: Frozen.of(ticked.findings()) }
   for report in Report.all {
-    expect (lay_out(report, with_marks) == lay_out(report, with_ticks)) == (report is not :opens)
+    is_same = lay_out(report, with_marks, all_decimals) == lay_out(report, with_ticks, all_decimals)
+    expect is_same == (report is not :opens)
   }
 }

@@ -1,6 +1,7 @@
 // Rounds times to fewer decimals of a millisecond, so that those which added up still do.
 //
 // A rounded time is still in nanoseconds. It's a multiple of the unit of its last digit.
+import ./breakdown { Breakdown }
 
 // How many digits a time has after the point.
 pub type Decimals = Int where 0 <= it <= 6
@@ -46,6 +47,16 @@ pub fn request_times(wait: i128, service: i128, decimals: Decimals) -> RequestTi
     service: rounded_service,
     total: rounded_wait + rounded_service,
   }
+}
+
+pub data OpenTimes { waiting: i128, service: i128, other: i128, total: i128 }
+
+// The total is always the nearest, since opens are sorted by it.
+pub fn open_times(breakdown: Breakdown, decimals: Decimals) -> OpenTimes {
+  total = nearest(breakdown.length, decimals)
+  parts: [i128; 3] = [breakdown.waiting.sum(), breakdown.service.sum(), breakdown.other]
+  rounded = apportion(parts, total, decimals)
+  OpenTimes { waiting: rounded[0], service: rounded[1], other: rounded[2], total }
 }
 
 // Rounds the parts so that they add up to `whole`, which is their sum rounded up or down. Each goes

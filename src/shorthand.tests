@@ -19,11 +19,17 @@ pub fn records_of(moments: [Str]) -> List<Record> {
   for moment in moments.flat_map(line => line.split_text(". ").list()) {
     (ms, events) = moment.cut(':')
     for event in (events else panic("no colon in {moment}")).split(',') {
-      records.push(:event(Int(number(ms)) * 1_000_000, event_of(event)))
+      records.push(:event(nanos_of(ms), event_of(event)))
     }
   }
 
   records
+}
+
+// Reads milliseconds with up to six decimals.
+pub fn nanos_of(ms: Str) -> Int {
+  (whole, fraction) = ms.cut('.')
+  "{whole}{(fraction else "").pad_end(6, '0')}".to_int() else panic("{ms} isn't a time")
 }
 
 fn event_of(text: Str) -> Event {

@@ -6,6 +6,7 @@ import server/listener
 import ./names { Name }
 import ./phone
 import ./reports { Report }
+import ./rounding { Decimals, all_decimals }
 import ./state { Shared }
 
 const max_line_size = 256
@@ -23,26 +24,41 @@ type Command = capture(phone: Name) | engineer(Request)
 
 type Request =
   | captures
-  | report(Report, capture_id: Int)
-  | open(capture_id: Int, number: Int)
+  | report(Report, capture_id: Int, decimals: Decimals)
+  | open(capture_id: Int, number: Int, decimals: Decimals)
   | forget(capture_id: Int)
 
 fn parse_command(line: [u8]) -> Command? {
-  match (try line.utf8()).words().list() {
+  words = (try line.utf8()).words().list()
+  match words {
     ["capture", name] => :capture(try names.parse(name))
     ["captures"] => :engineer(:captures)
-    ["summary", id] => :engineer(:report(:summary, try parse_id(id)))
-    ["blame", id] => :engineer(:report(:blame, try parse_id(id)))
-    ["delays", id] => :engineer(:report(:delays, try parse_id(id)))
-    ["totals", id] => :engineer(:report(:totals, try parse_id(id)))
-    ["worst", id] => :engineer(:report(:worst_foreground_reads, try parse_id(id)))
-    ["worst", id, "all"] => :engineer(:report(:worst, try parse_id(id)))
-    ["depths", id] => :engineer(:report(:depths, try parse_id(id)))
-    ["opens", id] => :engineer(:report(:opens, try parse_id(id)))
-    ["open", id, number] => :engineer(:open(try parse_id(id), try parse_id(number)))
+    ["depths", id] => :engineer(:report(:depths, try parse_id(id), all_decimals))
     ["forget", id] => :engineer(:forget(try parse_id(id)))
+    [.., "decimals", digit] => {
+      :engineer(try parse_with_times(words[..words.size - 2], try parse_decimals(digit)))
+    }
+    else => :engineer(try parse_with_times(words, all_decimals))
+  }
+}
+
+// Reads one of the requests whose answers show times.
+fn parse_with_times(words: [Str], decimals: Decimals) -> Request? {
+  match words {
+    ["summary", id] => :report(:summary, try parse_id(id), decimals)
+    ["blame", id] => :report(:blame, try parse_id(id), decimals)
+    ["delays", id] => :report(:delays, try parse_id(id), decimals)
+    ["totals", id] => :report(:totals, try parse_id(id), decimals)
+    ["worst", id] => :report(:worst_foreground_reads, try parse_id(id), decimals)
+    ["worst", id, "all"] => :report(:worst, try parse_id(id), decimals)
+    ["opens", id] => :report(:opens, try parse_id(id), decimals)
+    ["open", id, number] => :open(try parse_id(id), try parse_id(number), decimals)
     else => none
   }
+}
+
+fn parse_decimals(word: Str) -> Decimals? {
+  if word.size == 1 { Decimals.of(try word.parse_digits(10)) } else { none }
 }
 
 fn parse_id(word: Str) -> Int? { Int.of(try word.parse_digits(10)) }
@@ -71,14 +87,14 @@ fn answer(edit connection: listener.Connection, request: Request) -> Text {
       connection.reserve_memory(all.size * reports.memory_per_row)
       reports.captures(all)
     }
-    :report(report, id) => {
+    :report(report, id, decimals) => {
       capture = shared_state.read(Shared, state => state.capture(id)) else return no_such_capture
       connection.reserve_memory(reports.memory_needed(report, capture))
-      reports.lay_out(report, capture)
+      reports.lay_out(report, capture, decimals)
     }
-    :open(id, number) => {
+    :open(id, number, decimals) => {
       capture = shared_state.read(Shared, state => state.capture(id)) else return no_such_capture
-      reports.open_table(capture.findings.value, number)
+      reports.open_table(capture.findings.value, number, decimals)
     }
     :forget(id) => {
       was_there = shared_state.change(Shared, (state, _) => state.forget(id))
