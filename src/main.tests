@@ -204,17 +204,21 @@ fn drawn_capture(seed: u64) -> (List<Record>, Model) {
   (records, model)
 }
 
+// Asks with fewer decimals first, which must leave no trace in the later answers.
 fn expect_reports(id: Int, model: Model, phone: Str, status: Str) {
-  expect ask("summary {id}") == expected.summary(model, phone, status)
-  expect ask("blame {id}") == expected.blame(model)
-  expect ask("delays {id}") == expected.delays(model)
-  expect ask("totals {id}") == expected.totals(model)
-  expect ask("worst {id}") == expected.worst(model, expected.foreground_reads(model))
-  expect ask("worst {id} all") == expected.worst(model, model.finished)
-  expect ask("depths {id}") == expected.depths(model)
-  expect ask("opens {id}") == expected.opens(model)
-  for number in 0..=model.opens.size + 1 {
-    expect ask("open {id} {number}") == expected.open(model, number)
+  for (ending, places) in [(" decimals 4", 4), (" decimals 6", 6), ("", 6)] {
+    expect ask("summary {id}{ending}") == expected.summary(model, phone, status, places)
+    expect ask("blame {id}{ending}") == expected.blame(model, places)
+    expect ask("delays {id}{ending}") == expected.delays(model, places)
+    expect ask("totals {id}{ending}") == expected.totals(model, places)
+    expect ask("worst {id}{ending}")
+      == expected.worst(model, expected.foreground_reads(model), places)
+    expect ask("worst {id} all{ending}") == expected.worst(model, model.finished, places)
+    expect ask("depths {id}") == expected.depths(model)
+    expect ask("opens {id}{ending}") == expected.opens(model, places)
+    for number in 0..=model.opens.size + 1 {
+      expect ask("open {id} {number}{ending}") == expected.open(model, number, places)
+    }
   }
 }
 

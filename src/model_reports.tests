@@ -2,18 +2,22 @@
 // requests, and puts one space between columns.
 import ./model { Model, ModelOpen, Outcome, max_culprits }
 
+const states = ["waiting", "service", "other"]
+
+data Row { culprit: Text, time: Int, rounded: Int }
+
 // Returns the lines of one of the server's answers, in the same form.
 pub fn lines_of(answer: Str) -> List<Text> {
   answer.trim().lines().map(line => line.words().list().join(" "))
 }
 
-pub fn summary(model: Model, phone: Str, status: Str) -> List<Text> {
+pub fn summary(model: Model, phone: Str, status: Str, places: Int) -> List<Text> {
   reads = foreground_reads(model)
   [
     "phone {phone}",
     "status {status}",
     "events {model.events}",
-    "observed_ms {ms(model.observed)}",
+    "observed_ms {ms(model.observed, places)}",
     "requests {model.requests.size}",
     "measured {model.finished.size}",
     "excluded {model.excluded}",
@@ -22,41 +26,42 @@ pub fn summary(model: Model, phone: Str, status: Str) -> List<Text> {
     "events_lost {model.losses.sum()}",
     "stray_completions {model.stray_completions}",
     "foreground_reads {reads.size}",
-    "foreground_read_wait_ms {ms(total_wait(reads))}",
+    "foreground_read_wait_ms {ms(total_wait(reads), places)}",
   ]
 }
 
-pub fn blame(model: Model) -> List<Text> {
-  ["waited_for wait_ms share"] + shares(model, foreground_reads(model))
+pub fn blame(model: Model, places: Int) -> List<Text> {
+  ["waited_for wait_ms share"] + shares(model, foreground_reads(model), places)
 }
 
-pub fn delays(model: Model) -> List<Text> {
+pub fn delays(model: Model, places: Int) -> List<Text> {
   var lines: List<Text> = ["activity operation waited_for wait_ms share"]
   for group in groups(model) {
-    for share in shares(model, group) { lines.push("{owner(model, group[0])} {share}") }
+    for share in shares(model, group, places) { lines.push("{owner(model, group[0])} {share}") }
   }
 
   lines
 }
 
-pub fn totals(model: Model) -> List<Text> {
+pub fn totals(model: Model, places: Int) -> List<Text> {
   var lines: List<Text> = [
     "activity operation requests wait_ms service_ms total_ms longest_wait_ms",
   ]
   for group in groups(model) {
     longest = group.map(one => one.waits.sum()).max() else panic("no group is empty")
-    lines.push("{owner(model, group[0])} {group.size} {times(group)} {ms(longest)}")
+    lines.push("{owner(model, group[0])} {group.size} {times(group, places)} {ms(longest, places)}")
   }
 
   lines
 }
 
-pub fn worst(model: Model, among: [Outcome]) -> List<Text> {
+pub fn worst(model: Model, among: [Outcome], places: Int) -> List<Text> {
   var lines: List<Text> = ["activity operation queued_at_ms wait_ms service_ms total_ms waited_for"]
   sorted = among.filter(one => one.waits.sum() > 0).sorted_by(one => -one.waits.sum())
   for one in sorted.first_items(20) {
-    waits = waited_for(model, [one]).map(((culprit, wait)) => "{culprit}={ms(wait)}")
-    lines.push("{owner(model, one)} {ms(one.queued_at)} {times([one])} {waits.join(" ")}")
+    waits = waited_for(model, [one], places).map(row => "{row.culprit}={ms(row.rounded, places)}")
+    queued_at = ms(one.queued_at, places)
+    lines.push("{owner(model, one)} {queued_at} {times([one], places)} {waits.join(" ")}")
   }
 
   lines
@@ -77,14 +82,16 @@ pub fn depths(model: Model) -> List<Text> {
   lines
 }
 
-pub fn opens(model: Model) -> List<Text> {
+pub fn opens(model: Model, places: Int) -> List<Text> {
   var measured = List<(Int, Int, Text)>(), others = List<Text>()
   for index, one in model.opens {
-    start = "{index + 1} {model.culprits[one.activity]} {one.status} {ms(one.began_at)}"
+    start = "{index + 1} {model.culprits[one.activity]} {one.status} {ms(one.began_at, places)}"
     if one.status == "measured" {
-      parts = ["waiting", "service", "other"].map(state => ms(time_in(one, state))).join(" ")
-      culprits = on_device(model, one, "waiting").map(((culprit, _)) => culprit) + ["-"]
-      measured.push((-length(one), index, "{start} {ms(length(one))} {parts} {culprits[0]}"))
+      parts = states.map(state => ms(rounded_time_in(one, state, places), places)).join(" ")
+      culprits = on_device(model, one, "waiting", places).map(row => row.culprit) + ["-"]
+      measured.push(
+        (-length(one), index, "{start} {ms(length(one), places)} {parts} {culprits[0]}")
+      )
     } else {
       others.push("{start} - - - - -")
     }
@@ -95,23 +102,29 @@ pub fn opens(model: Model) -> List<Text> {
     + others
 }
 
-pub fn open(model: Model, number: Int) -> List<Text> {
+pub fn open(model: Model, number: Int, places: Int) -> List<Text> {
   if number < 1 or number > model.opens.size { return ["error: no such open"] }
   one = model.opens[number - 1]
   if one.status != "measured" { return ["error: the open is {one.status}"] }
 
   var lines: List<Text> = ["state on_device time_ms share"]
-  for state in ["waiting", "service", "other"] {
+  for state in states {
     rows = if state == "other" {
-      [("-", time_in(one, state))]
+      [
+        Row {
+          culprit: "-",
+          time: time_in(one, state),
+          rounded: rounded_time_in(one, state, places),
+        },
+      ]
     } else {
-      on_device(model, one, state)
+      on_device(model, one, state, places)
     }
 
-    for (culprit, time) in rows {
-      if time == 0 { continue }
-      tenths = time.mul_div(1000, length(one), :half_even) else panic("it took some time")
-      lines.push("{state} {culprit} {ms(time)} {decimal(tenths, 1)}%")
+    for row in rows {
+      if row.time == 0 { continue }
+      tenths = row.time.mul_div(1000, length(one), :half_even) else panic("it took some time")
+      lines.push("{state} {row.culprit} {ms(row.rounded, places)} {decimal(tenths, 1)}%")
     }
   }
 
@@ -124,13 +137,18 @@ fn time_in(one: ModelOpen, state: Str) -> Int {
   one.stretches.filter(stretch => stretch.state == state).sum(stretch => stretch.time)
 }
 
-fn on_device(model: Model, one: ModelOpen, state: Str) -> List<(Text, Int)> {
+fn rounded_time_in(one: ModelOpen, state: Str, places: Int) -> Int {
+  rounded = fitted(states.map(name => time_in(one, name)), round(length(one), places), places)
+  rounded[states.find(state) else panic("{state} isn't a state")]
+}
+
+fn on_device(model: Model, one: ModelOpen, state: Str, places: Int) -> List<Row> {
   var times = List.filled(max_culprits, 0)
   for stretch in one.stretches {
     if stretch.state == state { times[stretch.culprit] += stretch.time }
   }
 
-  longest_first(model, times)
+  longest_first(model, times, rounded_time_in(one, state, places), places)
 }
 
 pub fn foreground_reads(model: Model) -> List<Outcome> {
@@ -143,10 +161,14 @@ fn owner(model: Model, one: Outcome) -> Text {
 
 fn total_wait(group: [Outcome]) -> Int { group.sum(one => one.waits.sum()) }
 
-fn times(group: [Outcome]) -> Text {
+fn times(group: [Outcome], places: Int) -> Text {
   service = group.sum(one => one.service)
   duration = group.sum(one => one.finished_at - one.queued_at)
-  "{ms(total_wait(group))} {ms(service)} {ms(duration)}"
+  wait = round(total_wait(group), places)
+  var total = round(duration, places)
+  error = total - wait - service
+  if error.abs() >= unit(places) { total -= error }
+  "{ms(wait, places)} {ms(total - wait, places)} {ms(total, places)}"
 }
 
 // Each activity's reads and its writes, with the longest total wait first.
@@ -155,29 +177,56 @@ fn groups(model: Model) -> List<List<Outcome>> {
   by_owner.values().sorted_by(group => -total_wait(group))
 }
 
-fn waited_for(model: Model, group: [Outcome]) -> List<(Text, Int)> {
-  longest_first(model, List.filled_by(max_culprits, at => group.sum(one => one.waits[at])))
+fn waited_for(model: Model, group: [Outcome], places: Int) -> List<Row> {
+  waits = List.filled_by(max_culprits, at => group.sum(one => one.waits[at]))
+  longest_first(model, waits, round(total_wait(group), places), places)
 }
 
-fn longest_first(model: Model, waits: [Int]) -> List<(Text, Int)> {
-  var found = List<(Text, Int)>()
-  for culprit, wait in waits {
-    if wait != 0 { found.push((model.culprits[culprit], wait)) }
+fn longest_first(model: Model, times: [Int], whole: Int, places: Int) -> List<Row> {
+  rounded = fitted(times, whole, places)
+  var found = List<Row>()
+  for at, time in times {
+    if time != 0 {
+      found.push(Row { culprit: model.culprits[at], time, rounded: rounded[at] })
+    }
   }
 
-  found.sorted_by(((_, wait)) => -wait)
+  found.sorted_by(row => -row.time)
 }
 
-fn shares(model: Model, group: [Outcome]) -> List<Text> {
-  waited_for(model, group).map(((culprit, wait)) => {
-    tenths = wait.mul_div(1000, total_wait(group), :half_even) else panic("someone waited")
-    "{culprit} {ms(wait)} {decimal(tenths, 1)}%"
+fn shares(model: Model, group: [Outcome], places: Int) -> List<Text> {
+  waited_for(model, group, places).map(row => {
+    tenths = row.time.mul_div(1000, total_wait(group), :half_even) else panic("someone waited")
+    "{row.culprit} {ms(row.rounded, places)} {decimal(tenths, 1)}%"
   })
 }
 
-fn ms(nanos: Int) -> Text { decimal(nanos, 6) }
+// Rounds every part down, and gives the units that are left to the largest remainders. Among
+// halves, those whose even digit is above come first.
+fn fitted(parts: [Int], whole: Int, places: Int) -> List<Int> {
+  size = unit(places)
+  var rounded = parts.map(part => part - part % size)
+  order = List
+    .filled_by(parts.size, at => at)
+    .sorted_by(at => (-(parts[at] % size), round(parts[at], places) < parts[at]))
+  for at in order[..(whole - rounded.sum()) / size] { rounded[at] += size }
+
+  rounded
+}
+
+fn unit(places: Int) -> Int { 10.pow(6 - places) }
+
+fn round(nanos: Int, places: Int) -> Int {
+  size = unit(places)
+  (units, rest) = (nanos / size, nanos % size)
+  is_up = 2 * rest > size or (2 * rest == size and units % 2 == 1)
+  size * (if is_up { units + 1 } else { units })
+}
+
+fn ms(nanos: Int, places: Int) -> Text { decimal(round(nanos, places) / unit(places), places) }
 
 fn decimal(number: Int, places: Int) -> Text {
+  if places == 0 { return "{number}" }
   digits = number.zero_pad(places + 1)
   "{digits[..digits.size - places]}.{digits[digits.size - places..]}"
 }

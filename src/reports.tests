@@ -4,7 +4,8 @@ import ./collector { Collector }
 import ./drawn { Step, likely_step, opening, record_of }
 import ./model { Model }
 import ./model_reports as expected
-import ./rounding { all_decimals }
+import ./rounding { Decimals, all_decimals }
+import ./shorthand { nanos_of }
 import ./wire { Record }
 
 fn apply(edit collector: Collector, record: Record) {
@@ -26,28 +27,28 @@ fn take_step(edit collector: Collector, edit model: Model, step: Step) {
   }
 }
 
-fn printed(report: Report, capture: Capture) -> List<Text> {
-  expected.lines_of(lay_out(report, capture, all_decimals))
+fn printed(report: Report, capture: Capture, decimals: Decimals) -> List<Text> {
+  expected.lines_of(lay_out(report, capture, decimals))
 }
 
-fn compare(collector: Collector, model: Model) {
+fn compare(collector: Collector, model: Model, decimals: Decimals) {
   capture = Capture { phone: "pixel", findings: Frozen.of(collector.findings()) }
   for report in Report.all {
-    expect printed(report, capture) == match report {
-      :summary => expected.summary(model, "pixel", "live")
-      :blame => expected.blame(model)
-      :delays => expected.delays(model)
-      :totals => expected.totals(model)
-      :worst_foreground_reads => expected.worst(model, expected.foreground_reads(model))
-      :worst => expected.worst(model, model.finished)
+    expect printed(report, capture, decimals) == match report {
+      :summary => expected.summary(model, "pixel", "live", decimals)
+      :blame => expected.blame(model, decimals)
+      :delays => expected.delays(model, decimals)
+      :totals => expected.totals(model, decimals)
+      :worst_foreground_reads => expected.worst(model, expected.foreground_reads(model), decimals)
+      :worst => expected.worst(model, model.finished, decimals)
       :depths => expected.depths(model)
-      :opens => expected.opens(model)
+      :opens => expected.opens(model, decimals)
     }
   }
 
   for number in 0..=model.opens.size + 1 {
-    expect expected.lines_of(open_table(capture.findings.value, number, all_decimals))
-      == expected.open(model, number)
+    expect expected.lines_of(open_table(capture.findings.value, number, decimals))
+      == expected.open(model, number, decimals)
   }
 }
 
@@ -55,7 +56,7 @@ test "the reports agree with the model after each of any records" (steps: List<S
   var collector = Collector(), model = Model {}
   for step in opening + steps {
     take_step(edit collector, edit model, step)
-    compare(collector, model)
+    compare(collector, model, all_decimals)
   }
 }
 
@@ -65,11 +66,112 @@ test "the reports agree with the model on a long stream" {
 
   for count in 1..=1500 {
     take_step(edit collector, edit model, likely_step(edit rng, model))
-    if count % 100 == 0 { compare(collector, model) }
+    if count % 100 == 0 { compare(collector, model, all_decimals) }
   }
 
   expect model.finished.count(one => one.waits.sum() > 0) > 20
   expect model.opens.count(open => open.status == "measured") > 5
+}
+
+// Returns what a likely stream leaves, with its delays multiplied by `scale`.
+fn after_stream(seed: Int, scale: Int) -> (Collector, Model) {
+  var rng = random.new(u64(seed)), collector = Collector(), model = Model {}
+  for at in 0..1000 {
+    record: Record = match record_of(opening.get(at) else likely_step(edit rng, model), model) {
+      :event(time, event) => :event(model.now + max(time - model.now, 0) * scale, event)
+      declaration => declaration
+    }
+
+    if not model.allows(record) { continue }
+    model.apply(record)
+    apply(edit collector, record)
+  }
+
+  (collector, model)
+}
+
+// At each scale, some number of decimals makes halves common, and others make most times zero.
+const scales = [1, 5, 500, 50_000]
+
+test "the reports agree with the model with any decimals" {
+  (collector, model) = after_stream(each(0..10), each(scales))
+  for decimals in 0..=6 { compare(collector, model, decimals) }
+}
+
+// The tests below don't use the model's rounding. They only read what's printed.
+fn cells(answer: Str) -> List<List<Text>> {
+  answer.lines().map(line => line.replace("=", " ").words().map(word => "{word}"))
+}
+
+fn sum_of(times: [Text]) -> Int { times.sum(time => nanos_of(time)) }
+
+fn rows_of(report: Report, capture: Capture, decimals: Decimals) -> List<List<Text>> {
+  copy cells(lay_out(report, capture, decimals))[1..]
+}
+
+test "printed times add up with any decimals, within an answer and between answers" {
+  (collector, _) = after_stream(each(0..10), each(scales))
+  capture = Capture { phone: "pixel", findings: Frozen.of(collector.findings()) }
+  for decimals in 0..=6 {
+    for report in [Report.worst, Report.worst_foreground_reads] {
+      for row in rows_of(report, capture, decimals) {
+        expect sum_of(row[3..5]) == nanos_of(row[5])
+        expect row[6..].chunks(2).map(pair => nanos_of(pair[1])).sum() == nanos_of(row[3])
+      }
+    }
+
+    delays = rows_of(:delays, capture, decimals)
+    for row in rows_of(:totals, capture, decimals) {
+      expect sum_of(row[3..5]) == nanos_of(row[5]) and nanos_of(row[6]) <= nanos_of(row[3])
+      own = delays.filter(delay => delay[..2] == row[..2])
+      expect own.sum(delay => nanos_of(delay[3])) == nanos_of(row[3])
+    }
+
+    summary = rows_of(:summary, capture, decimals)
+    expect rows_of(:blame, capture, decimals).sum(row => nanos_of(row[1]))
+      == nanos_of(summary[summary.size - 1][1])
+
+    for row in rows_of(:opens, capture, decimals).filter(row => row[2] == "measured") {
+      expect sum_of(row[5..8]) == nanos_of(row[4])
+      number = row[0].to_int() else panic("{row[0]} isn't a number")
+      parts = cells(open_table(capture.findings.value, number, decimals))
+      for at, state in ["waiting", "service", "other"] {
+        own = parts.filter(part => part[0] == state)
+        expect own.sum(part => nanos_of(part[2])) == nanos_of(row[5 + at])
+      }
+    }
+  }
+}
+
+fn expect_only_times_rounded(exact: Str, rounded: Str, decimals: Decimals) {
+  expect cells(rounded).map(row => row.size) == cells(exact).map(row => row.size)
+  shown = cells(rounded).flat_map(row => row)
+  for at, cell in cells(exact).flat_map(row => row) {
+    if cell.cut('.').1?.size == 6 {
+      (whole, _) = shown[at].cut('.')
+      expect shown[at].size == whole.size + (if decimals == 0 { 0 } else { 1 + decimals })
+      expect (nanos_of(shown[at]) - nanos_of(cell)).abs() < 10.pow(6 - decimals)
+    } else {
+      expect shown[at] == cell
+    }
+  }
+}
+
+test "fewer decimals change only the times, and each by less than a unit" {
+  (collector, model) = after_stream(each(0..10), each(scales))
+  capture = Capture { phone: "pixel", findings: Frozen.of(collector.findings()) }
+  findings = capture.findings.value
+  for decimals in 0..=6 {
+    for report in Report.all {
+      exact = lay_out(report, capture, all_decimals)
+      expect_only_times_rounded(exact, lay_out(report, capture, decimals), decimals)
+    }
+
+    for number in 1..=model.opens.size {
+      exact = open_table(findings, number, all_decimals)
+      expect_only_times_rounded(exact, open_table(findings, number, decimals), decimals)
+    }
+  }
 }
 
 test "marks change no other report than ticks in their place would" {
