@@ -22,6 +22,7 @@ pub table unit_of(decimals: Decimals) -> Int {
 
 // A half goes to the even digit.
 pub fn nearest(time: i128, decimals: Decimals) -> i128 {
+  if decimals == all_decimals { return time }  // The usual case needs no 128-bit division.
   unit = unit_of(decimals)
   units = time.mul_div(1, unit, :half_even) else panic("the unit is positive")
   units * unit
