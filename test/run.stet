@@ -266,6 +266,12 @@ fn check_largest_tables(port: net.Port) {
   check_size(port, "totals {id}", 2 * max_activities)
   check_size(port, "worst {id} all", 20)
   check_size(port, "depths {id}", 256)
+  for decimals in [0, 2, 4] {
+    check_size(port, "blame {id} decimals {decimals}", max_activities + 1)
+    check_size(port, "delays {id} decimals {decimals}", 2 * max_activities * (max_activities + 1))
+    check_size(port, "totals {id} decimals {decimals}", 2 * max_activities)
+    check_size(port, "worst {id} all decimals {decimals}", 20)
+  }
 }
 
 fn check_most_opens(port: net.Port) {
@@ -273,6 +279,14 @@ fn check_most_opens(port: net.Port) {
   check_size(port, "opens {id}", max_opens)
   check_size(port, "open {id} {max_opens}", 2 * max_activities + 1)
   check_line(port, "open {id} {max_opens}", "other - 0.002000 50.0%")
+  check_size(port, "opens {id} decimals 0", max_opens)
+
+  // Each of 256 culprits has 3 or 4 ns of this open's waiting, so one of them has to get the
+  // microsecond.
+  waiting = ask(port, "open {id} {max_opens} decimals 3").filter(row => row.starts_with("waiting"))
+  if waiting.size != max_activities or waiting.count(row => row.contains(" 0.001 ")) != 1 {
+    panic("the open's waiting doesn't add up")
+  }
 }
 
 fn check_largest_piece(port: net.Port) {
