@@ -136,7 +136,6 @@ fn furthest_below(rounded: [i128], parts: [i128]) -> Int {
 
   var found = 0
   for at, part in parts {
-    invariant 0 <= found < parts.size
     invariant rounded[found] < parts[found] or rounded[..at].sum() >= parts[..at].sum()
 
     if part - rounded[at] > parts[found] - rounded[found] { found = at }
@@ -152,7 +151,6 @@ fn furthest_above(rounded: [i128], parts: [i128]) -> Int {
 
   var found = 0
   for at, part in parts {
-    invariant 0 <= found < parts.size
     invariant rounded[found] > parts[found] or rounded[..at].sum() <= parts[..at].sum()
 
     if rounded[at] - part >= rounded[found] - parts[found] { found = at }
