@@ -77,6 +77,19 @@ reads merged with an unknown tag, and otherwise `unfinished`. `most_waited_for` 
 Instead of a table, `open N K` may answer `error: no such capture`, `error: no such open`,
 `error: the open is excluded` or `error: the open is unfinished`, and the connection stays.
 
+Times are in milliseconds, with six decimals. For fewer, end a `summary`, `blame`, `delays`,
+`totals`, `worst`, `opens` or `open` request with `decimals D`, where D is one digit from 0 to 6:
+
+    $ demo/ask.py 127.0.0.1 9000 worst 1 decimals 1
+    activity   operation  queued_at_ms  wait_ms  service_ms  total_ms  waited_for
+    fg:camera  read             1100.0    995.0         5.0    1000.0  bg:update=517.5 bg:backup=472.5 idle=5.0
+    fg:camera  read             1110.0    985.0         5.0     990.0  bg:update=517.5 bg:backup=462.5 idle=5.0
+
+That changes only the times, and only in that answer. A time goes to the nearest, with a half going
+to the even digit, except where the printed times then wouldn't add up. So waits of 0.4 and 0.3 ms
+show as 1 and 0, since together they show as 1. A time is always less than one unit of its last
+digit from the true one. NOTES.md says which time gives way.
+
 ## What a phone sends
 
 A phone sends the line `capture NAME`, and is told `capture N`, which it needn't wait for. From then
@@ -153,6 +166,12 @@ Opens:
   stopped or been excluded, it never changes.
 - A mark that's accepted does just what a `T` would to the requests, depths, statistics and counts.
 
+Rounding, to any number of decimals:
+- A rounded wait and service add up exactly to their rounded total, and so do an open's waiting,
+  service and other time. The culprits' rounded times add up exactly to the time that they share.
+- Each rounded time is less than one unit of its last digit from the true one, so one that fits is
+  kept. A request's wait and an open's total are the nearest, with a half going to the even digit.
+
 Totals and refusals:
 - The statistics count as many requests as have finished. Adding one changes its activity's totals
   and longest wait by just its own times, and no other activity's. `events_lost` adds up every loss.
@@ -179,9 +198,12 @@ of numbers are checked as the server runs, and a failure there ends only that co
 - The depths' peaks and means, `observed_ms`, and which waits are the worst.
 - The order of the opens and of their rows, and `most_waited_for`.
 - That phones which need a lot of memory, for requests or for opens, leave enough for the others.
+- That the other times in a sum are the nearest whenever that adds up, and which gives way if not.
+- Reading `decimals D`, and putting each rounded time in its place in an answer.
 - Copying the counts into the summary, and all that's printed.
 
 A slow model follows every sector and every open, and works out each report for itself. On drawn
 records, it's compared with each request's life, with every line of every report, and with the whole
-server while three phones stream at once. Example tests cover the wire format, the extreme values
-and the commands. test/run.stet runs the built server at its limits, and short of memory.
+server while three phones stream at once. The reports are compared with every number of decimals,
+and their printed times are added up. Example tests cover the wire format, the extreme values and
+the commands. test/run.stet runs the built server at its limits, and short of memory.
