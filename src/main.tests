@@ -204,22 +204,31 @@ fn drawn_capture(seed: u64) -> (List<Record>, Model) {
   (records, model)
 }
 
-// Asks with fewer decimals first, which must leave no trace in the later answers.
-fn expect_reports(id: Int, model: Model, phone: Str, status: Str) {
-  for (ending, places) in [(" decimals 4", 4), (" decimals 6", 6), ("", 6)] {
-    expect ask("summary {id}{ending}") == expected.summary(model, phone, status, places)
-    expect ask("blame {id}{ending}") == expected.blame(model, places)
-    expect ask("delays {id}{ending}") == expected.delays(model, places)
-    expect ask("totals {id}{ending}") == expected.totals(model, places)
-    expect ask("worst {id}{ending}")
-      == expected.worst(model, expected.foreground_reads(model), places)
-    expect ask("worst {id} all{ending}") == expected.worst(model, model.finished, places)
-    expect ask("depths {id}") == expected.depths(model)
-    expect ask("opens {id}{ending}") == expected.opens(model, places)
-    for number in 0..=model.opens.size + 1 {
-      expect ask("open {id} {number}{ending}") == expected.open(model, number, places)
-    }
+fn expect_reports(id: Int, model: Model, phone: Str, status: Str, decimals: Int? = none) {
+  ending = if decimals is some(digit) { " decimals {digit}" } else { "" }
+  places = decimals else 6
+  expect ask("summary {id}{ending}") == expected.summary(model, phone, status, places)
+  expect ask("blame {id}{ending}") == expected.blame(model, places)
+  expect ask("delays {id}{ending}") == expected.delays(model, places)
+  expect ask("totals {id}{ending}") == expected.totals(model, places)
+  expect ask("worst {id}{ending}")
+    == expected.worst(model, expected.foreground_reads(model), places)
+  expect ask("worst {id} all{ending}") == expected.worst(model, model.finished, places)
+  expect ask("depths {id}") == expected.depths(model)
+  expect ask("opens {id}{ending}") == expected.opens(model, places)
+  for number in 0..=model.opens.size + 1 {
+    expect ask("open {id} {number}{ending}") == expected.open(model, number, places)
   }
+}
+
+test "every request takes any decimals, which leave no trace in later answers" with scenarios {
+  (records, model) = drawn_capture(u64(each(1..=3)))
+  with_server(() => {
+    _ = send("a", whole_capture(records))
+    for decimals in 0..=6 { expect_reports(1, model, "pixel", "ended", decimals) }
+
+    expect_reports(1, model, "pixel", "ended")
+  })
 }
 
 test "phones that stream different records at once each get the model's reports" with scenarios {
