@@ -64,8 +64,8 @@ connection.
 A request is in *service* while any of it is on the device, and *waits* for the rest of its life.
 Each moment of a wait is shared among the activities on the device, by their sectors there. It goes
 to `idle` if nothing was seen on the device, and to `unknown` if work was there whose events were
-lost. Such work may only show when it completes, so a request that finishes before that can have
-`idle` in its place. NOTES.md has the details.
+lost. Such work may only show when it completes, so a request that finishes before that can blame
+`idle` or another activity in its place. NOTES.md has the details.
 
 Each moment of an *open* is `waiting` if any of its activity's reads is waiting, or else `service`
 if any is in service, or else `other`. So overlapping waits count once. Both `waiting` and `service`
@@ -129,8 +129,13 @@ with the most and largest opens as well. The server may use all of the machine's
 
 ## What's proved
 
-These hold for any events, once they've been decoded. Where the proofs stop is listed under "What's
-only tested".
+These rules hold for any events, once they've been decoded. They're about what the phone reported:
+"on the device" means seen dispatched, and not yet seen completing or forgotten in a loss. So a phone
+that drops or repeats events without saying so can get wrong times and blame. Where the proofs stop
+is listed under "What's only tested".
+
+A *piece* is what one tag stands for: a request, part of a split one, or several that were merged. A
+*stray* is a tag that the server doesn't know, as when it was queued before the capture or a loss.
 
 Times and blame:
 - A request's attributed waits and service time add up exactly to its duration, and so do the totals.
@@ -138,18 +143,20 @@ Times and blame:
 - Its service is exactly the time when some piece of it was on the device.
 - The rest of its time is shared among the activities whose pieces were on the device, by their
   sectors, to within a nanosecond for each gap between events. An activity with no piece there is
-  never blamed, and `idle` only is when nothing was seen there.
-- While work whose events were lost is on the device, waits go to `unknown`. If such work is only
-  seen completing, so does the wait until then of each request that's still in flight. Nothing else
-  moves a share once it's been charged.
+  never blamed. A wait goes to `idle` only when nothing is there.
+- While a stray is on the device, waits go to `unknown`.
+- If a stray completes without having been seen dispatched, each request still in flight has its
+  wait so far moved to `unknown`. Nothing else moves a share. So a request that has already finished
+  keeps its blame, even if the stray was the real cause.
 
 Requests and pieces:
-- A request finishes exactly when no piece holds any of it. Merges and splits keep its sectors in
-  order and under its own activity, and never add or lose one while it's being followed.
+- A request finishes exactly when its last piece completes, unless it has been excluded. Until then,
+  merges and splits keep all of its sectors, in order and under its own activity.
 - A loss excludes and counts every request in flight. No request that was queued before the loss
-  ended can finish after it. The only other way to be excluded is in a merge with an unknown tag.
+  ended can finish after it. The only other way to be excluded is in a merge with a stray.
 - Every queued request is counted once, as measured, excluded or unfinished.
-- A queue's depths now are the numbers of its pieces that are waiting and on the device.
+- A queue's depths now are the numbers of its pieces that are waiting and on the device. Strays
+  aren't counted.
 
 Opens:
 - A measured open's waiting, service and other time add up exactly to the time from its `B` to its
@@ -159,30 +166,30 @@ Opens:
 - Its waiting and service are shared as a request's wait is, so an activity with nothing on the
   device is never blamed. If a stray completes without having been seen dispatched, both go to
   `unknown` for each open under way.
-- An open is measured by the `S` with its mark, and by nothing else. It's excluded exactly when a
-  loss, or a merge that excludes one of its activity's reads, comes first. So no open that spans a
-  loss is measured.
+- An open is measured by the `S` with its mark, and by nothing else. It's excluded exactly when,
+  before that `S`, there's a loss or a merge that excludes one of its activity's reads. So no open
+  that spans a loss is measured.
 - Only a `B` adds an open, which keeps its number, its activity and its beginning. Once it has
   stopped or been excluded, it never changes.
-- A mark that's accepted does just what a `T` would to the requests, depths, statistics and counts.
+- An accepted `B` or `S` affects the requests, depths, statistics and counts just as a `T` would.
 
 Rounding, to any number of decimals:
 - A rounded wait and service add up exactly to their rounded total, and so do an open's waiting,
-  service and other time. The culprits' rounded times add up exactly to the time that they share.
+  service and other time. The culprits' rounded times add up exactly to the rounded time they share.
 - Each rounded time is less than one unit of its last digit from the true one, so one that fits is
   kept. A request's wait and an open's total are the nearest, with a half going to the even digit.
 
 Totals and refusals:
-- The statistics count as many requests as have finished. Adding one changes its activity's totals
-  and longest wait by just its own times, and no other activity's. `events_lost` adds up every loss.
+- The statistics count as many requests as have finished. Each adds just its own times, to just its
+  own activity's totals. `events_lost` adds up every loss.
 - Unless the server is short of memory, an event is refused only if its time goes back, it
-  contradicts what's known of its tags, its activity wasn't declared, or it would put more in flight
-  than a capture may have. That counts the strays on the device, and each unbroken run of a
-  request's sectors in a piece. A `B` is also refused if its mark is in use, 64 opens are under way
-  or the capture has 10,000. A refused event changes nothing.
-- Starting, updating, ending or forgetting one capture changes no other, and no number is reused.
-  An update stores just the findings that it's given. Ending a capture keeps them, and a second
-  ending changes nothing.
+  contradicts what's known of its tags, its activity wasn't declared, or it would put more than
+  65,536 in flight. That counts requests, the cuts that splits have made in them, and strays on the
+  device. A `B` is also refused if its mark is in use, 64 opens are under way or the capture has
+  10,000.
+- A refused event changes no time or count.
+- Starting, updating, ending or forgetting one capture changes no other, and no capture's number is
+  reused until the server restarts. Ending a capture keeps its results and its first reason to end.
 - No bytes can make the record decoder panic.
 
 ## What's checked at run time
@@ -193,14 +200,16 @@ of numbers are checked as the server runs, and a failure there ends only that co
 ## What's only tested
 
 - That bytes are decoded to the right record, and that each connection writes to its own capture.
-- That the collector gives the tracker an event's time before the event, and gives the statistics
-  each finished request as it is, with whether it was in the foreground.
+- That an `A` record takes effect, so that blame is shown under the right name.
+- That a refused record ends its capture.
+- That time is moved on before each event is applied, and that each finished request reaches the
+  statistics unchanged, with whether it was in the foreground.
 - The depths' peaks and means, `observed_ms`, and which waits are the worst.
 - The order of the opens and of their rows, and `most_waited_for`.
 - That phones which need a lot of memory, for requests or for opens, leave enough for the others.
 - That the other times in a sum are the nearest whenever that adds up, and which gives way if not.
 - Reading `decimals D`, and putting each rounded time in its place in an answer.
-- Copying the counts into the summary, and all that's printed.
+- Copying the times, depths and counts into the answers, and all that's printed.
 
 A slow model follows every sector and every open, and works out each report for itself. On drawn
 records, it's compared with each request's life, with every line of every report, and with the whole
