@@ -477,6 +477,35 @@ test "opens are excluded by a loss, and by a merge with a stray" with scenarios 
   })
 }
 
+test "an open counts the reads of an app that comes to the foreground, but not of one that leaves"
+    with scenarios {
+  (first, then, row, parts) = each(
+    (
+      "bg",
+      "fg",
+      "1 bg:camera measured 0 901 900 1 0 bg:backup",
+      "waiting bg:backup 900 99.9%, service fg:camera 1 0.1%",
+    ),
+    ("fg", "bg", "1 fg:camera measured 0 901 0 0 901 -", "other - 901 100.0%"),
+  )
+  with_server(() => {
+    _ = play([
+      "0: A camera {first}, B 1 camera, A camera {then}, Q 1 backup write 8, D 1",
+      "0: Q 2 camera read 8. 900: C 1, D 2. 901: C 2, S 1",
+    ])
+    expect rows("opens 1") == [row]
+    expect rows("open 1 1").join(", ") == parts
+  })
+}
+
+test "an open is excluded with a read that its app made after coming to the foreground"
+    with scenarios {
+  with_server(() => {
+    _ = play(["0: A camera bg, B 1 camera, A camera fg, Q 2 camera read 8. 1: M 2 9. 2: S 1"])
+    expect rows("opens 1") == ["1 bg:camera excluded 0 - - - - -"]
+  })
+}
+
 test "unseen work only changes an open that's under way" with scenarios {
   with_server(() => {
     _ = play([

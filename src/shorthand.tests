@@ -1,6 +1,7 @@
 // Reads records from a shorthand, such as "0: B 7 camera, Q 1 camera read 8. 10: D 1".
 //
 // A time is in milliseconds, and stands before its colon. Every request goes in queue 0.
+// "A camera bg" declares the camera's id again, in the background.
 import ./activities { Activity }
 import ./requests { Operation }
 import ./wire { Event, Record }
@@ -19,7 +20,11 @@ pub fn records_of(moments: [Str]) -> List<Record> {
   for moment in moments.flat_map(line => line.split_text(". ").list()) {
     (ms, events) = moment.cut(':')
     for event in (events else panic("no colon in {moment}")).split(',') {
-      records.push(:event(nanos_of(ms), event_of(event)))
+      records.push(match event.words().list() {
+        ["A", name, "fg"] => declaration(name, is_foreground: true)
+        ["A", name, "bg"] => declaration(name, is_foreground: false)
+        else => :event(nanos_of(ms), event_of(event))
+      })
     }
   }
 
@@ -30,6 +35,10 @@ pub fn records_of(moments: [Str]) -> List<Record> {
 pub fn nanos_of(ms: Str) -> Int {
   (whole, fraction) = ms.cut('.')
   "{whole}{(fraction else "").pad_end(6, '0')}".to_int() else panic("{ms} isn't a time")
+}
+
+fn declaration(name: Str, is_foreground: Bool) -> Record {
+  :declare(id_of(name), Activity { name, is_foreground })
 }
 
 fn event_of(text: Str) -> Event {
