@@ -56,12 +56,18 @@ fn Model.is_on_device(self, tag: u32) -> Bool { @pieces.get(tag)?.is_on_device e
 
 pub fn Model.open(self) -> Int { @requests.count(request => request.is_open) }
 
-// Returns "waiting", "service" or "other", for an activity's reads.
-pub fn Model.state_of(self, activity: Int) -> Text {
+// Returns an open's own activities, among those that have been declared so far.
+pub fn Model.own_activities(self, open: ModelOpen) -> List<Int> {
+  name = @culprits[open.activity].strip_prefix("bg:") else return [open.activity]
+  if @culprits.find("fg:{name}") is some(other) { [open.activity, other] } else { [open.activity] }
+}
+
+// Returns "waiting", "service" or "other", for some activities' reads.
+pub fn Model.state_of(self, activities: [Int]) -> Text {
   served = @pieces.values().filter(piece => piece.is_on_device).flat_map(piece => piece.sectors)
   var state: Text = "other"
   for id, request in @requests {
-    is_its_read = request.outcome.activity == activity and request.outcome.operation is :read
+    is_its_read = activities.has(request.outcome.activity) and request.outcome.operation is :read
     if not is_its_read or not request.is_open { continue }
     if not served.has(id) { return "waiting" }
     state = "service"
@@ -134,13 +140,11 @@ fn Model.pass(edit self, span: Int) {
     }
   }
 
-  states = List.filled_by(max_culprits, activity => @state_of(activity))
-  for edit open in @opens {
-    if open.status != "unfinished" { continue }
+  for at in 0..@opens.size {
+    if @opens[at].status != "unfinished" { continue }
+    state = @state_of(@own_activities(@opens[at]))
     for culprit, time in shares {
-      if time > 0 {
-        open.stretches.push(Stretch { state: states[open.activity], culprit, time })
-      }
+      if time > 0 { @opens[at].stretches.push(Stretch { state, culprit, time }) }
     }
   }
 
@@ -215,8 +219,9 @@ fn Model.exclude(edit self, ids: [Int]) {
 }
 
 fn Model.exclude_opens(edit self, activity: Int) {
-  for edit open in @opens {
-    if open.status == "unfinished" and open.activity == activity { open.status = "excluded" }
+  for at in 0..@opens.size {
+    if @opens[at].status != "unfinished" { continue }
+    if @own_activities(@opens[at]).has(activity) { @opens[at].status = "excluded" }
   }
 }
 

@@ -67,7 +67,7 @@ fn compare(edit tracker: Tracker, edit model: Model, step: Step) {
   expect tracker.excluded == model.excluded and tracker.open() == model.open()
   expect tracker.stray_completions == model.stray_completions
   for activity in 0..max_culprits {
-    expect tracker.reads.phase(activity).name == model.state_of(activity)
+    expect tracker.reads.phase(activity).name == model.state_of([activity])
   }
 
   depths = tracker.depths
