@@ -73,14 +73,14 @@ Opens:
   opens may overlap, even for one activity.
 - A `B` is refused if its mark is in use, its activity is undeclared, 64 opens are under way, or the
   capture already has 10,000, of any status.
-- An open's reads are its activity's reads in flight, whenever they were queued, but not excluded
-  ones. Each moment is `waiting` if any of them waits, or else `service` if any is in service, or
-  else `other`. So time that's spent on an excluded read or a stray shows as `other`.
+- An open's reads are those that its own activities have in flight, whenever they were queued, but
+  not excluded ones. Each moment is `waiting` if any of them waits, or else `service` if any is in
+  service, or else `other`. So time that's spent on an excluded read or a stray shows as `other`.
 - Both `waiting` and `service` are shared out as a request's wait is, among all that's on the device.
 - If a stray completes without having been seen dispatched, each open under way has its waiting so
   far, and its service so far, charged to `unknown`. A stopped open never changes.
 - A loss makes every open under way `excluded`, and frees its mark. A merge that excludes a read does
-  the same to that activity's opens under way. One that excludes only writes doesn't, and nor does
+  the same to the opens whose read that is. One that excludes only writes doesn't, and nor does
   one whose reads were excluded already. Any other open that hasn't stopped is `unfinished`.
 - `opens` lists the measured ones first, longest first and with ties by number, and then the rest by
   number. `open` orders each state's rows as `blame` does, and leaves out rows of no time.

@@ -67,7 +67,12 @@ to `idle` if nothing was seen on the device, and to `unknown` if work was there 
 lost. Such work may only show when it completes, so a request that finishes before that can blame
 `idle` or another activity in its place. NOTES.md has the details.
 
-Each moment of an *open* is `waiting` if any of its activity's reads is waiting, or else `service`
+An *open* is listed under the activity that it began with. Its *own* activities are that one and, if
+that's in the background, the foreground activity of the same name, whenever it's declared and under
+whichever id. Its reads are those of its own activities. So a foreground open doesn't count
+background reads of the same name, and no open counts writes. A wait for those shows as `other`.
+
+Each moment of an open is `waiting` if any of its reads is waiting, or else `service`
 if any is in service, or else `other`. So overlapping waits count once. Both `waiting` and `service`
 are shared among all that's on the device, as a wait is, so a deep device queue can't hide a
 culprit. An open is `measured` once it stops, `excluded` if events were lost during it or one of its
@@ -162,12 +167,13 @@ Opens:
 - A measured open's waiting, service and other time add up exactly to the time from its `B` to its
   `S`, however many of its reads overlap.
 - Each moment is `waiting` if one of its reads has no piece on the device, or else `service` if it
-  has a read in flight, or else `other`. Excluded reads don't count.
+  has a read in flight, or else `other`. Those are the reads of both its own activities, but not
+  excluded ones.
 - Its waiting and service are shared as a request's wait is, so an activity with nothing on the
   device is never blamed. If a stray completes without having been seen dispatched, both go to
   `unknown` for each open under way.
 - An open is measured by the `S` with its mark, and by nothing else. It's excluded exactly when,
-  before that `S`, there's a loss or a merge that excludes one of its activity's reads. So no open
+  before that `S`, there's a loss or a merge that excludes one of its reads. So no open
   that spans a loss is measured.
 - Only a `B` adds an open, which keeps its number, its activity and its beginning. Once it has
   stopped or been excluded, it never changes.

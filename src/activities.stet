@@ -22,8 +22,16 @@ pub ActivityRefusal is Shown {
 }
 
 // Like tags, the ids on the wire may be reused. An activity's number as a culprit is its own.
-pub type Activities { pub readonly all: List<Activity> = [], by_id: Map<u16, Culprit> = Map() }
-  claim @all.size <= max_activities
+pub type Activities {
+  pub readonly all: List<Activity> = [],
+  by_id: Map<u16, Culprit> = Map(),
+  twins: List<Culprit> = [],  // in the same order as `all`
+}
+  claim @all.size <= max_activities and @twins.size == @all.size
+  claim every at in 0..@all.size {
+    every earlier in 0..at { @all[earlier] != @all[at] }
+  }
+  claim every at, twin in @twins { is_twin(@all, first_culprit + at, twin) }
   // An id stands for a declared activity, and never for `idle` or `unknown`.
   claim every _, culprit in @by_id { unknown < culprit < first_culprit + @all.size }
   // A culprit keeps its name, so earlier waits are never shown under another.
@@ -38,8 +46,38 @@ pub fn Activities.declare(edit self, id: u16, activity: Activity) {
 
   position = @all.find(activity) else @all.size
   if position >= max_activities { fail ActivityRefusal.too_many_activities }
-  if position == @all.size { @all.push(activity) }
+  if position == @all.size { @add(activity) }
   @by_id[id] = first_culprit + position
+}
+
+fn Activities.add(edit self, activity: Activity) {
+  proved require @all.size < max_activities and not @all.has(activity)
+
+  twin = first_culprit + (@all.find(Activity { ..activity, is_foreground: true }) else @all.size)
+  if @all.find(Activity { ..activity, is_foreground: false }) is some(at) { @twins[at] = twin }
+  @all.push(activity)
+  @twins.push(twin)
+}
+
+// Returns the foreground activity with the same name, or the activity itself if there's none yet.
+pub fn Activities.twin(self, activity: Culprit) -> Culprit {
+  claim is_twin(@all, activity, result)
+
+  @twins[activity - first_culprit]
+}
+
+// Whether an open that began with the activity has just that and the twin as its own.
+spec fn is_twin(all: [Activity], activity: Culprit, twin: Culprit) -> Bool {
+  every other: Culprit {
+    is_own(all, activity, other) == (other == activity or other == twin)
+  }
+}
+
+// An open's own activities are the one that it began with, and the foreground one of the same name.
+pub fn is_own(all: [Activity], began_with: Culprit, culprit: Culprit) -> Bool {
+  first = all.get(began_with - first_culprit) else return false
+  other = all.get(culprit - first_culprit) else return false
+  culprit == began_with or (other.is_foreground and other.name == first.name)
 }
 
 pub spec fn Activities.is_declared(self, id: u16) -> Bool { @by_id.has(id) }

@@ -179,7 +179,7 @@ fn Collector.advance(edit self, to: Time) {
     (old self).passes(open.activity, (old @opens.under_way)[mark].so_far, open.so_far, to)
   }
 
-  @opens.advance(to, @tracker.device, @tracker.reads)
+  @opens.advance(to, @tracker.device, @tracker.reads, @activities)
   @tracker.advance(to)
 }
 
@@ -188,12 +188,14 @@ fn Collector.merge(edit self, tag: Tag, into: Tag, side: Side) {
   claim @opens.all.size == old @opens.all.size
   claim every mark, open in @opens.under_way { (old @opens.under_way).get(mark) == open }
   claim every mark, was in old @opens.under_way {
-    @opens.under_way.has(mark) == not drops_read(old @tracker, @tracker, was.activity)
+    @opens.under_way.has(mark)
+      == not drops_read(old @tracker, @tracker, @activities.all, was.activity)
   }
 
   claim every index, open in @opens.all {
     was = (old @opens.all)[index]
-    is_hit = was.status is :unfinished and drops_read(old @tracker, @tracker, was.activity)
+    is_hit = was.status is :unfinished
+      and drops_read(old @tracker, @tracker, @activities.all, was.activity)
     open == if is_hit { Open { ..was, status: :excluded } } else { was }
   }
 
@@ -203,17 +205,18 @@ fn Collector.merge(edit self, tag: Tag, into: Tag, side: Side) {
     invariant every mark, open in @opens.under_way { (old @opens.under_way).get(mark) == open }
 
     invariant every mark, was in old @opens.under_way {
-      @opens.under_way.has(mark) == every done in 0..at { not is_read_of(jobs[done], was.activity) }
+      @opens.under_way.has(mark)
+        == every done in 0..at { not is_read_of(jobs[done], @activities.all, was.activity) }
     }
 
     invariant every index, open in @opens.all {
       was = (old @opens.all)[index]
       is_hit = was.status is :unfinished
-        and any done in 0..at { is_read_of(jobs[done], was.activity) }
+        and any done in 0..at { is_read_of(jobs[done], @activities.all, was.activity) }
       open == if is_hit { Open { ..was, status: :excluded } } else { was }
     }
 
-    if job.operation is :read { @opens.exclude(job.activity) }
+    if job.operation is :read { @opens.exclude(job.activity, @activities) }
   }
 }
 

@@ -95,7 +95,7 @@ test "a loss excludes the opens under way, and frees their marks" {
 test "a merge excludes an activity's opens only when it excludes one of its reads" {
   var collector = Collector()
   collector.declare(1, mail)
-  collector.declare(2, mail_sync)
+  collector.declare(2, Activity { name: "backup", is_foreground: false })
   collector.apply(0, :begin_open(1, 1))
   collector.apply(0, :begin_open(2, 1))
   collector.apply(0, :begin_open(3, 2))

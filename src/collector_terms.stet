@@ -6,7 +6,8 @@ spec fn moves_opens_on(before: Collector, after: Collector, time: Time, event: E
   every mark, was in before.opens.under_way {
     is_stopped = event is :stop_open(stopped) and stopped == mark
     is_spoiled = event is :loss(_)
-      or (event is :merge(_, _, _) and drops_read(before.tracker, after.tracker, was.activity))
+      or (event is :merge(_, _, _)
+        and drops_read(before.tracker, after.tracker, before.activities.all, was.activity))
     is_doubted = event is :complete(tag) and not before.tracker.is_in_use(tag)
     open = after.opens.all[was.index]
     match open.status {
@@ -29,8 +30,7 @@ spec fn moves_opens_on(before: Collector, after: Collector, time: Time, event: E
   }
 }
 
-// Whether the time until then has been added, given the activity's reads and the device as they
-// are.
+// Whether the time until then has been added, given the open's reads and the device as they are.
 spec fn Collector.passes(
   self,
   activity: Size,
@@ -38,7 +38,8 @@ spec fn Collector.passes(
   now: Breakdown,
   until: Time,
 ) -> Bool {
-  has_passed(was, now, @tracker.reads.phase(activity), @tracker.device, until - @tracker.device.now)
+  phase = @tracker.reads.phase(@activities, activity)
+  has_passed(was, now, phase, @tracker.device, until - @tracker.device.now)
 }
 
 spec fn blames_only_unknown(breakdown: Breakdown) -> Bool {

@@ -57,9 +57,9 @@ fn Model.is_on_device(self, tag: u32) -> Bool { @pieces.get(tag)?.is_on_device e
 pub fn Model.open(self) -> Int { @requests.count(request => request.is_open) }
 
 // Returns an open's own activities, among those that have been declared so far.
-pub fn Model.own_activities(self, open: ModelOpen) -> List<Int> {
-  name = @culprits[open.activity].strip_prefix("bg:") else return [open.activity]
-  if @culprits.find("fg:{name}") is some(other) { [open.activity, other] } else { [open.activity] }
+pub fn Model.own_activities(self, began_with: Int) -> List<Int> {
+  name = @culprits[began_with].strip_prefix("bg:") else return [began_with]
+  if @culprits.find("fg:{name}") is some(other) { [began_with, other] } else { [began_with] }
 }
 
 // Returns "waiting", "service" or "other", for some activities' reads.
@@ -142,7 +142,7 @@ fn Model.pass(edit self, span: Int) {
 
   for at in 0..@opens.size {
     if @opens[at].status != "unfinished" { continue }
-    state = @state_of(@own_activities(@opens[at]))
+    state = @state_of(@own_activities(@opens[at].activity))
     for culprit, time in shares {
       if time > 0 { @opens[at].stretches.push(Stretch { state, culprit, time }) }
     }
@@ -221,7 +221,7 @@ fn Model.exclude(edit self, ids: [Int]) {
 fn Model.exclude_opens(edit self, activity: Int) {
   for at in 0..@opens.size {
     if @opens[at].status != "unfinished" { continue }
-    if @own_activities(@opens[at]).has(activity) { @opens[at].status = "excluded" }
+    if @own_activities(@opens[at].activity).has(activity) { @opens[at].status = "excluded" }
   }
 }
 

@@ -1,6 +1,7 @@
 // Follows the app opens that a phone marks.
 //
 // A mark names an open while that's under way, and may then be reused. An open's number is its own.
+import ./activities { Activities, is_own }
 import ./breakdown { Breakdown, has_added, has_one_more, has_passed, is_moved_to_unknown }
 import ./device { Device }
 import ./reads { Reads }
@@ -78,12 +79,12 @@ pub fn Opens.check_begin(self, mark: Mark) {
 }
 
 // Call this with each event's time, while the device and the reads are still as they were.
-pub fn Opens.advance(edit self, to: Time, device: Device, reads: Reads) {
+pub fn Opens.advance(edit self, to: Time, device: Device, reads: Reads, activities: Activities) {
   proved require to >= device.now
   claim keeps_marks(old self, self)
   claim every mark, open in @under_way {
     was = (old @under_way)[mark].so_far
-    has_passed(was, open.so_far, reads.phase(open.activity), device, to - device.now)
+    has_passed(was, open.so_far, reads.phase(activities, open.activity), device, to - device.now)
   }
 
   // No open blames an activity that has nothing on the device.
@@ -104,7 +105,12 @@ pub fn Opens.advance(edit self, to: Time, device: Device, reads: Reads) {
     invariant every mark, open in @under_way {
       was = (old @under_way)[mark]
       open.activity == was.activity
-        and has_added(was.so_far, open.so_far, reads.phase(open.activity), shares[..culprit])
+        and has_added(
+          was.so_far,
+          open.so_far,
+          reads.phase(activities, open.activity),
+          shares[..culprit],
+        )
     }
 
     prove shares[..culprit + 1].sum() == shares[..culprit].sum() + share
@@ -114,19 +120,33 @@ pub fn Opens.advance(edit self, to: Time, device: Device, reads: Reads) {
     }
 
     if share == 0 { continue }  // Few activities are on the device at once.
-    @add_share(culprit, share, reads)
+    @add_share(culprit, share, reads, activities)
   }
 }
 
-fn Opens.add_share(edit self, culprit: Culprit, share: Nanos, reads: Reads) {
+fn Opens.add_share(
+  edit self,
+  culprit: Culprit,
+  share: Nanos,
+  reads: Reads,
+  activities: Activities,
+) {
   claim keeps_marks(old self, self)
   claim every mark, open in @under_way {
     was = (old @under_way)[mark]
     open.activity == was.activity
-      and has_one_more(was.so_far, open.so_far, reads.phase(open.activity), culprit, share)
+      and has_one_more(
+        was.so_far,
+        open.so_far,
+        reads.phase(activities, open.activity),
+        culprit,
+        share,
+      )
   }
 
-  for _, edit open in @under_way { open.so_far.add(reads.phase(open.activity), culprit, share) }
+  for _, edit open in @under_way {
+    open.so_far.add(reads.phase(activities, open.activity), culprit, share)
+  }
 }
 
 pub fn Opens.begin(edit self, mark: Mark, activity: Culprit, now: Time) {
@@ -172,25 +192,26 @@ pub fn Opens.blame_unknown(edit self) {
   for _, edit open in @under_way { open.so_far.blame_unknown() }
 }
 
-// Excludes an activity's opens under way, and frees their marks.
-pub fn Opens.exclude(edit self, activity: Culprit) {
+// Excludes the opens under way that have this among their own activities, and frees their marks.
+pub fn Opens.exclude(edit self, activity: Culprit, activities: Activities) {
   claim @all.size == old @all.size
   claim every index, open in @all {
     was = (old @all)[index]
-    is_hit = was.status is :unfinished and was.activity == activity
+    is_hit = was.status is :unfinished and is_own(activities.all, was.activity, activity)
     open == if is_hit { Open { ..was, status: :excluded } } else { was }
   }
 
   claim every mark: Mark {
     was = (old @under_way).get(mark)
-    @under_way.get(mark) == if was is some(open) and open.activity == activity { none } else { was }
+    is_hit = was is some(open) and is_own(activities.all, open.activity, activity)
+    @under_way.get(mark) == if is_hit { none } else { was }
   }
 
   for _, open in @under_way {
-    if open.activity == activity { @all[open.index].status = :excluded }
+    if is_own(activities.all, open.activity, activity) { @all[open.index].status = :excluded }
   }
 
-  @under_way.retain((_, open) => open.activity != activity)
+  @under_way.retain((_, open) => not is_own(activities.all, open.activity, activity))
 }
 
 pub fn Opens.exclude_all(edit self) {

@@ -1,15 +1,18 @@
+import ./activities { Activity }
+
 const camera = 2
 const maps = 3
 
 test "a mark is free again once its open has stopped, and stopping it twice does nothing" {
-  var opens = Opens()
+  var opens = Opens(), activities = Activities()
+  activities.declare(0, Activity { name: "camera", is_foreground: true })
   opens.begin(7, camera, 0)
   expect opens.check_begin(7) fails :mark_in_use(7)
 
-  opens.advance(10, Device(), Reads())
+  opens.advance(10, Device(), Reads(), activities)
   opens.stop(7)
   stopped = copy opens
-  opens.advance(20, Device(), Reads())
+  opens.advance(20, Device(), Reads(), activities)
   opens.stop(7)
   expect opens == stopped and opens.check_begin(7) succeeds
   expect opens.all[0].status is :measured(breakdown) and breakdown.other == 10

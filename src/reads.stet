@@ -1,8 +1,9 @@
 // How many reads each activity has waiting and in service.
+import ./activities { Activities }
 import ./requests { Request }
 import ./units { Culprit, entry }
 
-// What an activity's reads are doing. A read that waits comes before any that's in service.
+// What an open's reads are doing. A read that waits comes before any that's in service.
 pub type Phase = waiting | service | other
 
 // The counts are by activity.
@@ -40,9 +41,11 @@ fn Reads.adjust(edit self, request: Request, change: Int) {
   counts[request.job.activity] += change
 }
 
-pub fn Reads.phase(self, activity: Culprit) -> Phase {
-  if has_any(@waiting, activity) { return :waiting }
-  if has_any(@in_service, activity) { :service } else { :other }
+// The phase of an open that began with this activity.
+pub fn Reads.phase(self, activities: Activities, began_with: Culprit) -> Phase {
+  twin = activities.twin(began_with)
+  if has_any(@waiting, began_with) or has_any(@waiting, twin) { return :waiting }
+  if has_any(@in_service, began_with) or has_any(@in_service, twin) { :service } else { :other }
 }
 
 fn has_any(counts: [Size], activity: Culprit) -> Bool {

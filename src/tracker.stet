@@ -7,6 +7,7 @@
 // the latest loss of events ended. Nobody knows its owner or its size.
 part tracker_terms
 
+import ./activities { Activities, Activity, is_own }
 import ./depths { Depths }
 import ./device { Device, is_due }
 import ./pieces {
@@ -130,19 +131,26 @@ pub fn Tracker.open(self) -> Size { @requests.size }
 // How much counts toward the limit on what's in flight.
 pub fn Tracker.in_flight(self) -> Size { @part_count + @strays_on_device.size }
 
-// An activity is waiting if any of its reads has no piece on the device, or else in service if it
-// has any read at all.
-pub proof fn phase_follows_reads(tracker: Tracker, activity: Culprit) {
-  claim (tracker.reads.phase(activity) is :waiting) == any id, request in tracker.requests {
-    is_read_of(request.job, activity) and serving(tracker.pieces, id) == 0
-  }
+// An open is waiting if any of its reads has no piece on the device, or else in service if it has
+// any read at all.
+pub proof fn phase_follows_reads(tracker: Tracker, activities: Activities, began_with: Culprit) {
+  require unknown < began_with <= unknown + activities.all.size
+  claim (tracker.reads.phase(activities, began_with) is :waiting)
+    == any id, request in tracker.requests {
+      is_read_of(request.job, activities.all, began_with) and serving(tracker.pieces, id) == 0
+    }
 
-  claim (tracker.reads.phase(activity) is not :other)
-    == any _, request in tracker.requests { is_read_of(request.job, activity) }
+  claim (tracker.reads.phase(activities, began_with) is not :other)
+    == any _, request in tracker.requests { is_read_of(request.job, activities.all, began_with) }
 
-  prove (tracker.reads.count(activity, false) > 0)
+  counts_follow_reads(tracker, began_with)
+  counts_follow_reads(tracker, activities.twin(began_with))
+}
+
+proof fn counts_follow_reads(tracker: Tracker, activity: Culprit) {
+  claim (tracker.reads.count(activity, false) > 0)
     == any _, request in tracker.requests { counts_as(request, activity, false) }
-  prove (tracker.reads.count(activity, true) > 0)
+  claim (tracker.reads.count(activity, true) > 0)
     == any _, request in tracker.requests { counts_as(request, activity, true) }
 }
 

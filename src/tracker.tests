@@ -212,22 +212,25 @@ test "depths count pieces, from the first event on, and leave out the time of a 
 }
 
 test "an activity is waiting while any of its reads is, and its writes don't count" {
-  var tracker = Tracker()
+  var tracker = Tracker(), activities = Activities()
+  activities.declare(0, Activity { name: "camera", is_foreground: true })
+  activities.declare(1, Activity { name: "backup", is_foreground: false })
   tracker.queue(1, 0, Job { ..photo, operation: :write })
-  expect tracker.reads.phase(camera) is :other
+  expect tracker.reads.phase(activities, camera) is :other
 
   tracker.queue(2, 0, photo)
   tracker.split(2, 3, 4)
   tracker.dispatch(2)
-  expect tracker.reads.phase(camera) is :service and tracker.reads.phase(backup) is :other
+  expect tracker.reads.phase(activities, camera) is :service
+    and tracker.reads.phase(activities, backup) is :other
 
   tracker.queue(4, 0, photo)
-  expect tracker.reads.phase(camera) is :waiting
+  expect tracker.reads.phase(activities, camera) is :waiting
 
   _ = tracker.serve(4, 10)
   _ = tracker.complete(2)
-  expect tracker.reads.phase(camera) is :waiting
+  expect tracker.reads.phase(activities, camera) is :waiting
 
   _ = tracker.serve(3, 20)
-  expect tracker.reads.phase(camera) is :other
+  expect tracker.reads.phase(activities, camera) is :other
 }

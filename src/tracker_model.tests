@@ -1,6 +1,7 @@
 // Compares each request's life, each activity's reads and each queue's depths with the model's,
 // after every event.
 import random
+import ./activities { Activities }
 import ./drawn { Step, likely_step, opening, record_of }
 import ./model { Model, Outcome, max_culprits }
 import ./requests { Job, Life }
@@ -49,8 +50,9 @@ fn outcome_of(life: Life) -> Outcome {
   }
 }
 
-fn compare(edit tracker: Tracker, edit model: Model, step: Step) {
+fn compare(edit tracker: Tracker, edit activities: Activities, edit model: Model, step: Step) {
   record = record_of(step, model)
+  if record is :declare(id, activity) { activities.declare(id, activity) }
   :event(time, event) = record else return model.apply(record)
   if event is :queue(_, _, id, _, _) and not model.culprit_by_id.has(id) { return }
   if event is :begin_open(_, _) and not model.allows(record) { return }  // Nor does it know marks.
@@ -66,8 +68,9 @@ fn compare(edit tracker: Tracker, edit model: Model, step: Step) {
   expect lives.map(life => outcome_of(life)) == model.finished[finished_before..]
   expect tracker.excluded == model.excluded and tracker.open() == model.open()
   expect tracker.stray_completions == model.stray_completions
-  for activity in 0..max_culprits {
-    expect tracker.reads.phase(activity).name == model.state_of([activity])
+  for activity in 2..model.culprits.size {
+    expect tracker.reads.phase(activities, activity).name
+      == model.state_of(model.own_activities(activity))
   }
 
   depths = tracker.depths
@@ -82,16 +85,17 @@ fn compare(edit tracker: Tracker, edit model: Model, step: Step) {
 }
 
 test "the tracker agrees with the model on any events" (steps: List<Step>) {
-  var tracker = Tracker(), model = Model {}
-  for step in opening + steps { compare(edit tracker, edit model, step) }
+  var tracker = Tracker(), activities = Activities(), model = Model {}
+  for step in opening + steps { compare(edit tracker, edit activities, edit model, step) }
 }
 
 test "the tracker agrees with the model on a long stream" {
-  var rng = random.new(u64(each(0..40))), tracker = Tracker(), model = Model {}
-  for step in opening { compare(edit tracker, edit model, step) }
+  var rng = random.new(u64(each(0..40)))
+  var tracker = Tracker(), activities = Activities(), model = Model {}
+  for step in opening { compare(edit tracker, edit activities, edit model, step) }
 
   for _ in 0..1500 {
-    compare(edit tracker, edit model, likely_step(edit rng, model))
+    compare(edit tracker, edit activities, edit model, likely_step(edit rng, model))
   }
 
   expect tracker.finished > 50

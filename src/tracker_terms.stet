@@ -31,14 +31,20 @@ spec fn has_counted(reads: Reads, requests: Map<RequestId, Request>) -> Bool {
   }
 }
 
-pub spec fn is_read_of(job: Job, activity: Int) -> Bool {
-  job.operation is :read and job.activity == activity
+// Whether it's a read of an open that began with this activity.
+pub spec fn is_read_of(job: Job, all: [Activity], began_with: Culprit) -> Bool {
+  job.operation is :read and is_own(all, began_with, job.activity)
 }
 
-// Whether one of an activity's reads was followed before, and isn't now.
-pub spec fn drops_read(before: Tracker, after: Tracker, activity: Int) -> Bool {
+// Whether one of such an open's reads was followed before, and isn't now.
+pub spec fn drops_read(
+  before: Tracker,
+  after: Tracker,
+  all: [Activity],
+  began_with: Culprit,
+) -> Bool {
   any id, request in before.requests {
-    not after.requests.has(id) and is_read_of(request.job, activity)
+    not after.requests.has(id) and is_read_of(request.job, all, began_with)
   }
 }
 
