@@ -433,6 +433,28 @@ test "an open's service is shared, and waiting comes before it" with scenarios {
   })
 }
 
+test "an open's culprit is whoever has the most of its waiting and its service, bar its own service"
+    with scenarios {
+  behind_backup = "0: B 1 camera, Q 2 camera read 8. 10: Q 1 backup write 8, D 1. 16: D 2"
+  with_server(() => {
+    for index, (events, row) in [
+      (
+        "0: B 1 camera, Q 1 backup write 2040, D 1, Q 2 camera read 8, D 2. 1024: C 1. 1025: C 2",
+        "1025 0 1025 0 bg:backup",
+      ),
+      ("0: B 1 camera, Q 2 camera read 8, D 2. 5: C 2", "5 0 5 0 -"),
+      ("{behind_backup}. 28: C 1, C 2", "28 16 12 0 bg:backup"),
+      ("{behind_backup}. 24: C 1, C 2", "24 16 8 0 idle"),
+    ] {
+      _ = play(["{events}, S 1"])
+      close("a")
+      expect rows("opens {index + 1}") == ["1 fg:camera measured 0 {row}"]
+    }
+
+    expect rows("open 1 1") == ["service bg:backup 1020 99.5%", "service fg:camera 5 0.5%"]
+  })
+}
+
 test "opens overlap, marks are reused, and a read outlasts an open at both ends" with scenarios {
   with_server(() => {
     _ = play([
