@@ -88,10 +88,8 @@ pub fn opens(model: Model, places: Int) -> List<Text> {
     start = "{index + 1} {model.culprits[one.activity]} {one.status} {ms(one.began_at, places)}"
     if one.status == "measured" {
       parts = states.map(state => ms(rounded_time_in(one, state, places), places)).join(" ")
-      culprits = on_device(model, one, "waiting", places).map(row => row.culprit) + ["-"]
-      measured.push(
-        (-length(one), index, "{start} {ms(length(one), places)} {parts} {culprits[0]}")
-      )
+      culprit = most_waited_for(model, one)
+      measured.push((-length(one), index, "{start} {ms(length(one), places)} {parts} {culprit}"))
     } else {
       others.push("{start} - - - - -")
     }
@@ -100,6 +98,18 @@ pub fn opens(model: Model, places: Int) -> List<Text> {
   ["open activity status began_at_ms total_ms waiting_ms service_ms other_ms most_waited_for"]
     + measured.sorted().map(((_, _, line)) => line)
     + others
+}
+
+fn most_waited_for(model: Model, one: ModelOpen) -> Text {
+  own = model.own_activities(one.activity)
+  var times = List.filled(max_culprits, 0)
+  for stretch in one.stretches {
+    if stretch.state == "waiting" or (stretch.state == "service" and not own.has(stretch.culprit)) {
+      times[stretch.culprit] += stretch.time
+    }
+  }
+
+  longest_first(model, times, times.sum(), 6).first()?.culprit else "-"
 }
 
 pub fn open(model: Model, number: Int, places: Int) -> List<Text> {
