@@ -76,8 +76,11 @@ Each moment of an open is `waiting` if any of its reads is waiting, or else `ser
 if any is in service, or else `other`. So overlapping waits count once. Both `waiting` and `service`
 are shared among all that's on the device, as a wait is, so a deep device queue can't hide a
 culprit. An open is `measured` once it stops, `excluded` if events were lost during it or one of its
-reads merged with an unknown tag, and otherwise `unfinished`. `most_waited_for` is its first
-`waiting` culprit.
+reads merged with an unknown tag, and otherwise `unfinished`.
+
+`most_waited_for` is the culprit with the most time in the open's `waiting` and `service` rows
+together, leaving out the `service` rows of its own activities. The true times decide, whatever the
+decimals. A tie goes to `idle`, then `unknown`, and then as declared. It's `-` if there's no such row.
 
 Instead of a table, `open N K` may answer `error: no such capture`, `error: no such open`,
 `error: the open is excluded` or `error: the open is unfinished`, and the connection stays.
@@ -172,6 +175,8 @@ Opens:
 - Its waiting and service are shared as a request's wait is, so an activity with nothing on the
   device is never blamed. If a stray completes without having been seen dispatched, both go to
   `unknown` for each open under way.
+- The culprit that it most waited for has the most of its waiting and service, leaving out its own
+  service, and is the first of any that tie. There's none only if nobody has any such time.
 - An open is measured by the `S` with its mark, and by nothing else. It's excluded exactly when,
   before that `S`, there's a loss or a merge that excludes one of its reads. So no open
   that spans a loss is measured.
@@ -211,7 +216,8 @@ of numbers are checked as the server runs, and a failure there ends only that co
 - That time is moved on before each event is applied, and that each finished request reaches the
   statistics unchanged, with whether it was in the foreground.
 - The depths' peaks and means, `observed_ms`, and which waits are the worst.
-- The order of the opens and of their rows, and `most_waited_for`.
+- Which activities are an open's own. The proofs use the same definition as the code.
+- The order of the opens and of their rows.
 - That phones which need a lot of memory, for requests or for opens, leave enough for the others.
 - That the other times in a sum are the nearest whenever that adds up, and which gives way if not.
 - Reading `decimals D`, and putting each rounded time in its place in an answer.

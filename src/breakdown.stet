@@ -1,4 +1,5 @@
 // Where the time of one open went.
+import ./activities { Activity, is_own }
 import ./device { Device, is_due }
 import ./reads { Phase }
 import ./units { Culprit, Nanos, entry, unknown }
@@ -109,6 +110,52 @@ fn all_unknown(times: [Nanos]) -> List<Nanos> {
   var moved: List<Nanos> = [0, 0]
   moved[unknown] = times.sum()
   moved
+}
+
+// How long a culprit held up an open that began with this activity.
+spec fn Breakdown.delay_by(self, culprit: Culprit, all: [Activity], began_with: Culprit) -> Int {
+  served = if is_own(all, began_with, culprit) { 0 } else { entry(@service, culprit) }
+  entry(@waiting, culprit) + served
+}
+
+pub fn Breakdown.most_waited_for(self, all: [Activity], began_with: Culprit) -> Culprit? {
+  // Someone is named if anyone held the open up. Nobody did so for longer, and a tie goes to the
+  // first.
+  claim if result is some(named) {
+    most = @delay_by(named, all, began_with)
+    most > 0 and every other: Culprit {
+      delay = @delay_by(other, all, began_with)
+      delay < most or (delay == most and other >= named)
+    }
+  } else {
+    every other: Culprit { @delay_by(other, all, began_with) == 0 }
+  }
+
+  var named: Culprit? = none, most = 0
+  for culprit in 0..max(@waiting.size, @service.size) {
+    invariant if named is some(it) {
+      it < culprit and 0 < most == @delay_by(it, all, began_with)
+    } else {
+      most == 0
+    }
+
+    invariant every other in 0..culprit {
+      delay = @delay_by(other, all, began_with)
+      delay < most or (delay == most and other >= (named else 0))
+    }
+
+    var delay: Int = @waiting.get(culprit) else 0
+    if culprit < @service.size and not is_own(all, began_with, culprit) {
+      delay += @service[culprit]
+    }
+
+    if delay > most {
+      named = culprit
+      most = delay
+    }
+  }
+
+  named
 }
 
 test "each phase keeps its own time, even when that's moved to the unknown" {

@@ -176,7 +176,7 @@ fn opens_table(findings: Findings, decimals: Decimals) -> Text {
       milliseconds(open.began_at, decimals),
     ]
     row.append(match open.status {
-      :measured(breakdown) => breakdown_cells(findings, breakdown, decimals)
+      :measured(breakdown) => breakdown_cells(findings, open.activity, breakdown, decimals)
       :excluded | :unfinished => List.filled(5, "-")
     })
 
@@ -191,16 +191,20 @@ fn place(open: Open) -> Int {
   if open.status is :measured(breakdown) { -breakdown.length } else { 1 }
 }
 
-fn breakdown_cells(findings: Findings, breakdown: Breakdown, decimals: Decimals) -> List<Text> {
+fn breakdown_cells(
+  findings: Findings,
+  began_with: Culprit,
+  breakdown: Breakdown,
+  decimals: Decimals,
+) -> List<Text> {
   times = open_times(breakdown, decimals)
-  most_waited_for =
-    ranked(widened(breakdown.waiting)).first().map(((culprit, _)) => label(findings, culprit))
+  most_waited_for = breakdown.most_waited_for(findings.activities, began_with)
   [
     milliseconds(times.total, decimals),
     milliseconds(times.waiting, decimals),
     milliseconds(times.service, decimals),
     milliseconds(times.other, decimals),
-    most_waited_for else "-",
+    most_waited_for.map(culprit => label(findings, culprit)) else "-",
   ]
 }
 
