@@ -1,4 +1,6 @@
 // Checks the built server at its largest sizes, over real sockets.
+part full_server
+
 import error
 import exec
 import net
@@ -488,4 +490,5 @@ fn main() {
   with_memory(port, "1G", () => timed("greedy opens", () => check_greedy_opens(port)))
   with_memory(port, "128M", () => timed("shares", () => check_shares_are_kept(port)))
   with_memory(port, "1200M", () => timed("every limit", () => check_every_limit(port)))
+  check_full_servers(port)
 }
