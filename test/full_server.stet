@@ -43,7 +43,30 @@ fn check_quiet_phones(port: net.Port) {
   for phone in phones { check_ends_well(phone, 1) }
 }
 
+// Three times as many phones as fit arrive at once, and those that are turned away stay and keep
+// sending. Once they've all gone, the next crowd has the same room.
+fn check_crowds(port: net.Port) {
+  for _ in 0..5 {
+    phones = List.filled_by(48, _ => net.connect("127.0.0.1", port))
+    let_in = tasks.map(phones, phone => is_let_in(phone))
+    if let_in.count(is_in => is_in) != 16 { panic("these phones were let in: {let_in}") }
+
+    var tick = Trace {}
+    tick.event("T", [])
+    for _ in 0..3 {
+      for phone in phones { phone.add(tick.bytes) }
+
+      check_two_engineers(port)
+    }
+
+    for at, phone in phones {
+      if let_in[at] { check_ends_well(phone, 4) }
+    }
+  }
+}
+
 fn check_full_servers(port: net.Port) {
   with_memory(port, "128M", () => timed("quiet phones", () => check_quiet_phones(port)))
   with_memory(port, "1G", () => timed("quiet phones", () => check_quiet_phones(port)))
+  with_memory(port, "128M", () => timed("crowds", () => check_crowds(port)))
 }
