@@ -20,6 +20,7 @@ None.
 10. Without `decimals`, and with `decimals 6`, every answer shows each time to the nanosecond.
 11. No printed time is off by a whole unit of its last digit, or more.
 12. Asking with `decimals` changes nothing in a capture, or in any later answer.
+13. Phones always leave room for two engineers to be connected.
 
 ## Other rules
 Tags and requests:

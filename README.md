@@ -135,6 +135,11 @@ memory, and keeps what came before. A phone at every other limit needs a server 
 with the most and largest opens as well. The server may use all of the machine's memory, unless
 `STET_MEMORY` sets a limit.
 
+The server takes one connection for each 2 MB of its memory, and one phone for each 8 MB. So with
+1 GB it takes 512 connections, of which 128 may be phones. If it runs out of file descriptors first,
+phones still leave two connections for engineers. A phone too many is told
+`error: no room for another capture`, and a connection too many `error: the server is full`.
+
 ## What's proved
 
 These rules hold for any events, once they've been decoded. They're about what the phone reported:

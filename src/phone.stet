@@ -25,10 +25,10 @@ fn end(id: Int, status: Status) {
 }
 
 // A capture's findings may keep most of its phone's share, so there has to be room for every share.
-fn start(phone: Name) -> Recording? {
+fn start(phone: Name, max_phones: Int) -> Recording? {
   Promised { phones, booked } = shared_state.read(Shared, state => state.promised())
   if not config.has_memory_for_growth(booked + (phones + 1) * memory_share) { return none }
-  Recording { id: try shared_state.change(Shared, (state, _) => state.start(phone)) }
+  Recording { id: try shared_state.change(Shared, (state, _) => state.start(phone, max_phones)) }
 }
 
 // Returns false if the capture has been forgotten.
@@ -51,14 +51,14 @@ fn Recording.book(self, bytes: Size) {
   if not config.has_memory_for_growth(booked + kept_free) { fail ShortOfMemory {} }
 }
 
-pub fn record(edit connection: listener.Connection, phone: Name) {
-  last_line = follow(edit connection, phone)
+pub fn record(edit connection: listener.Connection, phone: Name, max_phones: Int) {
+  last_line = follow(edit connection, phone, max_phones)
   connection.send(last_line)
 }
 
 // Returns the last line for the phone, so that its memory is free again by the time it reads that.
-fn follow(edit connection: listener.Connection, phone: Name) -> Text {
-  recording = start(phone) else return "error: no room for another capture\n"
+fn follow(edit connection: listener.Connection, phone: Name, max_phones: Int) -> Text {
+  recording = start(phone, max_phones) else return "error: no room for another capture\n"
   connection.send("capture {recording.id}\n")
 
   var stream = Stream {}

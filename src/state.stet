@@ -45,8 +45,8 @@ fn State.visit_tables(edit self, edit visitor: Visitor) {
 pub fn new() -> SharedState<State> { shared_state.new(State {}, State.visit_tables) }
 
 // Returns the new capture's id, or none if there's no room. An id is never used again.
-pub fn State.start(edit self, phone: Name) -> Int? {
-  claim (result is none) == (old @captures.size() == 10_000)
+pub fn State.start(edit self, phone: Name, max_phones: Int) -> Int? {
+  claim (result is none) == (old @captures.size() == 10_000 or old @bookings.size() >= max_phones)
   claim if result is some(id) { id == @last_id and id > old @last_id }
   claim if result is some(id) {
     @captures.get(id) is some(capture) and capture.phone == phone and capture.status is :live
@@ -54,7 +54,7 @@ pub fn State.start(edit self, phone: Name) -> Int? {
 
   claim keeps_others(old self, self, old @last_id + 1)
 
-  if @captures.size() >= max_captures { return none }
+  if @captures.size() >= max_captures or @bookings.size() >= max_phones { return none }
   @last_id += 1
   @captures.put(@last_id, Capture { phone })
   @bookings.put(@last_id, 0)
@@ -125,9 +125,9 @@ pub fn State.all(self) -> List<(Int, Capture)> {
 
 test "forgetting a capture makes room for another" {
   var state = State {}
-  for _ in 0..10_000 { expect state.start("pixel") is not none }
+  for _ in 0..10_000 { expect state.start("pixel", 20_000) is not none }
 
-  expect state.start("pixel") is none
+  expect state.start("pixel", 20_000) is none
   expect state.forget(5)
-  expect state.start("pixel") == 10_001
+  expect state.start("pixel", 20_000) == 10_001
 }

@@ -15,9 +15,17 @@ const no_such_capture = "error: no such capture\n"
 pub const options: listener.Options = listener.Options {
   shutdown_timeout: 4s,
   files_per_connection: 0,
-  memory_per_connection: phone.memory_share,
+  // Only a quarter of the connections can be phones. The rest take little memory.
+  memory_per_connection: phone.memory_share / 4,
   // A phone at every limit books 300 MB, and 64 MB more for its opens, which don't count here.
   limits: tasks.Limits { cpu: :per_slice(10s), memory: 384 << 20 },
+}
+
+// The other connections are for engineers, and for phones that are being turned away. Two are left
+// even if it's the file descriptors that run out first.
+fn max_phones() -> Int {
+  only_phones = listener.Options { ..options, memory_per_connection: phone.memory_share }
+  min(only_phones.effective_max_connections(), options.effective_max_connections() - 2)
 }
 
 type Command = capture(phone: Name) | engineer(Request)
@@ -68,7 +76,7 @@ pub fn handle_connection(edit connection: listener.Connection) {
     connection.mark_idle()
     line = connection.read_line(max_line_size)
     match parse_command(line) {
-      some(:capture(name)) => return phone.record(edit connection, name)
+      some(:capture(name)) => return phone.record(edit connection, name, max_phones())
       some(:engineer(request)) => {
         lines = answer(edit connection, request)
         connection.send("{lines}\n")
