@@ -3,6 +3,74 @@ part of run
 
 const no_room = "error: no room for another capture\n"
 
+// Queues a read or a write with any tag, on queue 0.
+fn Trace.request(edit self, tag: Int, activity: Int, is_write: Bool = false) {
+  write: u8 = if is_write { 1 } else { 0 }
+  @event("Q", concat([word(tag), [0], u16(activity).le_bytes(), [write], word(8)]))
+}
+
+// Finishes a read and a write, which gives the activity two rows of totals.
+fn Trace.use(edit self, activity: Int) {
+  for is_write in [false, true] {
+    @request(max_in_flight, activity, is_write)
+    @serve(max_in_flight)
+  }
+}
+
+fn all_used(activities: Int) -> Trace {
+  var trace = Trace { step: 0 }
+  trace.declare(activities)
+  for round in 0..2 * activities { trace.use(round % activities) }
+
+  trace
+}
+
+// Many requests in flight, and then many rows of totals.
+fn heavy() -> Trace {
+  var trace = Trace { step: 0 }
+  trace.declare(1)
+  for tag in 0..7400 { trace.request(tag, 0) }
+
+  for tag in 0..7400 { trace.serve(tag) }
+
+  trace.declare(max_activities)
+  for last in [254, 255] {
+    trace.use(last)
+    for activity in 0..160 { trace.use(activity) }
+  }
+
+  trace
+}
+
+// What README.md says that a phone's 4 MB is enough for.
+fn ordinary() -> Trace {
+  var trace = Trace { step: 0 }
+  trace.declare(60)
+  trace.use(59)
+  for tag in 0..2500 { trace.request(tag, 0) }
+
+  trace
+}
+
+fn connect_phones(port: net.Port, count: Int) -> List<net.Conn> {
+  List.filled_by(count, _ => {
+    phone = net.connect("127.0.0.1", port)
+    _ = begin(phone)
+    phone
+  })
+}
+
+// Sends whole captures until there's no room for another.
+fn fill(port: net.Port) {
+  trace = all_used(200)
+  loop {
+    phone = net.connect("127.0.0.1", port)
+    if not is_let_in(phone) { return }
+    phone.add(trace.bytes)
+    check_ends_well(phone, trace.records + 1)
+  }
+}
+
 // Connects phones, which stay quiet, until one is told that there's no room.
 fn all_phones(port: net.Port) -> List<net.Conn> {
   var phones = List<net.Conn>()
@@ -24,6 +92,38 @@ fn check_ends_well(phone: net.Conn, records: Int) {
   phone.add([1, 'E'])
   reply = read_until(phone, "\n")
   if reply != "ok {records} records\n" { panic("a phone was told: {reply}") }
+}
+
+fn check_ends_well_or_is_told(phone: net.Conn, records: Int) {
+  phone.add([1, 'E']) catch _ {}  // If it has been told, the server may have closed by now.
+  reply = read_until(phone, "\n")
+  is_told =
+    reply.starts_with("error: record ") and reply.ends_with(": the server is short of memory\n")
+  if reply != "ok {records} records\n" and not is_told { panic("a phone was told: {reply}") }
+}
+
+fn check_heavy_phones(port: net.Port, heavy_count: Int, ordinary_count: Int) {
+  heavy_phones = connect_phones(port, heavy_count)
+  ordinary_phones = connect_phones(port, ordinary_count)
+  fill(port)
+  send_in_turn(heavy_phones, heavy())
+  send_in_turn(ordinary_phones, ordinary())
+  _ = tasks.sleep(500ms)
+
+  for phone in heavy_phones { check_ends_well_or_is_told(phone, 24_390) }
+
+  for at, phone in ordinary_phones {
+    check_ends_well(phone, 2567)
+    check_line(port, "summary {heavy_count + at + 1}", "status ended")
+    check_line(port, "summary {heavy_count + at + 1}", "events 2506")
+  }
+}
+
+fn send_in_turn(phones: [net.Conn], trace: Trace) {
+  for phone in phones {
+    phone.add(trace.bytes)
+    _ = tasks.sleep(30ms)
+  }
 }
 
 fn check_two_engineers(port: net.Port) {
@@ -69,4 +169,6 @@ fn check_full_servers(port: net.Port) {
   with_memory(port, "128M", () => timed("quiet phones", () => check_quiet_phones(port)))
   with_memory(port, "1G", () => timed("quiet phones", () => check_quiet_phones(port)))
   with_memory(port, "128M", () => timed("crowds", () => check_crowds(port)))
+  with_memory(port, "1G", () => timed("heavy phones", () => check_heavy_phones(port, 110, 10)))
+  with_memory(port, "256M", () => timed("heavy phones", () => check_heavy_phones(port, 26, 4)))
 }

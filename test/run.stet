@@ -13,8 +13,8 @@ const max_activities = 256
 const max_in_flight = 65_536
 const max_opens = 10_000
 
-// The records that a phone sends. Its clock goes on by a microsecond after each event.
-type Trace { bytes: List<u8> = [], records: Int = 0, now: u64 = 0 }
+// The records that a phone sends. Its clock goes on by `step` nanoseconds after each event.
+type Trace { bytes: List<u8> = [], records: Int = 0, now: u64 = 0, step: u64 = 1000 }
 
 fn Trace.add(edit self, record: [u8]) {
   @bytes.push(u8(record.size))
@@ -24,7 +24,7 @@ fn Trace.add(edit self, record: [u8]) {
 
 fn Trace.event(edit self, kind: Str, fields: [u8]) {
   @add(concat([kind, @now.le_bytes(), fields]))
-  @now += 1000
+  @now += @step
 }
 
 fn word(number: Int) -> [u8; 4] { u32(number).le_bytes() }
@@ -54,13 +54,16 @@ fn Trace.open(edit self) {
 }
 
 // Only the first activity is in the foreground.
-fn with_activities(count: Int) -> Trace {
-  var trace = Trace {}
+fn Trace.declare(edit self, count: Int) {
   for id in 0..count {
     name = "app-{id}".pad_end(64, '.')
-    trace.add(concat(["A", u16(id).le_bytes(), [if id == 0 { 1 } else { 0 }], name]))
+    @add(concat(["A", u16(id).le_bytes(), [if id == 0 { 1 } else { 0 }], name]))
   }
+}
 
+fn with_activities(count: Int) -> Trace {
+  var trace = Trace {}
+  trace.declare(count)
   trace
 }
 
