@@ -17,12 +17,63 @@ fn Trace.use(edit self, activity: Int) {
   }
 }
 
-fn all_used(activities: Int) -> Trace {
-  var trace = Trace { step: 0 }
+fn all_used(activities: Int, take trace: Trace = Trace { step: 0 }) -> Trace {
   trace.declare(activities)
   for round in 0..2 * activities { trace.use(round % activities) }
 
   trace
+}
+
+// Each open keeps a time for every activity, so 600 of them nearly fill a share.
+fn wide_opens(opens: Int, take trace: Trace = Trace {}) -> Trace {
+  trace.declare(max_activities)
+  trace.request(max_in_flight + 1, max_activities - 1, is_write: true)
+  trace.event("D", word(max_in_flight + 1))
+  for _ in 0..opens { trace.open() }
+
+  trace
+}
+
+// Bursts of requests among more and more activities. A few of each burst stay in flight, so the
+// allocator can't reuse the pages that they're on.
+fn scattered(burst: Int, take trace: Trace = Trace {}) -> Trace {
+  trace.declare(60)
+  for round in 1..=15 {
+    trace.use(4 * round - 1)
+    first = 100_000 * round
+    for tag in first..first + burst { trace.request(tag, 0) }
+
+    for tag in first..first + burst {
+      if tag % (400 / (round + 3)) != 0 { trace.serve(tag) }
+    }
+  }
+
+  trace
+}
+
+// Uses memory in several ways in turn, each of which would fit in a share by itself.
+fn drawn_heavy(edit rng: random.Rng) -> Trace {
+  var trace = with_activities(1)
+  burst = 3000 + rng.below(4400)
+  is_strays = rng.below(3) == 0
+  for tag in 0..burst {
+    if not is_strays { trace.request(tag, 0) }
+    trace.event("D", word(tag))
+  }
+
+  for tag in 0..burst { trace.event("C", word(tag)) }
+
+  if rng.below(2) == 0 {
+    for id in 0..=0xffff {
+      trace.add(concat(["A", u16(id).le_bytes(), [1], "app-0".pad_end(64, '.')]))
+    }
+  }
+
+  match rng.below(4) {
+    0 | 1 => scattered(1900, trace)
+    2 => all_used(180 + rng.below(28), trace)
+    else => wide_opens(500 + rng.below(130), trace)
+  }
 }
 
 // Many requests in flight, and then many rows of totals.
@@ -126,6 +177,36 @@ fn send_in_turn(phones: [net.Conn], trace: Trace) {
   }
 }
 
+fn reports_of(port: net.Port, id: Int) -> List<List<Text>> {
+  ["summary", "totals", "worst", "depths", "opens"].map(report => ask(port, "{report} {id}"))
+}
+
+// On a full server, heavy phones all send at once and stay connected. They're followed or told why
+// not, and the phones that then keep to their shares get what they'd get alone.
+fn check_drawn_crowd(port: net.Port, heavy_count: Int) {
+  var rng = random.new(u64(heavy_count))
+  modest: List<Trace> = [ordinary(), all_used(200), wide_opens(600), scattered(1800)]
+  alone = modest.map(trace => reports_of(port, upload(port, trace)))
+  traces = modest + List.filled_by(heavy_count, _ => drawn_heavy(edit rng))
+  phones = connect_phones(port, traces.size)
+  fill(port)
+  _ = tasks.map_index(heavy_count, number => {
+    at = modest.size + number
+    send_and_await(port, phones[at], modest.size + at + 1, traces[at])
+  })
+
+  for at, trace in modest { phones[at].add(trace.bytes) }
+
+  for at, phone in phones {
+    if at < modest.size {
+      check_ends_well(phone, traces[at].records + 1)
+      if reports_of(port, modest.size + at + 1) != alone[at] { panic("phone {at} isn't as alone") }
+    } else {
+      check_ends_well_or_is_told(phone, traces[at].records + 1)
+    }
+  }
+}
+
 fn check_two_engineers(port: net.Port) {
   engineers = [net.connect("127.0.0.1", port), net.connect("127.0.0.1", port)]
   for (request, heading) in [("captures", "capture "), ("summary 1", "phone ")] {
@@ -171,4 +252,7 @@ fn check_full_servers(port: net.Port) {
   with_memory(port, "128M", () => timed("crowds", () => check_crowds(port)))
   with_memory(port, "1G", () => timed("heavy phones", () => check_heavy_phones(port, 110, 10)))
   with_memory(port, "256M", () => timed("heavy phones", () => check_heavy_phones(port, 26, 4)))
+  with_memory(port, "128M", () => timed("a drawn crowd", () => check_drawn_crowd(port, 10)))
+  with_memory(port, "256M", () => timed("a drawn crowd", () => check_drawn_crowd(port, 28)))
+  with_memory(port, "512M", () => timed("a drawn crowd", () => check_drawn_crowd(port, 60)))
 }

@@ -328,7 +328,10 @@ fn check_most_captures(port: net.Port) {
 // Sends a trace without ending it, and returns the capture's summary once the server has taken all
 // of it, or has stopped taking it.
 fn hold(port: net.Port, phone: net.Conn, trace: Trace) -> List<Text> {
-  id = begin(phone)
+  send_and_await(port, phone, begin(phone), trace)
+}
+
+fn send_and_await(port: net.Port, phone: net.Conn, id: Int, trace: Trace) -> List<Text> {
   phone.add(trace.bytes) catch _ {}  // The summary says whether it was cut off.
   loop {
     summary = ask(port, "summary {id}")
@@ -411,12 +414,7 @@ fn check_greedy_opens(port: net.Port) {
 // On a server that's half full, more phones connect than there are shares left, and only then use
 // them. Each is either followed to its end, or told at the start that there's no room.
 fn check_shares_are_kept(port: net.Port) {
-  // This nearly fills a share, since each open keeps a time for every activity up to the last.
-  var trace = with_activities(max_activities)
-  trace.queue(1, max_activities - 1)
-  trace.event("D", word(1))
-  for _ in 0..600 { trace.open() }
-
+  trace = wide_opens(600)
   for _ in 0..20 { _ = upload(port, trace) }
 
   var phones = List<net.Conn>()
