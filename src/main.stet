@@ -8,6 +8,7 @@ import cores
 import net
 import tasks
 import server/listener
+import ./memory { Bookings }
 import ./state { Shared }
 import ./talk
 
@@ -18,7 +19,7 @@ data Options is cli.Cli {
 // The exit code is 2 for a bad option, and 1 for any other failure.
 fn main() {
   Options { listen: address } = cli.read<Options>("storage-waits")
-  with Shared = state.new() {
+  with Shared = state.new(), Bookings = memory.new() {
     cores.each(cores.count(), _ => {
       has_listened = listener.serve(
         address.host,

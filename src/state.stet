@@ -15,17 +15,7 @@ pub data Capture {
   findings: Frozen<Findings> = Frozen.of(Findings {}),
 }
 
-// The memory that has been promised: a share for each of these phones, and the bytes that they
-// booked.
-pub data Promised { phones: Size, booked: Int }
-
-pub type State {
-  captures: Table<Int, Capture> = Table(),
-  last_id: Int = 0,
-  // The bytes that each connected phone has booked beyond its own share, by capture. A booking
-  // lasts as long as its connection, even if the capture is forgotten.
-  bookings: Table<Int, Size> = Table(),
-}
+pub type State { captures: Table<Int, Capture> = Table(), last_id: Int = 0 }
   claim @captures.size() <= max_captures
   claim every id: Int { id <= @last_id or not @captures.has(id) }
   claim every method { @last_id >= old @last_id }
@@ -37,16 +27,13 @@ spec fn keeps_others(before: State, after: State, id: Int) -> Bool {
   }
 }
 
-fn State.visit_tables(edit self, edit visitor: Visitor) {
-  @captures.visit(edit visitor)
-  @bookings.visit(edit visitor)
-}
+fn State.visit_tables(edit self, edit visitor: Visitor) { @captures.visit(edit visitor) }
 
 pub fn new() -> SharedState<State> { shared_state.new(State {}, State.visit_tables) }
 
 // Returns the new capture's id, or none if there's no room. An id is never used again.
-pub fn State.start(edit self, phone: Name, max_phones: Int) -> Int? {
-  claim (result is none) == (old @captures.size() == 10_000 or old @bookings.size() >= max_phones)
+pub fn State.start(edit self, phone: Name) -> Int? {
+  claim (result is none) == (old @captures.size() == 10_000)
   claim if result is some(id) { id == @last_id and id > old @last_id }
   claim if result is some(id) {
     @captures.get(id) is some(capture) and capture.phone == phone and capture.status is :live
@@ -54,10 +41,9 @@ pub fn State.start(edit self, phone: Name, max_phones: Int) -> Int? {
 
   claim keeps_others(old self, self, old @last_id + 1)
 
-  if @captures.size() >= max_captures or @bookings.size() >= max_phones { return none }
+  if @captures.size() >= max_captures { return none }
   @last_id += 1
   @captures.put(@last_id, Capture { phone })
-  @bookings.put(@last_id, 0)
   @last_id
 }
 
@@ -98,24 +84,6 @@ pub fn State.end(edit self, id: Int, take status: Status) {
   if capture.status is :live { capture.status = status }
 }
 
-// Replaces a connection's booking, and returns how much is now promised in all.
-pub fn State.book(edit self, id: Int, bytes: Size) -> Promised {
-  claim identical(@captures, old @captures)
-
-  @bookings.put(id, bytes)
-  @promised()
-}
-
-pub fn State.cancel_booking(edit self, id: Int) {
-  claim identical(@captures, old @captures)
-
-  @bookings.remove(id)
-}
-
-pub fn State.promised(self) -> Promised {
-  Promised { phones: @bookings.size(), booked: @bookings.keys().sum(id => @bookings.at(id)) }
-}
-
 pub fn State.capture(self, id: Int) -> Capture? { @captures.get(id) }
 
 // Returns the captures with their ids, oldest first.
@@ -125,9 +93,9 @@ pub fn State.all(self) -> List<(Int, Capture)> {
 
 test "forgetting a capture makes room for another" {
   var state = State {}
-  for _ in 0..10_000 { expect state.start("pixel", 20_000) is not none }
+  for _ in 0..10_000 { expect state.start("pixel") is not none }
 
-  expect state.start("pixel", 20_000) is none
+  expect state.start("pixel") is none
   expect state.forget(5)
-  expect state.start("pixel", 20_000) == 10_001
+  expect state.start("pixel") == 10_001
 }

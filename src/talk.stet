@@ -3,6 +3,7 @@ import net
 import shared_state
 import tasks
 import server/listener
+import ./memory
 import ./names { Name }
 import ./phone
 import ./reports { Report }
@@ -16,15 +17,14 @@ pub const options: listener.Options = listener.Options {
   shutdown_timeout: 4s,
   files_per_connection: 0,
   // Only a quarter of the connections can be phones. The rest take little memory.
-  memory_per_connection: phone.memory_share / 4,
-  // A phone at every limit books 300 MB, and 64 MB more for its opens, which don't count here.
-  limits: tasks.Limits { cpu: :per_slice(10s), memory: 384 << 20 },
+  memory_per_connection: memory.share / 4,
+  limits: tasks.Limits { cpu: :per_slice(10s), memory: memory.max_per_connection },
 }
 
 // The other connections are for engineers, and for phones that are being turned away. Two are left
 // even if it's the file descriptors that run out first.
 fn max_phones() -> Int {
-  only_phones = listener.Options { ..options, memory_per_connection: phone.memory_share }
+  only_phones = listener.Options { ..options, memory_per_connection: memory.share }
   min(only_phones.effective_max_connections(), options.effective_max_connections() - 2)
 }
 
