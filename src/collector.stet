@@ -254,6 +254,19 @@ pub fn Collector.memory_needed(self) -> Size {
     + @opens.memory_needed(culprits)
 }
 
+// An estimate, on the high side, of the bytes that the findings take once they're published.
+pub fn Collector.memory_published(self) -> Size { @memory_per_copy() + @opens.memory_frozen() }
+
+// The same for each copy of the findings, which shares its opens' breakdowns with the others. Each
+// culprit has a name, and a time in each of the worst waits.
+fn Collector.memory_per_copy(self) -> Size {
+  culprits = 2 + @activities.all.size
+  @statistics.totals.size * (400 + 18 * culprits)
+    + 500 * culprits
+    + 160 * @tracker.depths.queues.size
+    + 40 * @opens.all.size
+}
+
 pub fn Collector.findings(self) -> Findings {
   // Every request that was queued is counted exactly once.
   claim result.counts.queued

@@ -242,7 +242,7 @@ test "phones that stream different records at once each get the model's reports"
       expect send("phone-{i}", "capture pixel\n") == "capture {i + 1}\n"
     }
 
-    // The server yields after each record, and the simulation may resume it this late each time.
+    // The server yields every few records, and the simulation may resume it this late each time.
     sim.set_max_delay(1ms)
     simulate(only: [], () => {
       _ = tasks.map_index(3, i => {

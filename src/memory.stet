@@ -3,17 +3,27 @@
 // The runtime stops tasks once three quarters of the memory is in use, whoever's using it, and
 // `has_memory_for_growth` sees only what's shared or frozen. So a connection books what it will
 // need here, and is told beforehand if that wouldn't fit.
+import runtime
 import shared_state { SharedState, Table, Visitor }
 import server/config
 
 // What any phone may use. One that needs more has to book it.
 pub const share = 4 << 20
 
+// What a phone's connection takes besides, for its buffers, its names and its half-used pages.
+pub const overhead = 512 << 10
+
 // A phone at every limit books 300 MB, and 64 MB more for its opens, which don't count here.
 pub const max_per_connection = 384 << 20
 
+// The bytes that this connection really holds, apart from what's frozen.
+pub fn in_use() -> Int {
+  left = runtime.read(:memory_left) else return 0  // Only a simulation has no limit.
+  max_per_connection - left
+}
+
 pub type Need =
-  | phone(max_phones: Int)  // a phone's share
+  | phone(max_phones: Int)  // a phone's share and its overhead
   | extra(bytes: Size)      // beyond a phone's share
 
 // The sum of some bookings. All but `phones` are in bytes.
@@ -28,7 +38,7 @@ fn Booked.plus(self, need: Need, times: Int = 1) -> Booked {
 
 // Whether these bookings, of which the need is the latest, can all be honored.
 fn Booked.fits(self, need: Need) -> Bool {
-  kept = @phones * share
+  kept = @phones * (share + overhead)
   match need {
     :phone(max_phones) => @phones <= max_phones and config.has_memory_for_growth(kept + @extra)
     // These may take half of the memory that's left.

@@ -226,9 +226,12 @@ pub fn Opens.exclude_all(edit self) {
   @under_way.clear()
 }
 
-// An estimate, on the high side, of the bytes that the opens take. A time takes 8, and the
-// allocator adds less than half of that. An open under way may get two for every culprit, and as
-// much to spare.
+// An estimate, on the high side, of the bytes that the opens take. An open under way may get two
+// times for every culprit, and as much to spare.
 pub fn Opens.memory_needed(self, culprits: Size) -> Size {
-  @all.size * 320 + @times_kept * 12 + @under_way.size * 32 * culprits
+  @memory_frozen() + @all.size * 160 + @under_way.size * 32 * culprits
 }
+
+// The part of that which is in frozen breakdowns. A time takes 8 bytes, and the allocator adds less
+// than half of that.
+pub fn Opens.memory_frozen(self) -> Size { @all.size * 160 + @times_kept * 12 }

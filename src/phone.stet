@@ -10,6 +10,9 @@ import ./wire
 
 const no_room = "error: no room for another capture\n"
 
+// Measuring a connection's memory after every record would slow it down.
+const records_per_turn = 16
+
 // The right to write to a capture. However its connection ends, the capture stops being live.
 unique type Recording { id: Int } cleanup disconnect(id)
 
@@ -85,7 +88,7 @@ fn Stream.apply_buffered(edit self, edit connection: listener.Connection) -> End
     @records += 1
     {
       decoded = wire.decode(bytes)
-      if decoded is not :end { @make_room() }
+      if decoded is not :end { @make_room(@collector.memory_needed()) }
       match decoded {
         :declare(id, activity) => @collector.declare(id, activity)
         :event(time, event) => @collector.apply(time, event)
@@ -96,15 +99,25 @@ fn Stream.apply_buffered(edit self, edit connection: listener.Connection) -> End
     }
 
     connection.skip(1 + bytes.size)
+    has_more = wire.first_record(connection.buffered()) is not none
+    if has_more and @records % records_per_turn != 0 { continue }
+
+    // The phone mustn't hold more than it has booked while others run.
+    @make_room(@memory_held()) catch e { return :refused("record {@records + 1}: {e}") }
     if not tasks.yield_now() { fail listener.EndReason.aborted }
   }
 
   none
 }
 
+// The collector's estimate is of what it needs now. Only the runtime knows what's left over from
+// earlier, in tables that have emptied and on pages that are partly free.
+fn Stream.memory_held(self) -> Int {
+  memory.in_use() + @collector.memory_published() - memory.overhead
+}
+
 // Books a share at a time, so that few records take the lock.
-fn Stream.make_room(edit self) {
-  needed = @collector.memory_needed()
+fn Stream.make_room(edit self, needed: Int) {
   if needed <= @booked { return }
   more = (needed - @booked).round_up(memory.share)
   @bookings.push(memory.book(:extra(more)) else fail ShortOfMemory {})

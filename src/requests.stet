@@ -171,7 +171,7 @@ fn add_totals(edit balances: List<Int>, totals: [Nanos]) {
     entry(balances, culprit) == entry(old balances, culprit) + entry(totals, culprit)
   }
 
-  balances.grow_to(totals.size, 0)
+  widen(edit balances, totals.size)
   for culprit, total in totals { balances[culprit] += total }
 }
 
@@ -181,6 +181,15 @@ fn subtract_totals(edit balances: List<Int>, totals: [Nanos]) {
     entry(balances, culprit) == entry(old balances, culprit) - entry(totals, culprit)
   }
 
-  balances.grow_to(totals.size, 0)
+  widen(edit balances, totals.size)
   for culprit, total in totals { balances[culprit] -= total }
+}
+
+// The allocator keeps separate pages for each size of list, and one request that stays in flight
+// keeps its whole page. So short lists come in few sizes, and long ones have nothing to spare.
+fn widen(edit balances: List<Int>, size: Size) {
+  if size <= balances.size { return }
+  room = if size < 64 { 1 << (size - 1).bit_width() } else { size }
+  balances.reserve_exact(room - balances.size)
+  balances.grow_to(size, 0)
 }
