@@ -4,7 +4,7 @@
 import ./activities { Activities, is_own }
 import ./breakdown { Breakdown, has_added, has_one_more, has_passed, is_moved_to_unknown }
 import ./device { Device }
-import ./reads { Reads }
+import ./reads { Phase, Reads }
 import ./units { Culprit, Nanos, Time, entry, unknown }
 
 const max_under_way = 64
@@ -29,8 +29,17 @@ pub type OpenStatus = unfinished | excluded | measured(Frozen<Breakdown>)
 
 pub data Open { activity: Culprit, began_at: Time, status: OpenStatus = :unfinished }
 
-// `index` is the open's place in `Opens.all`.
-pub data UnderWay { index: Size, activity: Culprit, so_far: Breakdown = Breakdown() }
+pub data UnderWay {
+  index: Size,  // the open's place in `Opens.all`
+  activity: Culprit,
+  phase: Phase = :other,  // in the latest span of time
+  so_far: Breakdown = Breakdown(),
+}
+
+fn UnderWay.owns(self, activity: Culprit, activities: Activities) -> Bool {
+  twin = activities.twin(@activity)
+  activity == @activity or activity == twin
+}
 
 pub type Opens {
   pub readonly all: List<Open> = [],  // in the order of their numbers
@@ -99,18 +108,16 @@ pub fn Opens.advance(edit self, to: Time, device: Device, reads: Reads, activiti
   }
 
   if @under_way.is_empty() or to == device.now { return }
+  for _, edit open in @under_way { open.phase = reads.phase(activities, open.activity) }
+
   shares = device.shares(to - device.now)
   for culprit, share in shares {
     invariant keeps_marks(old self, self)
     invariant every mark, open in @under_way {
       was = (old @under_way)[mark]
       open.activity == was.activity
-        and has_added(
-          was.so_far,
-          open.so_far,
-          reads.phase(activities, open.activity),
-          shares[..culprit],
-        )
+        and open.phase == reads.phase(activities, open.activity)
+        and has_added(was.so_far, open.so_far, open.phase, shares[..culprit])
     }
 
     prove shares[..culprit + 1].sum() == shares[..culprit].sum() + share
@@ -120,33 +127,20 @@ pub fn Opens.advance(edit self, to: Time, device: Device, reads: Reads, activiti
     }
 
     if share == 0 { continue }  // Few activities are on the device at once.
-    @add_share(culprit, share, reads, activities)
+    @add_share(culprit, share)
   }
 }
 
-fn Opens.add_share(
-  edit self,
-  culprit: Culprit,
-  share: Nanos,
-  reads: Reads,
-  activities: Activities,
-) {
+fn Opens.add_share(edit self, culprit: Culprit, share: Nanos) {
   claim keeps_marks(old self, self)
   claim every mark, open in @under_way {
     was = (old @under_way)[mark]
     open.activity == was.activity
-      and has_one_more(
-        was.so_far,
-        open.so_far,
-        reads.phase(activities, open.activity),
-        culprit,
-        share,
-      )
+      and open.phase == was.phase
+      and has_one_more(was.so_far, open.so_far, open.phase, culprit, share)
   }
 
-  for _, edit open in @under_way {
-    open.so_far.add(reads.phase(activities, open.activity), culprit, share)
-  }
+  for _, edit open in @under_way { open.so_far.add(open.phase, culprit, share) }
 }
 
 pub fn Opens.begin(edit self, mark: Mark, activity: Culprit, now: Time) {
@@ -208,10 +202,10 @@ pub fn Opens.exclude(edit self, activity: Culprit, activities: Activities) {
   }
 
   for _, open in @under_way {
-    if is_own(activities.all, open.activity, activity) { @all[open.index].status = :excluded }
+    if open.owns(activity, activities) { @all[open.index].status = :excluded }
   }
 
-  @under_way.retain((_, open) => not is_own(activities.all, open.activity, activity))
+  @under_way.retain((_, open) => not open.owns(activity, activities))
 }
 
 pub fn Opens.exclude_all(edit self) {
