@@ -76,14 +76,19 @@ fn drawn_heavy(edit rng: random.Rng) -> Trace {
   }
 }
 
-// Many requests in flight, and then many rows of totals.
-fn heavy() -> Trace {
+fn after_burst(reads: Int) -> Trace {
   var trace = Trace { step: 0 }
   trace.declare(1)
-  for tag in 0..7400 { trace.request(tag, 0) }
+  for tag in 0..reads { trace.request(tag, 0) }
 
-  for tag in 0..7400 { trace.serve(tag) }
+  for tag in 0..reads { trace.serve(tag) }
 
+  trace
+}
+
+// Many requests in flight, and then many rows of totals.
+fn heavy() -> Trace {
+  var trace = after_burst(7400)
   trace.declare(max_activities)
   for last in [254, 255] {
     trace.use(last)
@@ -112,13 +117,22 @@ fn connect_phones(port: net.Port, count: Int) -> List<net.Conn> {
 }
 
 // Sends whole captures until there's no room for another.
-fn fill(port: net.Port) {
-  trace = all_used(200)
+fn fill(port: net.Port, activities: Int = 200) {
+  trace = all_used(activities)
   loop {
     phone = net.connect("127.0.0.1", port)
     if not is_let_in(phone) { return }
     phone.add(trace.bytes)
     check_ends_well(phone, trace.records + 1)
+  }
+}
+
+// The runtime takes a moment to give freed memory back, which makes room for a few more captures.
+fn fill_to_the_brim(port: net.Port) {
+  fill(port)
+  for _ in 0..2 {
+    _ = tasks.sleep(1200ms)
+    fill(port, activities: 60)
   }
 }
 
@@ -189,7 +203,7 @@ fn check_drawn_crowd(port: net.Port, heavy_count: Int) {
   alone = modest.map(trace => reports_of(port, upload(port, trace)))
   traces = modest + List.filled_by(heavy_count, _ => drawn_heavy(edit rng))
   phones = connect_phones(port, traces.size)
-  fill(port)
+  fill_to_the_brim(port)
   _ = tasks.map_index(heavy_count, number => {
     at = modest.size + number
     send_and_await(port, phones[at], modest.size + at + 1, traces[at])
@@ -205,6 +219,24 @@ fn check_drawn_crowd(port: net.Port, heavy_count: Int) {
       check_ends_well_or_is_told(phone, traces[at].records + 1)
     }
   }
+}
+
+// Each tick makes the server copy a phone's findings, on whichever core has the phone.
+fn check_copies(port: net.Port) {
+  phones = all_phones(port)
+  fill_to_the_brim(port)
+  trace = all_used(207, after_burst(4000))
+  var tick = Trace {}
+  tick.event("T", [])
+  for phone in phones { phone.add(trace.bytes) }
+
+  for _ in 0..300 {
+    for phone in phones { phone.add(tick.bytes) }
+
+    _ = tasks.sleep(2ms)
+  }
+
+  for phone in phones { check_ends_well(phone, trace.records + 301) }
 }
 
 fn check_two_engineers(port: net.Port) {
@@ -255,4 +287,11 @@ fn check_full_servers(port: net.Port) {
   with_memory(port, "128M", () => timed("a drawn crowd", () => check_drawn_crowd(port, 10)))
   with_memory(port, "256M", () => timed("a drawn crowd", () => check_drawn_crowd(port, 28)))
   with_memory(port, "512M", () => timed("a drawn crowd", () => check_drawn_crowd(port, 60)))
+
+  // So small a server would have just one core by default.
+  small_with_cores: List<exec.EnvVar> = [
+    exec.EnvVar { name: "STET_MEMORY", value: "64M" },
+    exec.EnvVar { name: "STET_CORES", value: "4" },
+  ]
+  with_server(port, small_with_cores, () => timed("copies", () => check_copies(port)))
 }
