@@ -259,7 +259,7 @@ pub fn Collector.memory_published(self) -> Size { @memory_per_copy() + @opens.me
 
 // The same for each copy of the findings, which shares its opens' breakdowns with the others. Each
 // culprit has a name, and a time in each of the worst waits.
-fn Collector.memory_per_copy(self) -> Size {
+pub fn Collector.memory_per_copy(self) -> Size {
   culprits = 2 + @activities.all.size
   @statistics.totals.size * (400 + 18 * culprits)
     + 500 * culprits

@@ -3,6 +3,7 @@
 // The runtime stops tasks once three quarters of the memory is in use, whoever's using it, and
 // `has_memory_for_growth` sees only what's shared or frozen. So a connection books what it will
 // need here, and is told beforehand if that wouldn't fit.
+import cores
 import runtime
 import shared_state { SharedState, Table, Visitor }
 import server/config
@@ -38,7 +39,8 @@ fn Booked.plus(self, need: Need, times: Int = 1) -> Booked {
 
 // Whether these bookings, of which the need is the latest, can all be honored.
 fn Booked.fits(self, need: Need) -> Bool {
-  kept = @phones * (share + overhead)
+  // Each core has another share, for the phone that's copying its findings there.
+  kept = @phones * (share + overhead) + min(@phones, cores.count()) * share
   match need {
     :phone(max_phones) => @phones <= max_phones and config.has_memory_for_growth(kept + @extra)
     // These may take half of the memory that's left.

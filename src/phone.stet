@@ -113,7 +113,9 @@ fn Stream.apply_buffered(edit self, edit connection: listener.Connection) -> End
 // The collector's estimate is of what it needs now. Only the runtime knows what's left over from
 // earlier, in tables that have emptied and on pages that are partly free.
 fn Stream.memory_held(self) -> Int {
-  memory.in_use() + @collector.memory_published() - memory.overhead
+  // Publishing copies the findings twice, which the core's share may not cover.
+  copying = max(2 * @collector.memory_per_copy() - memory.share, 0)
+  memory.in_use() + @collector.memory_published() + copying - memory.overhead
 }
 
 // Books a share at a time, so that few records take the lock.
