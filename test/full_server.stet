@@ -2,6 +2,7 @@
 part of run
 
 const no_room = "error: no room for another capture\n"
+const server_full = "error: the server is full\n"
 
 // Queues a read or a write with any tag, on queue 0.
 fn Trace.request(edit self, tag: Int, activity: Int, is_write: Bool = false) {
@@ -104,6 +105,25 @@ fn ordinary() -> Trace {
   trace.declare(60)
   trace.use(59)
   for tag in 0..2500 { trace.request(tag, 0) }
+
+  trace
+}
+
+// Every activity's read and write wait 0.256 ms, while another write of each is on the device.
+fn all_delayed() -> Trace {
+  var trace = Trace { step: 0 }
+  trace.declare(max_activities)
+  for activity in 0..max_activities {
+    trace.request(1000 + activity, activity, is_write: true)
+    trace.event("D", word(1000 + activity))
+  }
+
+  for tag in 0..2 * max_activities { trace.request(tag, tag / 2, is_write: tag % 2 == 1) }
+
+  trace.now = 256_000
+  for activity in 0..max_activities { trace.event("C", word(1000 + activity)) }
+
+  for tag in 0..2 * max_activities { trace.serve(tag) }
 
   trace
 }
@@ -239,6 +259,35 @@ fn check_copies(port: net.Port) {
   for phone in phones { check_ends_well(phone, trace.records + 301) }
 }
 
+// Returns none if the server says that it's full.
+fn read_answer(engineer: net.Conn) -> Text? {
+  var bytes = List<u8>()
+  while not bytes.ends_with("\n\n") {
+    bytes.append(engineer.next() else panic("an engineer was cut off after {bytes.size} bytes"))
+    if bytes == server_full.bytes { return none }
+  }
+
+  bytes.utf8_lossy()
+}
+
+// The phones begin to use their shares just after the largest answer has been asked for.
+fn check_large_answer(port: net.Port) {
+  _ = upload(port, all_delayed())
+  phones = connect_phones(port, 24)
+  fill(port)
+  trace = wide_opens(600)
+  engineer = net.connect("127.0.0.1", port)
+  engineer.add("delays 1\n")
+  _ = tasks.sleep(20ms)
+  for phone in phones { phone.add(trace.bytes) }
+
+  if read_answer(engineer) is some(answer) and answer.trim().lines().size != 1 + 131_072 {
+    panic("the answer isn't whole")
+  }
+
+  for phone in phones { check_ends_well(phone, 3259) }
+}
+
 fn check_two_engineers(port: net.Port) {
   engineers = [net.connect("127.0.0.1", port), net.connect("127.0.0.1", port)]
   for (request, heading) in [("captures", "capture "), ("summary 1", "phone ")] {
@@ -287,6 +336,8 @@ fn check_full_servers(port: net.Port) {
   with_memory(port, "128M", () => timed("a drawn crowd", () => check_drawn_crowd(port, 10)))
   with_memory(port, "256M", () => timed("a drawn crowd", () => check_drawn_crowd(port, 28)))
   with_memory(port, "512M", () => timed("a drawn crowd", () => check_drawn_crowd(port, 60)))
+  with_memory(port, "256M", () => timed("a large answer", () => check_large_answer(port)))
+  with_memory(port, "512M", () => timed("a large answer", () => check_large_answer(port)))
 
   // So small a server would have just one core by default.
   small_with_cores: List<exec.EnvVar> = [
