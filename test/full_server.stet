@@ -288,6 +288,45 @@ fn check_large_answer(port: net.Port) {
   for phone in phones { check_ends_well(phone, 3259) }
 }
 
+fn answer_to(port: net.Port, request: Str) -> Text? {
+  engineer = net.connect("127.0.0.1", port)
+  engineer.add("{request}\n")
+  read_answer(engineer)
+}
+
+// While the phones on a full server use their shares, engineers ask for every long table at once,
+// of ended captures and of a live one. Each gets what it would from a quiet server, or an error.
+fn check_busy_engineers(port: net.Port) {
+  _ = upload(port, all_delayed())
+  var many_opens = with_activities(1)
+  for _ in 0..max_opens { many_opens.open() }
+
+  _ = upload(port, many_opens)
+  live = net.connect("127.0.0.1", port)
+  _ = begin(live)
+  live.add(all_delayed().bytes)
+  while not ask(port, "summary 3").has("measured 768") { _ = tasks.sleep(10ms) }
+
+  requests = [
+    "delays 1", "totals 1", "worst 1 all", "opens 2", "delays 3", "totals 3", "worst 3 all",
+  ]
+  quiet = requests.map(request => answer_to(port, request))
+  phones = all_phones(port)
+  check_ends_well(phones[0], 1)  // This leaves a place for the captures that fill the server.
+  fill_to_the_brim(port)
+
+  trace = all_used(207, after_burst(4000))
+  tasks.all(
+    () => _ = tasks.map_index(3 * requests.size, number => {
+      at = number % requests.size
+      answer = answer_to(port, requests[at])
+      if answer is not none and answer != quiet[at] { panic("`{requests[at]}` has changed") }
+    }),
+    () => for phone in phones[1..] { phone.add(trace.bytes) },
+  )
+  for phone in phones[1..] { check_ends_well(phone, trace.records + 1) }
+}
+
 fn check_two_engineers(port: net.Port) {
   engineers = [net.connect("127.0.0.1", port), net.connect("127.0.0.1", port)]
   for (request, heading) in [("captures", "capture "), ("summary 1", "phone ")] {
@@ -338,6 +377,8 @@ fn check_full_servers(port: net.Port) {
   with_memory(port, "512M", () => timed("a drawn crowd", () => check_drawn_crowd(port, 60)))
   with_memory(port, "256M", () => timed("a large answer", () => check_large_answer(port)))
   with_memory(port, "512M", () => timed("a large answer", () => check_large_answer(port)))
+  with_memory(port, "256M", () => timed("busy engineers", () => check_busy_engineers(port)))
+  with_memory(port, "512M", () => timed("busy engineers", () => check_busy_engineers(port)))
 
   // So small a server would have just one core by default.
   small_with_cores: List<exec.EnvVar> = [
