@@ -4,11 +4,12 @@ import ./activities { activity_of }
 import ./breakdown { Breakdown }
 import ./collector { Findings }
 import ./depths { Depths, Gauge }
+import ./long_table
 import ./opens { Open }
 import ./reads { Phase }
 import ./requests { Operation }
 import ./rounding { Decimals, apportion, nearest, open_times, request_times, unit_of }
-import ./state { Capture }
+import ./state { Capture, Listed }
 import ./statistics { Totals, Worst }
 import ./units { Culprit, Nanos, idle }
 
@@ -22,36 +23,31 @@ pub type Report =
   | depths
   | opens
 
-// The bytes that it takes to lay out and send a row with the longest names.
-pub const memory_per_row = 768
-
-// Only two can outgrow a connection's own share. `delays` has a row for each pair, and `opens` has
-// one for each open, which is twice as wide.
-pub fn memory_needed(report: Report, capture: Capture) -> Int {
-  if report is :opens { return capture.findings.opens.size * 2 * memory_per_row }
-  if report is not :delays { return 0 }
-  rows = capture.findings.statistics.totals.map((_, totals) => totals.waits.count(wait => wait > 0))
-  rows.sum() * memory_per_row
+// A table that can be long is laid out a piece at a time. All but its last piece go to `send`.
+pub fn captures<E>(all: [Listed], send: fn(Str) fails E) -> Text fails E {
+  long_table.lay_out([], send, add => {
+    add(["capture", "phone", "status"])
+    for capture in all { add(["{capture.id}", capture.phone, capture.status]) }
+  })
 }
 
-pub fn captures(all: [(Int, Capture)]) -> Text {
-  var rows: List<List<Text>> = [["capture", "phone", "status"]]
-  for (id, capture) in all { rows.push(["{id}", capture.phone, capture.status.name]) }
-
-  unicode.format_table(rows, [])
-}
-
-pub fn lay_out(report: Report, capture: Capture, decimals: Decimals) -> Text {
+pub fn lay_out<E>(
+  report: Report,
+  capture: Capture,
+  decimals: Decimals,
+  send: fn(Str) fails E,
+) -> Text fails E {
   findings = capture.findings.value
+  statistics = findings.statistics
   match report {
     :summary => summary(capture, decimals)
     :blame => blame(findings, decimals)
-    :delays => delays(findings, decimals)
-    :totals => totals_table(findings, decimals)
-    :worst_foreground_reads => worst(findings, findings.statistics.worst_foreground_reads, decimals)
-    :worst => worst(findings, findings.statistics.worst, decimals)
+    :delays => delays(findings, decimals, send)
+    :totals => totals_table(findings, decimals, send)
+    :worst_foreground_reads => worst(findings, statistics.worst_foreground_reads, decimals, send)
+    :worst => worst(findings, statistics.worst, decimals, send)
     :depths => depths_table(findings.depths)
-    :opens => opens_table(findings, decimals)
+    :opens => opens_table(findings, decimals, send)
   }
 }
 
@@ -96,94 +92,96 @@ fn blame(findings: Findings, decimals: Decimals) -> Text {
 }
 
 // Who delayed whom.
-fn delays(findings: Findings, decimals: Decimals) -> Text {
-  var rows: List<List<Text>> = [["activity", "operation", "waited_for", "wait_ms", "share"]]
-  for ((activity, operation), totals) in by_longest_total_wait(findings) {
-    rounded = apportion(totals.waits, nearest(totals.wait(), decimals), decimals)
-    for (culprit, wait) in ranked(totals.waits) {
-      rows.push([
+fn delays<E>(findings: Findings, decimals: Decimals, send: fn(Str) fails E) -> Text fails E {
+  long_table.lay_out([:left, :left, :left, :right, :right], send, add => {
+    add(["activity", "operation", "waited_for", "wait_ms", "share"])
+    for (activity, operation) in by_longest_total_wait(findings) {
+      totals = findings.statistics.totals[(activity, operation)]
+      rounded = apportion(totals.waits, nearest(totals.wait(), decimals), decimals)
+      for (culprit, wait) in ranked(totals.waits) {
+        add([
+          label(findings, activity),
+          operation.name,
+          label(findings, culprit),
+          milliseconds(rounded[culprit], decimals),
+          percent(wait, totals.wait()),
+        ])
+      }
+    }
+  })
+}
+
+fn totals_table<E>(findings: Findings, decimals: Decimals, send: fn(Str) fails E) -> Text fails E {
+  long_table.lay_out([:left, :left, :right, :right, :right, :right, :right], send, add => {
+    add([
+      "activity", "operation", "requests", "wait_ms", "service_ms", "total_ms", "longest_wait_ms",
+    ])
+    for (activity, operation) in by_longest_total_wait(findings) {
+      totals = findings.statistics.totals[(activity, operation)]
+      times = request_times(totals.wait(), totals.service, decimals)
+      add([
         label(findings, activity),
         operation.name,
-        label(findings, culprit),
-        milliseconds(rounded[culprit], decimals),
-        percent(wait, totals.wait()),
+        "{totals.requests}",
+        milliseconds(times.wait, decimals),
+        milliseconds(times.service, decimals),
+        milliseconds(times.total, decimals),
+        milliseconds(totals.longest_wait, decimals),
       ])
     }
-  }
-
-  unicode.format_table(rows, [:left, :left, :left, :right, :right])
+  })
 }
 
-fn totals_table(findings: Findings, decimals: Decimals) -> Text {
-  var rows: List<List<Text>> = [
-    ["activity", "operation", "requests", "wait_ms", "service_ms", "total_ms", "longest_wait_ms"],
-  ]
-  for ((activity, operation), totals) in by_longest_total_wait(findings) {
-    times = request_times(totals.wait(), totals.service, decimals)
-    rows.push([
-      label(findings, activity),
-      operation.name,
-      "{totals.requests}",
-      milliseconds(times.wait, decimals),
-      milliseconds(times.service, decimals),
-      milliseconds(times.total, decimals),
-      milliseconds(totals.longest_wait, decimals),
+fn worst<E>(findings: Findings, list: Worst, decimals: Decimals, send: fn(Str) fails E) -> Text
+    fails E {
+  long_table.lay_out([:left, :left, :right, :right, :right, :right], send, add => {
+    add([
+      "activity", "operation", "queued_at_ms", "wait_ms", "service_ms", "total_ms", "waited_for",
     ])
-  }
-
-  unicode.format_table(rows, [:left, :left, :right, :right, :right, :right, :right])
+    for life in list.lives {
+      times = request_times(life.wait(), life.service, decimals)
+      waits = widened(life.waits)
+      rounded = apportion(waits, times.wait, decimals)
+      shares = ranked(waits).map(
+        ((culprit, _)) => "{label(findings, culprit)}={milliseconds(rounded[culprit], decimals)}"
+      )
+      add([
+        label(findings, life.job.activity),
+        life.job.operation.name,
+        milliseconds(life.queued_at, decimals),
+        milliseconds(times.wait, decimals),
+        milliseconds(times.service, decimals),
+        milliseconds(times.total, decimals),
+        shares.join(" "),
+      ])
+    }
+  })
 }
 
-fn worst(findings: Findings, list: Worst, decimals: Decimals) -> Text {
-  var rows: List<List<Text>> = [
-    ["activity", "operation", "queued_at_ms", "wait_ms", "service_ms", "total_ms", "waited_for"],
-  ]
-  for life in list.lives {
-    times = request_times(life.wait(), life.service, decimals)
-    waits = widened(life.waits)
-    rounded = apportion(waits, times.wait, decimals)
-    shares = ranked(waits).map(
-      ((culprit, _)) => "{label(findings, culprit)}={milliseconds(rounded[culprit], decimals)}"
-    )
-    rows.push([
-      label(findings, life.job.activity),
-      life.job.operation.name,
-      milliseconds(life.queued_at, decimals),
-      milliseconds(times.wait, decimals),
-      milliseconds(times.service, decimals),
-      milliseconds(times.total, decimals),
-      shares.join(" "),
-    ])
-  }
-
-  unicode.format_table(rows, [:left, :left, :right, :right, :right, :right])
-}
-
-fn opens_table(findings: Findings, decimals: Decimals) -> Text {
-  var rows: List<List<Text>> = [
-    [
+fn opens_table<E>(findings: Findings, decimals: Decimals, send: fn(Str) fails E) -> Text fails E {
+  indexes = List.filled_by(findings.opens.size, index => index)
+  in_order = indexes.sorted_by(index => place(findings.opens[index]))
+  long_table.lay_out([:left, :left, :left, :right, :right, :right, :right, :right], send, add => {
+    add([
       "open", "activity", "status", "began_at_ms", "total_ms", "waiting_ms", "service_ms",
       "other_ms", "most_waited_for",
-    ],
-  ]
-  indexes = List.filled_by(findings.opens.size, index => index)
-  for index in indexes.sorted_by(index => place(findings.opens[index])) {
-    open = findings.opens[index]
-    var row: List<Text> = [
-      "{index + 1}",
-      label(findings, open.activity),
-      open.status.name,
-      milliseconds(open.began_at, decimals),
-    ]
-    row.append(match open.status {
-      :measured(breakdown) => breakdown_cells(findings, open.activity, breakdown, decimals)
-      :excluded | :unfinished => List.filled(5, "-")
-    })
+    ])
+    for index in in_order {
+      open = findings.opens[index]
+      var row: List<Text> = [
+        "{index + 1}",
+        label(findings, open.activity),
+        open.status.name,
+        milliseconds(open.began_at, decimals),
+      ]
+      row.append(match open.status {
+        :measured(breakdown) => breakdown_cells(findings, open.activity, breakdown, decimals)
+        :excluded | :unfinished => List.filled(5, "-")
+      })
 
-    rows.push(row)
-  }
-
-  unicode.format_table(rows, [:left, :left, :left, :right, :right, :right, :right, :right])
+      add(row)
+    }
+  })
 }
 
 // Measured opens come first, longest first. The sort is stable, so ties stay in order of number.
@@ -249,9 +247,9 @@ fn gauge_cells(depths: Depths, gauge: Gauge) -> List<Text> {
   ["{gauge.level}", "{gauge.peak}", mean else "-"]
 }
 
-fn by_longest_total_wait(findings: Findings) -> List<((Culprit, Operation), Totals)> {
-  all = findings.statistics.totals.map((key, totals) => (key, totals))
-  all.sorted_by(((_, totals)) => -totals.wait())
+fn by_longest_total_wait(findings: Findings) -> List<(Culprit, Operation)> {
+  totals = findings.statistics.totals
+  totals.keys().sorted_by(key => -totals[key].wait())
 }
 
 // Returns the culprits that were waited for at all, with the longest wait first.

@@ -27,8 +27,14 @@ fn take_step(edit collector: Collector, edit model: Model, step: Step) {
   }
 }
 
+fn text_of(report: Report, capture: Capture, decimals: Decimals) -> Text {
+  var sent: Text = ""
+  last = lay_out(report, capture, decimals, piece => sent.add(piece))
+  sent + last
+}
+
 fn printed(report: Report, capture: Capture, decimals: Decimals) -> List<Text> {
-  expected.lines_of(lay_out(report, capture, decimals))
+  expected.lines_of(text_of(report, capture, decimals))
 }
 
 fn compare(collector: Collector, model: Model, decimals: Decimals) {
@@ -106,7 +112,7 @@ fn cells(answer: Str) -> List<List<Text>> {
 fn sum_of(times: [Text]) -> Int { times.sum(time => nanos_of(time)) }
 
 fn rows_of(report: Report, capture: Capture, decimals: Decimals) -> List<List<Text>> {
-  copy cells(lay_out(report, capture, decimals))[1..]
+  copy cells(text_of(report, capture, decimals))[1..]
 }
 
 test "printed times add up with any decimals, within an answer and between answers" {
@@ -163,8 +169,8 @@ test "fewer decimals change only the times, and each by less than a unit" {
   findings = capture.findings.value
   for decimals in 0..=6 {
     for report in Report.all {
-      exact = lay_out(report, capture, all_decimals)
-      expect_only_times_rounded(exact, lay_out(report, capture, decimals), decimals)
+      exact = text_of(report, capture, all_decimals)
+      expect_only_times_rounded(exact, text_of(report, capture, decimals), decimals)
     }
 
     for number in 1..=model.opens.size {
@@ -191,7 +197,7 @@ test "marks change no other report than ticks in their place would" {
   with_marks = Capture { phone: "pixel", findings: Frozen.of(marked.findings()) }
   with_ticks = Capture { phone: "pixel", findings: Frozen.of(ticked.findings()) }
   for report in Report.all {
-    is_same = lay_out(report, with_marks, all_decimals) == lay_out(report, with_ticks, all_decimals)
+    is_same = text_of(report, with_marks, all_decimals) == text_of(report, with_ticks, all_decimals)
     expect is_same == (report is not :opens)
   }
 }

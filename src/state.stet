@@ -15,6 +15,9 @@ pub data Capture {
   findings: Frozen<Findings> = Frozen.of(Findings {}),
 }
 
+// This leaves out the findings, so that a slow reader of the list doesn't keep them in memory.
+pub data Listed { id: Int, phone: Name, status: Text }
+
 pub type State { captures: Table<Int, Capture> = Table(), last_id: Int = 0 }
   claim @captures.size() <= max_captures
   claim every id: Int { id <= @last_id or not @captures.has(id) }
@@ -86,9 +89,12 @@ pub fn State.end(edit self, id: Int, take status: Status) {
 
 pub fn State.capture(self, id: Int) -> Capture? { @captures.get(id) }
 
-// Returns the captures with their ids, oldest first.
-pub fn State.all(self) -> List<(Int, Capture)> {
-  @captures.keys().sorted().map(id => (id, @captures.at(id)))
+// Returns the captures, oldest first.
+pub fn State.all(self) -> List<Listed> {
+  @captures.keys().sorted().map(id => {
+    capture = @captures.at(id)
+    Listed { id, phone: capture.phone, status: capture.status.name }
+  })
 }
 
 test "forgetting a capture makes room for another" {

@@ -87,18 +87,17 @@ pub fn handle_connection(edit connection: listener.Connection) {
   }
 }
 
-// Each line of an answer ends with a newline, and none is blank. A large one waits for memory.
+// Each line of an answer ends with a newline, and none is blank. A long one is sent in pieces, and
+// this returns the last.
 fn answer(edit connection: listener.Connection, request: Request) -> Text {
   match request {
     :captures => {
       all = shared_state.read(Shared, state => state.all())
-      connection.reserve_memory(all.size * reports.memory_per_row)
-      reports.captures(all)
+      reports.captures(all, piece => connection.send(piece))
     }
     :report(report, id, decimals) => {
       capture = shared_state.read(Shared, state => state.capture(id)) else return no_such_capture
-      connection.reserve_memory(reports.memory_needed(report, capture))
-      reports.lay_out(report, capture, decimals)
+      reports.lay_out(report, capture, decimals, piece => connection.send(piece))
     }
     :open(id, number, decimals) => {
       capture = shared_state.read(Shared, state => state.capture(id)) else return no_such_capture
