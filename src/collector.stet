@@ -30,6 +30,7 @@ pub data Findings {
   depths: Depths = Depths(),
   statistics: Statistics = Statistics(),
   opens: List<Open> = [],
+  memory_per_copy: Size = 0,
 }
 
 pub type Collector {
@@ -292,6 +293,7 @@ pub fn Collector.findings(self) -> Findings {
     depths: @tracker.depths,
     statistics: @statistics,
     opens: @opens.all,
+    memory_per_copy: @memory_per_copy(),
   }
 }
 

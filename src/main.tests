@@ -1,5 +1,6 @@
 // These tests run the real main on a simulated network and clock.
 import random
+import runtime
 import sim
 import tasks
 import server/scenarios { checkpoint, close, send_sigterm, wait, write_bytes }
@@ -701,5 +702,53 @@ test "times still add up where the nearest wouldn't" with scenarios {
       "service fg:camera 0 28.6%",
       "other - 1 38.1%",
     ]
+  })
+}
+
+// A phone sends 3,000 opens, so that `opens 1` has to be sent in pieces. Then memory runs short.
+fn with_short_memory(scenario: fn(Text)) {
+  with_server(() => {
+    _ = play([List.filled(3000, "0: B 1 camera, S 1").join(". ")])
+    whole = send("engineer", "opens 1\n")
+    runtime.simulate_memory_shortage(true)
+    scenario(whole)
+  })
+}
+
+// Together, these engineers take all the memory that's kept for answers.
+fn stall_readers() {
+  for number in 0..12 { _ = write_bytes("stalled-{number}", "opens 1\n", 0s) }
+
+  wait(1s)
+}
+
+test "a full server still gives a long answer" with scenarios {
+  with_short_memory(whole => {
+    expect send("b", "capture pixel\n") == "error: no room for another capture\n"
+    expect send("engineer", "opens 1\n") == whole
+  })
+}
+
+test "a long answer waits for memory until another engineer has gone" with scenarios {
+  with_short_memory(whole => {
+    stall_readers()
+    expect send("engineer", "opens 1\n") == ""
+    close("stalled-0")
+    expect send("engineer", "") == whole
+  })
+}
+
+test "a long answer gives up on memory after 30 seconds, and short ones don't wait" with scenarios {
+  with_short_memory(whole => {
+    stall_readers()
+    expect send("engineer", "forget 9\nopens 1\n") == "error: no such capture\n\n"
+    wait(28s)
+    expect send("engineer", "") == ""
+    reply = write_bytes("engineer", "", 2s)
+    expect reply.bytes() == "error: the server is full\n" and reply.is_closed()
+
+    expect send("other", "summary 1\n").starts_with("phone ")
+    expect send("other", "captures\n").starts_with("capture ")
+    expect send("stalled-0", "") == whole
   })
 }

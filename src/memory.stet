@@ -5,7 +5,7 @@
 // need here, and is told beforehand if that wouldn't fit.
 import cores
 import runtime
-import shared_state { SharedState, Table, Visitor }
+import tasks
 import server/config
 
 // What any phone may use. One that needs more has to book it.
@@ -26,76 +26,83 @@ pub fn in_use() -> Int {
 pub type Need =
   | phone(max_phones: Int)  // a phone's share and its overhead
   | extra(bytes: Size)      // beyond a phone's share
+  | answer(bytes: Size)     // while an engineer reads a long one
 
 // The sum of some bookings. All but `phones` are in bytes.
-data Booked { phones: Int = 0, extra: Int = 0 }
+data Booked { phones: Int = 0, extra: Int = 0, answers: Int = 0 }
 
 fn Booked.plus(self, need: Need, times: Int = 1) -> Booked {
   match need {
     :phone(_) => Booked { ..self, phones: @phones + times }
     :extra(bytes) => Booked { ..self, extra: @extra + times * bytes }
+    :answer(bytes) => Booked { ..self, answers: @answers + times * bytes }
   }
 }
 
 // Whether these bookings, of which the need is the latest, can all be honored.
 fn Booked.fits(self, need: Need) -> Bool {
-  // Each core has another share, for the phone that's copying its findings there.
-  kept = @phones * (share + overhead) + min(@phones, cores.count()) * share
+  // Each core has another share, for the phone that's copying its findings there, and the answers
+  // always have one between them.
+  kept = @phones * (share + overhead) + min(@phones, cores.count()) * share + max(@answers, share)
   match need {
     :phone(max_phones) => @phones <= max_phones and config.has_memory_for_growth(kept + @extra)
     // These may take half of the memory that's left.
     :extra(_) => config.has_memory_for_growth(max(kept, @extra) + @extra)
+    :answer(_) => @answers <= share or config.has_memory_for_growth(kept + @extra)
   }
 }
 
-pub type Ledger { needs: Table<Int, Need> = Table(), last_id: Int = 0, booked: Booked = Booked {} }
+pub type Ledger { needs: Map<Int, Need> = Map(), last_id: Int = 0, booked: Booked = Booked {} }
+  // The sums are of just the bookings that haven't been canceled.
+  claim @booked.phones == @needs.values().count(need => need is :phone(_))
+  claim @booked.extra == @needs.values().sum(need => if need is :extra(bytes) { bytes } else { 0 })
+  claim @booked.answers
+    == @needs.values().sum(need => if need is :answer(bytes) { bytes } else { 0 })
+  claim every id, _ in @needs { id <= @last_id }
 
-pub locked port Bookings = SharedState<Ledger>
+// This isn't a `shared_state`, which refuses to grow just when memory is short.
+pub locked port Bookings = Ledger { book, cancel }
 
-fn Ledger.visit_tables(edit self, edit visitor: Visitor) { @needs.visit(edit visitor) }
+pub fn new() -> Ledger { Ledger {} }
 
-pub fn new() -> SharedState<Ledger> { shared_state.new(Ledger {}, Ledger.visit_tables) }
+// The memory is free for others once this is dropped, however its connection ends.
+pub unique type Booking { id: Int } cleanup Bookings.cancel(id)
 
-fn Ledger.add(edit self, need: Need) -> Int {
+// Returns none if there's no room.
+pub fn Ledger.book(edit self, need: Need) -> Booking? {
+  claim if result is not none and need is :phone(max_phones) { @booked.phones <= max_phones }
+
+  booked = @booked.plus(need)
+  if not booked.fits(need) { return none }
+  @booked = booked
   @last_id += 1
-  @needs.put(@last_id, need)
-  @booked = @booked.plus(need)
-  @last_id
+  @needs[@last_id] = need
+  Booking { id: @last_id }
 }
 
 // Does nothing the second time, so a cleanup can repeat it.
-fn Ledger.remove(edit self, id: Int) {
-  need = @needs.get(id) else return
+pub fn Ledger.cancel(edit self, id: Int) {
+  need = @needs.swap_remove(id) else return
   @booked = @booked.plus(need, times: -1)
-  @needs.remove(id)
 }
 
-// The memory is free for others once this is dropped, however its connection ends.
-pub unique type Booking { id: Int } cleanup cancel(id)
-
-fn cancel(id: Int) {
-  shared_state.change(Bookings, (ledger, _) => ledger.remove(id))
-}
-
-// Returns none if there's no room.
-pub fn book(need: Need) -> Booking? {
-  // A change can't ask the runtime, so this starts again if another core has booked meanwhile.
+// Returns none if there's still no room after that long, or if the task is canceled.
+pub fn wait_to_book(need: Need, limit: Duration) -> Booking? {
+  deadline = Clock.monotonic() + limit
   loop {
-    seen = shared_state.read(Bookings, ledger => ledger.booked)
-    if not seen.plus(need).fits(need) { return none }
-    added = shared_state.change(Bookings, (ledger, _) => {
-      if ledger.booked == seen { ledger.add(need) } else { none }
-    })
+    booking = Bookings.book(need)
+    if booking is not none or Clock.monotonic() >= deadline { return booking }
 
-    if added is some(id) { return Booking { id } }
+    // This polls, since nothing says when the runtime has freed memory.
+    if tasks.sleep(20ms) is not :woke { return none }
   }
 }
 
 test "a phone's place is free again once its booking is dropped" with Bookings = new() {
-  first = book(:phone(2))
-  second = book(:phone(2))
-  expect first is not none and second is not none and book(:phone(2)) is none
+  first = Bookings.book(:phone(2))
+  second = Bookings.book(:phone(2))
+  expect first is not none and second is not none and Bookings.book(:phone(2)) is none
 
   _ = take first
-  expect book(:phone(2)) is not none
+  expect Bookings.book(:phone(2)) is not none
 }

@@ -3,7 +3,7 @@ import shared_state
 import tasks
 import server/listener
 import ./collector { Collector }
-import ./memory { Booking }
+import ./memory { Booking, Bookings }
 import ./names { Name }
 import ./state { Shared, Status }
 import ./wire
@@ -45,7 +45,7 @@ pub fn record(edit connection: listener.Connection, phone: Name, max_phones: Int
 
 // Returns the last line for the phone, so that its memory is free again by the time it reads that.
 fn follow(edit connection: listener.Connection, phone: Name, max_phones: Int) -> Text {
-  share = memory.book(:phone(max_phones)) else return no_room
+  share = Bookings.book(:phone(max_phones)) else return no_room
   recording = start(phone) else return no_room
   connection.send("capture {recording.id}\n")
 
@@ -122,6 +122,6 @@ fn Stream.memory_held(self) -> Int {
 fn Stream.make_room(edit self, needed: Int) {
   if needed <= @booked { return }
   more = (needed - @booked).round_up(memory.share)
-  @bookings.push(memory.book(:extra(more)) else fail ShortOfMemory {})
+  @bookings.push(Bookings.book(:extra(more)) else fail ShortOfMemory {})
   @booked += more
 }

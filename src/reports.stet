@@ -23,6 +23,39 @@ pub type Report =
   | depths
   | opens
 
+// Even with the longest names and times, a row is under 320 bytes.
+const rows_in_one_piece = long_table.piece_size / 320
+
+// This covers a piece with room to spare, the connection's buffer, and the order of the rows.
+const memory_for_pieces = 5 * long_table.piece_size
+
+// The bytes that a report holds while an engineer reads its pieces. It's 0 if there's only one.
+pub fn memory_needed(report: Report, capture: Capture) -> Size {
+  findings = capture.findings.value
+  statistics = findings.statistics
+  rows = match report {
+    :summary | :blame | :depths => return 0
+    :delays => statistics.totals.map((_, totals) => totals.waits.count(wait => wait > 0)).sum()
+    :totals => statistics.totals.size
+    :worst_foreground_reads => rows_and_culprits(statistics.worst_foreground_reads)
+    :worst => rows_and_culprits(statistics.worst)
+    :opens => findings.opens.size
+  }
+
+  if rows <= rows_in_one_piece { return 0 }
+
+  // Once a live capture has newer findings, only this answer keeps the old ones in memory.
+  memory_for_pieces + (if capture.status is :live { findings.memory_per_copy } else { 0 })
+}
+
+fn rows_and_culprits(list: Worst) -> Int {
+  list.lives.sum(life => 1 + life.waits.count(wait => wait > 0))
+}
+
+pub fn memory_needed_for_list(captures: Size) -> Size {
+  if captures <= rows_in_one_piece { 0 } else { memory_for_pieces + 160 * captures }
+}
+
 // A table that can be long is laid out a piece at a time. All but its last piece go to `send`.
 pub fn captures<E>(all: [Listed], send: fn(Str) fails E) -> Text fails E {
   long_table.lay_out([], send, add => {

@@ -89,6 +89,8 @@ pub fn State.end(edit self, id: Int, take status: Status) {
 
 pub fn State.capture(self, id: Int) -> Capture? { @captures.get(id) }
 
+pub fn State.count(self) -> Size { @captures.size() }
+
 // Returns the captures, oldest first.
 pub fn State.all(self) -> List<Listed> {
   @captures.keys().sorted().map(id => {

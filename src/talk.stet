@@ -11,6 +11,7 @@ import ./rounding { Decimals, all_decimals }
 import ./state { Shared }
 
 const max_line_size = 256
+const max_wait_for_memory = 30s
 const no_such_capture = "error: no such capture\n"
 
 pub const options: listener.Options = listener.Options {
@@ -92,13 +93,12 @@ pub fn handle_connection(edit connection: listener.Connection) {
 fn answer(edit connection: listener.Connection, request: Request) -> Text {
   match request {
     :captures => {
+      count = shared_state.read(Shared, state => state.count())
+      _booking = wait_for_memory(edit connection, reports.memory_needed_for_list(count))
       all = shared_state.read(Shared, state => state.all())
       reports.captures(all, piece => connection.send(piece))
     }
-    :report(report, id, decimals) => {
-      capture = shared_state.read(Shared, state => state.capture(id)) else return no_such_capture
-      reports.lay_out(report, capture, decimals, piece => connection.send(piece))
-    }
+    :report(report, id, decimals) => answer_with_report(edit connection, report, id, decimals)
     :open(id, number, decimals) => {
       capture = shared_state.read(Shared, state => state.capture(id)) else return no_such_capture
       reports.open_table(capture.findings.value, number, decimals)
@@ -110,10 +110,38 @@ fn answer(edit connection: listener.Connection, request: Request) -> Text {
   }
 }
 
+fn answer_with_report(
+  edit connection: listener.Connection,
+  report: Report,
+  id: Int,
+  decimals: Decimals,
+) -> Text {
+  var booked: Size = 0
+  loop {
+    // Keeping the findings during the wait would take the memory that it's waiting for. So they're
+    // read afterward, and may have grown.
+    _booking = wait_for_memory(edit connection, booked)
+    capture = shared_state.read(Shared, state => state.capture(id)) else return no_such_capture
+    needed = reports.memory_needed(report, capture)
+    if needed <= booked {
+      return reports.lay_out(report, capture, decimals, piece => connection.send(piece))
+    }
+
+    booked = needed
+  }
+}
+
+fn wait_for_memory(edit connection: listener.Connection, bytes: Size) -> memory.Booking? {
+  if bytes == 0 { return none }
+  connection.flush()  // Earlier answers needn't wait for this one.
+  memory.wait_to_book(:answer(bytes), max_wait_for_memory) else fail listener.EndReason.full
+}
+
 // The listener calls this whenever a connection ends, unless handle_connection returned normally.
 pub fn send_goodbye(socket: net.Conn, reason: listener.EndReason) {
   match reason {
-    :full => _ = Net.write(socket, "error: the server is full\n")
+    // The bookings should keep the runtime from stopping anyone. If it does, they're still told.
+    :full | :stopped(:memory) => _ = Net.write(socket, "error: the server is full\n")
     :too_long => _ = Net.write(socket, "error: not a command\n")
     :draining | :idle | :stopped(_) | :closed | :aborted => {}
   }
