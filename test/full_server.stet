@@ -1,36 +1,20 @@
 // Checks what phones and engineers still get from a server that has no room left.
-part of run
+import exec
+import net
+import random
+import settings
+import tasks
+import ./harness {
+  Trace, ask, begin, check_line, max_activities, max_in_flight, max_opens, read_until,
+  send_and_await, timed, upload, wide_opens, with_activities, with_memory, with_server, word,
+}
 
 const no_room = "error: no room for another capture\n"
 const server_full = "error: the server is full\n"
 
-// Queues a read or a write with any tag, on queue 0.
-fn Trace.request(edit self, tag: Int, activity: Int, is_write: Bool = false) {
-  write: u8 = if is_write { 1 } else { 0 }
-  @event("Q", concat([word(tag), [0], u16(activity).le_bytes(), [write], word(8)]))
-}
-
-// Finishes a read and a write, which gives the activity two rows of totals.
-fn Trace.use(edit self, activity: Int) {
-  for is_write in [false, true] {
-    @request(max_in_flight, activity, is_write)
-    @serve(max_in_flight)
-  }
-}
-
 fn all_used(activities: Int, take trace: Trace = Trace { step: 0 }) -> Trace {
   trace.declare(activities)
   for round in 0..2 * activities { trace.use(round % activities) }
-
-  trace
-}
-
-// Each open keeps a time for every activity, so 600 of them nearly fill a share.
-fn wide_opens(opens: Int, take trace: Trace = Trace {}) -> Trace {
-  trace.declare(max_activities)
-  trace.request(max_in_flight + 1, max_activities - 1, is_write: true)
-  trace.event("D", word(max_in_flight + 1))
-  for _ in 0..opens { trace.open() }
 
   trace
 }
@@ -366,7 +350,8 @@ fn check_crowds(port: net.Port) {
   }
 }
 
-fn check_full_servers(port: net.Port) {
+fn main() {
+  port = settings.port("PORT") else panic("PORT isn't set")
   with_memory(port, "128M", () => timed("quiet phones", () => check_quiet_phones(port)))
   with_memory(port, "1G", () => timed("quiet phones", () => check_quiet_phones(port)))
   with_memory(port, "128M", () => timed("crowds", () => check_crowds(port)))

@@ -1,70 +1,12 @@
 // Checks the built server at its largest sizes, over real sockets.
-part full_server
-
-import error
-import exec
 import net
 import random
 import settings
 import tasks
-import unix
-
-const max_activities = 256
-const max_in_flight = 65_536
-const max_opens = 10_000
-
-// The records that a phone sends. Its clock goes on by `step` nanoseconds after each event.
-type Trace { bytes: List<u8> = [], records: Int = 0, now: u64 = 0, step: u64 = 1000 }
-
-fn Trace.add(edit self, record: [u8]) {
-  @bytes.push(u8(record.size))
-  @bytes.extend(record)
-  @records += 1
-}
-
-fn Trace.event(edit self, kind: Str, fields: [u8]) {
-  @add(concat([kind, @now.le_bytes(), fields]))
-  @now += @step
-}
-
-fn word(number: Int) -> [u8; 4] { u32(number).le_bytes() }
-
-// Makes a read if the tag is even, and a write if it's odd.
-fn Trace.queue(edit self, tag: Int, activity: Int) {
-  @event("Q", concat([
-    word(tag),
-    [u8(tag % 256)],
-    u16(activity).le_bytes(),
-    [u8(tag % 2)],
-    word(8),
-  ]))
-}
-
-fn Trace.serve(edit self, tag: Int) {
-  @event("D", word(tag))
-  @event("C", word(tag))
-}
-
-// An open of the first activity, in which one read waits and is served.
-fn Trace.open(edit self) {
-  @event("B", concat([word(64), [0, 0]]))
-  @queue(0, 0)
-  @serve(0)
-  @event("S", word(64))
-}
-
-// Only the first activity is in the foreground.
-fn Trace.declare(edit self, count: Int) {
-  for id in 0..count {
-    name = "app-{id}".pad_end(64, '.')
-    @add(concat(["A", u16(id).le_bytes(), [if id == 0 { 1 } else { 0 }], name]))
-  }
-}
-
-fn with_activities(count: Int) -> Trace {
-  var trace = Trace {}
-  trace.declare(count)
-  trace
+import ./harness {
+  Trace, ask, begin, check_line, max_activities, max_in_flight, max_opens, read_until,
+  send_and_await, stream, timed, upload, wide_opens, with_activities, with_memory, with_server,
+  word,
 }
 
 // A million events, in which each read waits 4 µs for a write, and 3 µs for an idle device.
@@ -201,57 +143,9 @@ fn drawn_greedy(edit rng: random.Rng) -> Trace {
   trace
 }
 
-fn read_until(client: net.Conn, ending: Str) -> Text {
-  var bytes = List<u8>()
-  while not bytes.ends_with(ending) {
-    bytes.append(client.next() else panic("it closed after: {bytes.utf8_lossy()}"))
-  }
-
-  bytes.utf8_lossy()
-}
-
-// Starts a capture, and returns its id.
-fn begin(client: net.Conn) -> Int {
-  client.add("capture pixel\n")
-  read_until(client, "\n").trim().trim_prefix("capture ").to_int() else panic("no capture")
-}
-
-// Sends a whole capture, and returns its id and the server's last line.
-fn stream(port: net.Port, trace: Trace) -> (Int, Text) {
-  client = net.connect("127.0.0.1", port)
-  id = begin(client)
-  client.add(trace.bytes)
-  client.add([1, 'E'])
-  (id, read_until(client, "\n"))
-}
-
-// Sends a capture that should be accepted, and returns its id.
-fn upload(port: net.Port, trace: Trace) -> Int {
-  (id, reply) = stream(port, trace)
-  if reply != "ok {trace.records + 1} records\n" { panic("the capture failed: {reply}") }
-  id
-}
-
-// Returns the lines of an answer, with one space between columns.
-fn ask(port: net.Port, request: Str) -> List<Text> {
-  client = net.connect("127.0.0.1", port)
-  client.add("{request}\n")
-  read_until(client, "\n\n").trim().lines().map(line => line.words().list().join(" "))
-}
-
-fn check_line(port: net.Port, request: Str, line: Str) {
-  if not ask(port, request).has(line) { panic("`{request}` doesn't have `{line}`") }
-}
-
 fn check_size(port: net.Port, request: Str, rows: Int) {
   found = ask(port, request).size - 1
   if found != rows { panic("`{request}` has {found} rows") }
-}
-
-fn timed(what: Str, work: fn() fails error.Error) {
-  start = Clock.monotonic()
-  work()
-  Console.print("{what}: {(Clock.monotonic() - start).ms()} ms")
 }
 
 fn check_phones_at_once(port: net.Port) {
@@ -329,15 +223,6 @@ fn check_most_captures(port: net.Port) {
 // of it, or has stopped taking it.
 fn hold(port: net.Port, phone: net.Conn, trace: Trace) -> List<Text> {
   send_and_await(port, phone, begin(phone), trace)
-}
-
-fn send_and_await(port: net.Port, phone: net.Conn, id: Int, trace: Trace) -> List<Text> {
-  phone.add(trace.bytes) catch _ {}  // The summary says whether it was cut off.
-  loop {
-    summary = ask(port, "summary {id}")
-    if summary.has("events {trace.now / 1000}") or not summary.has("status live") { return summary }
-    _ = tasks.sleep(10ms)
-  }
 }
 
 // Together, the greedy phones would need more memory than the server has.
@@ -453,26 +338,6 @@ fn check_stalled_readers(port: net.Port) {
   check_size(port, "delays {id}", 2 * max_activities * (max_activities + 1))
 }
 
-fn with_server(port: net.Port, variables: List<exec.EnvVar>, work: fn() fails error.Error) {
-  program = Env.get("PROGRAM") else panic("PROGRAM isn't set")
-  command = exec.any_program(program, ["--listen", "127.0.0.1:{port}"])
-  options = exec.Start { output: :pipe, error: :inherit, settings: variables }
-  :started(server) = exec.start(command, options) else panic("the server didn't start")
-  if Exec.stream(server, :output)?.next() is none { panic("the server didn't start") }
-
-  work()
-
-  // On Windows, :term is a kill.
-  stopped = exec.stop(server, :term, 10s)
-  if stopped is not :exited(0) and Process.system() is not :windows {
-    panic("the server didn't stop cleanly")
-  }
-}
-
-fn with_memory(port: net.Port, limit: Setting, work: fn() fails error.Error) {
-  with_server(port, [exec.EnvVar { name: "STET_MEMORY", value: limit }], work)
-}
-
 fn main() {
   port = settings.port("PORT") else panic("PORT isn't set")
   with_server(port, [], () => {
@@ -491,5 +356,4 @@ fn main() {
   with_memory(port, "1G", () => timed("greedy opens", () => check_greedy_opens(port)))
   with_memory(port, "128M", () => timed("shares", () => check_shares_are_kept(port)))
   with_memory(port, "1200M", () => timed("every limit", () => check_every_limit(port)))
-  check_full_servers(port)
 }
