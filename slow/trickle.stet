@@ -1,0 +1,55 @@
+// Checks phones that trickle for over a minute on a server that's short of memory. What they've
+// sent always stops in the middle of a record.
+//
+//     PROGRAM=$PWD/tmp/main PORT=9000 stet run slow/trickle.stet
+import net
+import settings
+import tasks
+import /test/harness { Trace, begin, read_until, upload, wide_opens, with_activities, with_memory }
+
+// This nearly fills a share.
+fn large() -> Trace {
+  var trace = with_activities(1)
+  for tag in 0..4000 { trace.request(tag, 0) }
+
+  for tag in 0..4000 { trace.serve(tag) }
+
+  trace.declare(207)
+  for round in 0..2 * 207 { trace.use(round % 207) }
+
+  trace
+}
+
+fn check_trickle(port: net.Port) {
+  for _ in 0..9 { _ = upload(port, wide_opens(600)) }
+
+  phones = List.filled_by(26, _ => net.connect("127.0.0.1", port))
+  for phone in phones { _ = begin(phone) }
+
+  // A tick takes 10 bytes.
+  var trace = large()
+  first = trace.bytes.size + 4
+  for _ in 0..9 { trace.event("T", []) }
+
+  trace.add("E")
+  for phone in phones { phone.add(trace.bytes[..first]) }
+
+  for bytes in trace.bytes[first..].chunks(10) {
+    _ = tasks.sleep(10s)
+
+    // Its last line says if it was cut off.
+    for phone in phones {
+      phone.add(bytes) catch _ {}
+    }
+  }
+
+  for phone in phones {
+    reply = read_until(phone, "\n")
+    if reply != "ok {trace.records} records\n" { panic("a phone was told: {reply}") }
+  }
+}
+
+fn main() {
+  port = settings.port("PORT") else panic("PORT isn't set")
+  with_memory(port, "256M", () => check_trickle(port))
+}
