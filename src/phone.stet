@@ -8,6 +8,7 @@ import ./names { Name }
 import ./state { Shared, Status }
 import ./wire
 
+const read_size = 64 << 10
 const no_room = "error: no room for another capture\n"
 
 // Measuring a connection's memory after every record would slow it down.
@@ -49,9 +50,14 @@ fn follow(edit connection: listener.Connection, phone: Name, max_phones: Int) ->
   recording = start(phone) else return no_room
   connection.send("capture {recording.id}\n")
 
+  // Half a record waits here, and not in the connection's buffer. The listener would take that for
+  // a stalled request, and drop the phone if memory were short.
+  var input = List<u8>()
   var stream = Stream { bookings: [share] }
   loop {
-    ending = stream.apply_buffered(edit connection)
+    connection.mark_idle()
+    input.append(connection.read_some(read_size))
+    ending = stream.apply_all(edit input)
     if not recording.publish(stream.collector) { return "error: the capture was forgotten\n" }
 
     match ending {
@@ -65,9 +71,6 @@ fn follow(edit connection: listener.Connection, phone: Name, max_phones: Int) ->
         return "error: {reason}\n"
       }
     }
-
-    connection.mark_idle()
-    connection.fill_buffer()
   }
 }
 
@@ -82,9 +85,10 @@ type Stream {
 
 type Ending = ended | refused(reason: Text)
 
-// Applies the records that have fully arrived. Returns none if the stream goes on after them.
-fn Stream.apply_buffered(edit self, edit connection: listener.Connection) -> Ending? {
-  while wire.first_record(connection.buffered()) is some(bytes) {
+// Applies and removes the records that have fully arrived. Returns none if the stream goes on.
+fn Stream.apply_all(edit self, edit input: List<u8>) -> Ending? {
+  var at = 0
+  while wire.first_record(input[at..]) is some(bytes) {
     @records += 1
     {
       decoded = wire.decode(bytes)
@@ -98,8 +102,8 @@ fn Stream.apply_buffered(edit self, edit connection: listener.Connection) -> End
       return :refused("record {@records}: {e}")
     }
 
-    connection.skip(1 + bytes.size)
-    has_more = wire.first_record(connection.buffered()) is not none
+    at += 1 + bytes.size
+    has_more = wire.first_record(input[at..]) is not none
     if has_more and @records % records_per_turn != 0 { continue }
 
     // The phone mustn't hold more than it has booked while others run.
@@ -107,6 +111,7 @@ fn Stream.apply_buffered(edit self, edit connection: listener.Connection) -> End
     if not tasks.yield_now() { fail listener.EndReason.aborted }
   }
 
+  input.remove_range(0, at)
   none
 }
 
