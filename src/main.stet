@@ -19,8 +19,9 @@ data Options is cli.Cli {
 // The exit code is 2 for a bad option, and 1 for any other failure.
 fn main() {
   Options { listen: address } = cli.read<Options>("storage-waits")
-  with Shared = state.new(), Bookings = memory.new() {
-    cores.each(cores.count(), _ => {
+  core_count = cores.count()
+  with Shared = state.new(), Bookings = memory.new(core_count) {
+    cores.each(core_count, _ => {
       has_listened = listener.serve(
         address.host,
         address.port,

@@ -3,7 +3,6 @@
 // The runtime stops tasks once three quarters of the memory is in use, whoever's using it, and
 // `has_memory_for_growth` sees only what's shared or frozen. So a connection books what it will
 // need here, and is told beforehand if that wouldn't fit.
-import cores
 import runtime
 import tasks
 import server/config
@@ -40,10 +39,10 @@ fn Booked.plus(self, need: Need, times: Int = 1) -> Booked {
 }
 
 // Whether these bookings, of which the need is the latest, can all be honored.
-fn Booked.fits(self, need: Need) -> Bool {
+fn Booked.fits(self, need: Need, cores: Int) -> Bool {
   // Each core has another share, for the phone that's copying its findings there, and the answers
   // always have one between them.
-  kept = @phones * (share + overhead) + min(@phones, cores.count()) * share + max(@answers, share)
+  kept = @phones * (share + overhead) + min(@phones, cores) * share + max(@answers, share)
   match need {
     :phone(max_phones) => @phones <= max_phones and config.has_memory_for_growth(kept + @extra)
     // These may take half of the memory that's left.
@@ -52,7 +51,12 @@ fn Booked.fits(self, need: Need) -> Bool {
   }
 }
 
-pub type Ledger { needs: Map<Int, Need> = Map(), last_id: Int = 0, booked: Booked = Booked {} }
+pub type Ledger {
+  cores: Int,
+  needs: Map<Int, Need> = Map(),
+  last_id: Int = 0,
+  booked: Booked = Booked {},
+}
   // The sums are of just the bookings that haven't been canceled.
   claim @booked.phones == @needs.values().count(need => need is :phone(_))
   claim @booked.extra == @needs.values().sum(need => if need is :extra(bytes) { bytes } else { 0 })
@@ -63,7 +67,7 @@ pub type Ledger { needs: Map<Int, Need> = Map(), last_id: Int = 0, booked: Booke
 // This isn't a `shared_state`, which refuses to grow just when memory is short.
 pub locked port Bookings = Ledger { book, cancel }
 
-pub fn new() -> Ledger { Ledger {} }
+pub fn new(cores: Int) -> Ledger { Ledger { cores } }
 
 // The memory is free for others once this is dropped, however its connection ends.
 pub unique type Booking { id: Int } cleanup Bookings.cancel(id)
@@ -73,7 +77,7 @@ pub fn Ledger.book(edit self, need: Need) -> Booking? {
   claim if result is not none and need is :phone(max_phones) { @booked.phones <= max_phones }
 
   booked = @booked.plus(need)
-  if not booked.fits(need) { return none }
+  if not booked.fits(need, @cores) { return none }
   @booked = booked
   @last_id += 1
   @needs[@last_id] = need
@@ -98,7 +102,7 @@ pub fn wait_to_book(need: Need, limit: Duration) -> Booking? {
   }
 }
 
-test "a phone's place is free again once its booking is dropped" with Bookings = new() {
+test "a phone's place is free again once its booking is dropped" with Bookings = new(cores: 1) {
   first = Bookings.book(:phone(2))
   second = Bookings.book(:phone(2))
   expect first is not none and second is not none and Bookings.book(:phone(2)) is none
