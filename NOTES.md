@@ -1,7 +1,9 @@
 # Notes
 
 ## Open questions
-None.
+- Should a phone that's turned away be cut off at once? Today it keeps its connection for up to 8 s
+  if it goes on sending, so that a reset can't lose its error line. So three times as many such
+  phones as the server takes could use up the connections for that long, despite rule 13.
 
 ## Rules that must always hold
 1. A request's attributed waits and its service time add up exactly to its total duration.
@@ -10,7 +12,8 @@ None.
    separately.
 4. No request vanishes or is counted twice, however soon its tag is reused.
 5. An activity is only blamed for time when it was on the device.
-6. Nothing that one phone sends changes another phone's results.
+6. Nothing that one phone sends changes another phone's results. A phone that was told `capture N`
+   and stays within its 4 MB gets the results that it would get alone.
 7. A measured open's rows add up exactly to the time from its `B` to its `S`, however many of its
    reads overlap.
 8. No open that spans a loss is measured, and no open blames an activity for time when it wasn't on
@@ -21,6 +24,8 @@ None.
 11. No printed time is off by a whole unit of its last digit, or more.
 12. Asking with `decimals` changes nothing in a capture, or in any later answer.
 13. Phones always leave room for two engineers to be connected.
+14. Lack of memory never ends a connection without an error line, unless its engineer has stopped
+    reading.
 
 ## Other rules
 Tags and requests:
@@ -114,8 +119,8 @@ Captures:
 - A phone that needs more than its 4 MB, counting its opens, books the rest, and keeps its largest
   booking until its connection ends. The bookings together may take half of the memory that's left
   for captures.
-- Every connected phone's 4 MB is kept for it. A new capture or a booking that would eat into that is
-  refused.
-- A large answer waits until there's memory for it. While memory is short, an engineer who stops
-  reading one is disconnected after a few seconds.
+- Every connected phone's 4 MB is kept for it, with 0.5 MB for its connection. So are 4 MB for
+  answers, and 4 MB on each core for copying findings. A new capture or a booking that would eat into
+  those is refused.
+- An engineer who stops reading an answer is disconnected after a minute.
 - Forgetting a live capture disconnects its phone when that next sends something.

@@ -72,15 +72,16 @@ that's in the background, the foreground activity of the same name, whenever it'
 whichever id. Its reads are those of its own activities. So a foreground open doesn't count
 background reads of the same name, and no open counts writes. A wait for those shows as `other`.
 
-Each moment of an open is `waiting` if any of its reads is waiting, or else `service`
-if any is in service, or else `other`. So overlapping waits count once. Both `waiting` and `service`
-are shared among all that's on the device, as a wait is, so a deep device queue can't hide a
-culprit. An open is `measured` once it stops, `excluded` if events were lost during it or one of its
-reads merged with an unknown tag, and otherwise `unfinished`.
+Each moment of an open is `waiting` if any of its reads is waiting, or else `service` if any is in
+service, or else `other`. So overlapping waits count once. Both `waiting` and `service` are shared
+among all that's on the device, as a wait is, so a deep device queue can't hide a culprit. An open
+is `measured` once it stops, `excluded` if events were lost during it or one of its reads merged
+with an unknown tag, and otherwise `unfinished`.
 
 `most_waited_for` is the culprit with the most time in the open's `waiting` and `service` rows
 together, leaving out the `service` rows of its own activities. The true times decide, whatever the
-decimals. A tie goes to `idle`, then `unknown`, and then as declared. It's `-` if there's no such row.
+decimals. A tie goes to `idle`, then `unknown`, and then as declared. It's `-` if there's no such
+row.
 
 Instead of a table, `open N K` may answer `error: no such capture`, `error: no such open`,
 `error: the open is excluded` or `error: the open is unfinished`, and the connection stays.
@@ -129,16 +130,27 @@ in flight, the server answers `error: record N: reason` and closes, and keeps wh
 capture can have 256 activities, 65,536 requests and pieces in flight, and 10,000 opens, with 64
 under way at once. The server keeps 10,000 captures.
 
-Each phone may use 4 MB of memory, which is enough for 2,500 requests in flight among 60 activities.
-Its opens count too, at 0.3 to 6.5 KB each. One that needs more is refused if the server is short of
-memory, and keeps what came before. A phone at every other limit needs a server with 1 GB, or 1.2 GB
-with the most and largest opens as well. The server may use all of the machine's memory, unless
-`STET_MEMORY` sets a limit.
+## Memory and connections
 
-The server takes one connection for each 2 MB of its memory, and one phone for each 8 MB. So with
-1 GB it takes 512 connections, of which 128 may be phones. If it runs out of file descriptors first,
-phones still leave two connections for engineers. A phone too many is told
-`error: no room for another capture`, and a connection too many `error: the server is full`.
+Each phone may use 4 MB of memory, which is enough for 2,500 requests in flight among 60 activities.
+Its opens count too, at 0.3 to 6.5 KB each, and so does what's left over from an earlier peak. A
+phone that was told `capture N` and stays within that is followed to its end, whatever the others
+send. One that needs more may be told `error: record R: the server is short of memory`, and keeps
+what came before. A phone at every other limit needs a server with 1 GB, or 1.2 GB with the most and
+largest opens as well. The server may use all of the machine's memory, unless `STET_MEMORY` sets a
+limit, which should be at least 24 MB.
+
+The server takes one connection for each 2 MB of its memory, and at most one phone for each 8 MB. So
+with 1 GB it takes 512 connections, of which 128 may be phones. If it runs out of file descriptors
+first, phones still leave two connections for engineers. A phone too many is told
+`error: no room for another capture`, and a connection too many `error: the server is full`. A phone
+that was turned away and goes on sending counts as a connection for up to 8 seconds.
+
+A long table is sent in pieces, so even a full server has room for the largest. Answers that are
+still being read share 4 MB there, which is enough for twelve tables of ended captures. One that finds
+no room for 30 seconds gets `error: the server is full`, and its connection is closed. If that
+happens, ask again once other engineers have finished reading, `forget` some captures, or give the
+server more memory. `summary`, `blame`, `depths`, `open` and `forget` never wait.
 
 ## What's proved
 
@@ -206,12 +218,15 @@ Totals and refusals:
 - A refused event changes no time or count.
 - Starting, updating, ending or forgetting one capture changes no other, and no capture's number is
   reused until the server restarts. Ending a capture keeps its results and its first reason to end.
+- No more phones hold a place at once than the limit that the bookings are given, and the bookings'
+  totals are of just those that haven't been canceled.
 - No bytes can make the record decoder panic.
 
 ## What's checked at run time
 
 Apart from the decoder's, the proofs are about calls that return. Overflows, indexes and the ranges
-of numbers are checked as the server runs, and a failure there ends only that connection.
+of numbers are checked as the server runs, and a failure there ends only that connection. One in the
+sums of the bookings would end the server.
 
 ## What's only tested
 
@@ -223,7 +238,8 @@ of numbers are checked as the server runs, and a failure there ends only that co
 - The depths' peaks and means, `observed_ms`, and which waits are the worst.
 - Which activities are an open's own. The proofs use the same definition as the code.
 - The order of the opens and of their rows.
-- That phones which need a lot of memory, for requests or for opens, leave enough for the others.
+- That the bookings cover the memory that's really used, so that on a full server no phone or
+  engineer is cut off, and that phones leave connections for engineers.
 - That the other times in a sum are the nearest whenever that adds up, and which gives way if not.
 - Reading `decimals D`, and putting each rounded time in its place in an answer.
 - Copying the times, depths and counts into the answers, and all that's printed.
@@ -232,4 +248,5 @@ A slow model follows every sector and every open, and works out each report for 
 records, it's compared with each request's life, with every line of every report, and with the whole
 server while three phones stream at once. The reports are compared with every number of decimals,
 and their printed times are added up. Example tests cover the wire format, the extreme values and
-the commands. test/run.stet runs the built server at its limits, and short of memory.
+the commands. test/run.stet runs the built server at its limits, and test/full_server.stet runs it
+with no room left. slow/trickle.stet takes 100 seconds, so it's run by hand, as its first lines say.
