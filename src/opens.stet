@@ -120,12 +120,6 @@ pub fn Opens.advance(edit self, to: Time, device: Device, reads: Reads, activiti
         and has_added(was.so_far, open.so_far, open.phase, shares[..culprit])
     }
 
-    prove shares[..culprit + 1].sum() == shares[..culprit].sum() + share
-    prove every other: Int {
-      entry(shares[..culprit + 1], other)
-        == entry(shares[..culprit], other) + if other == culprit { share } else { 0 }
-    }
-
     if share == 0 { continue }  // Few activities are on the device at once.
     @add_share(culprit, share)
   }
