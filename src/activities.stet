@@ -67,9 +67,9 @@ pub fn Activities.twin(self, activity: Culprit) -> Culprit {
 }
 
 // Whether an open that began with the activity has just that and the twin as its own.
-spec fn is_twin(all: [Activity], activity: Culprit, twin: Culprit) -> Bool {
+spec fn is_twin(all: [Activity], began_with: Culprit, twin: Culprit) -> Bool {
   every other: Culprit {
-    is_own(all, activity, other) == (other == activity or other == twin)
+    is_own(all, began_with, other) == (other == began_with or other == twin)
   }
 }
 

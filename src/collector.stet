@@ -70,8 +70,8 @@ pub fn Collector.apply(edit self, time: Time, event: Event) {
 
   // A loss excludes every request in flight, and adds nothing to the statistics.
   claim if succeeds and event is :loss(_) {
-    @tracker.open() == 0
-      and @tracker.excluded == old @tracker.excluded + old @tracker.open()
+    @tracker.unfinished() == 0
+      and @tracker.excluded == old @tracker.excluded + old @tracker.unfinished()
       and identical(@statistics, old @statistics)
   }
 
@@ -88,7 +88,7 @@ pub fn Collector.apply(edit self, time: Time, event: Event) {
 
   // Only a `B` adds an open, and it's of the activity that the id stands for now.
   claim if succeeds and event is :begin_open(mark, id) {
-    @opens.all == old @opens.all + [Open { activity: @activities.culprit(id), began_at: time }]
+    @opens.all == old @opens.all + [Open { began_with: @activities.culprit(id), began_at: time }]
       and @opens.under_way[mark].index == old @opens.all.size
   } else {
     @opens.all.size == old @opens.all.size
@@ -177,7 +177,7 @@ fn Collector.advance(edit self, to: Time) {
   proved require @tracker.check_time(to) returns _
   claim keeps_marks(old @opens, @opens)
   claim every mark, open in @opens.under_way {
-    (old self).passes(open.activity, (old @opens.under_way)[mark].so_far, open.so_far, to)
+    (old self).passes(open.began_with, (old @opens.under_way)[mark].so_far, open.so_far, to)
   }
 
   @opens.advance(to, @tracker.device, @tracker.reads, @activities)
@@ -190,13 +190,13 @@ fn Collector.merge(edit self, tag: Tag, into: Tag, side: Side) {
   claim every mark, open in @opens.under_way { (old @opens.under_way).get(mark) == open }
   claim every mark, was in old @opens.under_way {
     @opens.under_way.has(mark)
-      == not drops_read(old @tracker, @tracker, @activities.all, was.activity)
+      == not drops_read(old @tracker, @tracker, @activities.all, was.began_with)
   }
 
   claim every index, open in @opens.all {
     was = (old @opens.all)[index]
     is_hit = was.status is :unfinished
-      and drops_read(old @tracker, @tracker, @activities.all, was.activity)
+      and drops_read(old @tracker, @tracker, @activities.all, was.began_with)
     open == if is_hit { Open { ..was, status: :excluded } } else { was }
   }
 
@@ -207,13 +207,13 @@ fn Collector.merge(edit self, tag: Tag, into: Tag, side: Side) {
 
     invariant every mark, was in old @opens.under_way {
       @opens.under_way.has(mark)
-        == every done in 0..at { not is_read_of(jobs[done], @activities.all, was.activity) }
+        == every done in 0..at { not is_read_of(jobs[done], @activities.all, was.began_with) }
     }
 
     invariant every index, open in @opens.all {
       was = (old @opens.all)[index]
       is_hit = was.status is :unfinished
-        and any done in 0..at { is_read_of(jobs[done], @activities.all, was.activity) }
+        and any done in 0..at { is_read_of(jobs[done], @activities.all, was.began_with) }
       open == if is_hit { Open { ..was, status: :excluded } } else { was }
     }
 
@@ -281,7 +281,7 @@ pub fn Collector.findings(self) -> Findings {
     queued: @tracker.queued,
     measured: @tracker.finished,
     excluded: @tracker.excluded,
-    unfinished: @tracker.open(),
+    unfinished: @tracker.unfinished(),
     losses: @losses,
     events_lost: @events_lost,
     stray_completions: @tracker.stray_completions,

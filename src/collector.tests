@@ -72,7 +72,7 @@ test "an open keeps the activity that its id stood for when it began" {
   collector.apply(10, :stop_open(1))
 
   [open] = collector.findings().opens else panic("there should be one open")
-  expect open.activity == 2
+  expect open.began_with == 2
     and open.status is :measured(breakdown)
     and breakdown.waiting == [0, 0, 0, 7]
     and breakdown.other == 3
@@ -92,7 +92,7 @@ test "a loss excludes the opens under way, and frees their marks" {
   expect collector.statuses() == ["measured", "excluded", "unfinished"]
 }
 
-test "a merge excludes an activity's opens only when it excludes one of its reads" {
+test "a merge excludes an open only when it excludes one of that open's reads" {
   var collector = Collector()
   collector.declare(1, mail)
   collector.declare(2, Activity { name: "backup", is_foreground: false })

@@ -7,14 +7,14 @@ spec fn moves_opens_on(before: Collector, after: Collector, time: Time, event: E
     is_stopped = event is :stop_open(stopped) and stopped == mark
     is_spoiled = event is :loss(_)
       or (event is :merge(_, _, _)
-        and drops_read(before.tracker, after.tracker, before.activities.all, was.activity))
+        and drops_read(before.tracker, after.tracker, before.activities.all, was.began_with))
     is_doubted = event is :complete(tag) and not before.tracker.is_in_use(tag)
     open = after.opens.all[was.index]
     match open.status {
       :excluded => is_spoiled and not after.opens.under_way.has(mark)
       :measured(breakdown) => is_stopped
         and not after.opens.under_way.has(mark)
-        and before.passes(was.activity, was.so_far, breakdown.value, time)
+        and before.passes(was.began_with, was.so_far, breakdown.value, time)
         and breakdown.length == time - open.began_at
         and open.began_at >= after.tracker.lost_until
       :unfinished => not is_stopped
@@ -24,7 +24,7 @@ spec fn moves_opens_on(before: Collector, after: Collector, time: Time, event: E
         and if is_doubted {
           blames_only_unknown(now.so_far)
         } else {
-          before.passes(was.activity, was.so_far, now.so_far, time)
+          before.passes(was.began_with, was.so_far, now.so_far, time)
         }
     }
   }
@@ -33,12 +33,12 @@ spec fn moves_opens_on(before: Collector, after: Collector, time: Time, event: E
 // Whether the time until then has been added, given the open's reads and the device as they are.
 spec fn Collector.passes(
   self,
-  activity: Size,
+  began_with: Size,
   was: Breakdown,
   now: Breakdown,
   until: Time,
 ) -> Bool {
-  phase = @tracker.reads.phase(@activities, activity)
+  phase = @tracker.reads.phase(@activities, began_with)
   has_passed(was, now, phase, @tracker.device, until - @tracker.device.now)
 }
 

@@ -15,7 +15,7 @@ pub data Outcome {
   waits: List<Int> = List.filled(max_culprits, 0),
 }
 
-pub data ModelRequest { outcome: Outcome, is_open: Bool = true }
+pub data ModelRequest { outcome: Outcome, is_unfinished: Bool = true }
 
 // `sectors` has the request that each sector belongs to, and is empty for a stray on the device.
 pub data ModelPiece { queue: u8 = 0, sectors: List<Int>, is_on_device: Bool = false }
@@ -29,7 +29,7 @@ pub data Stretch { state: Text, culprit: Int, time: Int }
 
 pub data ModelOpen {
   mark: u32,
-  activity: Int,
+  began_with: Int,
   began_at: Int,
   stopped_at: Int = 0,
   status: Text = "unfinished",
@@ -54,7 +54,7 @@ pub data Model {
 
 fn Model.is_on_device(self, tag: u32) -> Bool { @pieces.get(tag)?.is_on_device else false }
 
-pub fn Model.open(self) -> Int { @requests.count(request => request.is_open) }
+pub fn Model.unfinished(self) -> Int { @requests.count(request => request.is_unfinished) }
 
 // Returns an open's own activities, among those that have been declared so far.
 pub fn Model.own_activities(self, began_with: Int) -> List<Int> {
@@ -68,7 +68,7 @@ pub fn Model.state_of(self, activities: [Int]) -> Text {
   var state: Text = "other"
   for id, request in @requests {
     is_its_read = activities.has(request.outcome.activity) and request.outcome.operation is :read
-    if not is_its_read or not request.is_open { continue }
+    if not is_its_read or not request.is_unfinished { continue }
     if not served.has(id) { return "waiting" }
     state = "service"
   }
@@ -132,7 +132,7 @@ fn Model.pass(edit self, span: Int) {
   }
 
   for id, edit request in @requests {
-    if not request.is_open { continue }
+    if not request.is_unfinished { continue }
     if served.has(id) {
       request.outcome.service += span
     } else {
@@ -142,7 +142,7 @@ fn Model.pass(edit self, span: Int) {
 
   for at in 0..@opens.size {
     if @opens[at].status != "unfinished" { continue }
-    state = @state_of(@own_activities(@opens[at].activity))
+    state = @state_of(@own_activities(@opens[at].began_with))
     for culprit, time in shares {
       if time > 0 { @opens[at].stretches.push(Stretch { state, culprit, time }) }
     }
@@ -167,7 +167,7 @@ fn Model.follow(edit self, event: Event) {
   match event {
     :tick => {}
     :begin_open(mark, id) => {
-      @opens.push(ModelOpen { mark, activity: @culprit_by_id[id], began_at: @now })
+      @opens.push(ModelOpen { mark, began_with: @culprit_by_id[id], began_at: @now })
     }
     :stop_open(mark) => for edit open in @opens {
       if open.status != "unfinished" or open.mark != mark { continue }
@@ -211,9 +211,9 @@ fn Model.follow(edit self, event: Event) {
 
 fn Model.exclude(edit self, ids: [Int]) {
   for id in ids {
-    if not @requests[id].is_open { continue }
+    if not @requests[id].is_unfinished { continue }
     @excluded += 1
-    @requests[id].is_open = false
+    @requests[id].is_unfinished = false
     if @requests[id].outcome.operation is :read { @exclude_opens(@requests[id].outcome.activity) }
   }
 }
@@ -221,7 +221,7 @@ fn Model.exclude(edit self, ids: [Int]) {
 fn Model.exclude_opens(edit self, activity: Int) {
   for at in 0..@opens.size {
     if @opens[at].status != "unfinished" { continue }
-    if @own_activities(@opens[at].activity).has(activity) { @opens[at].status = "excluded" }
+    if @own_activities(@opens[at].began_with).has(activity) { @opens[at].status = "excluded" }
   }
 }
 
@@ -231,7 +231,7 @@ fn Model.complete(edit self, tag: u32) {
 
     // It has been on the device all along, so nobody's share until now is known.
     for edit request in @requests {
-      if not request.is_open { continue }
+      if not request.is_unfinished { continue }
       wait = request.outcome.waits.sum()
       request.outcome.waits = List.filled(max_culprits, 0)
       request.outcome.waits[1] = wait
@@ -251,8 +251,8 @@ fn Model.complete(edit self, tag: u32) {
   for at, id in piece.sectors {
     edit request = @requests[id]
     has_more = piece.sectors[at + 1..].has(id) or @pieces.any((_, other) => other.sectors.has(id))
-    if has_more or not request.is_open { continue }
-    request.is_open = false
+    if has_more or not request.is_unfinished { continue }
+    request.is_unfinished = false
     request.outcome.finished_at = @now
     @finished.push(request.outcome)
   }

@@ -21,7 +21,7 @@ pub fn summary(model: Model, phone: Str, status: Str, places: Int) -> List<Text>
     "requests {model.requests.size}",
     "measured {model.finished.size}",
     "excluded {model.excluded}",
-    "unfinished {model.open()}",
+    "unfinished {model.unfinished()}",
     "losses {model.losses.size}",
     "events_lost {model.losses.sum()}",
     "stray_completions {model.stray_completions}",
@@ -85,7 +85,7 @@ pub fn depths(model: Model) -> List<Text> {
 pub fn opens(model: Model, places: Int) -> List<Text> {
   var measured = List<(Int, Int, Text)>(), others = List<Text>()
   for index, one in model.opens {
-    start = "{index + 1} {model.culprits[one.activity]} {one.status} {ms(one.began_at, places)}"
+    start = "{index + 1} {model.culprits[one.began_with]} {one.status} {ms(one.began_at, places)}"
     if one.status == "measured" {
       parts = states.map(state => ms(rounded_time_in(one, state, places), places)).join(" ")
       culprit = most_waited_for(model, one)
@@ -101,7 +101,7 @@ pub fn opens(model: Model, places: Int) -> List<Text> {
 }
 
 fn most_waited_for(model: Model, one: ModelOpen) -> Text {
-  own = model.own_activities(one.activity)
+  own = model.own_activities(one.began_with)
   var times = List.filled(max_culprits, 0)
   for stretch in one.stretches {
     if stretch.state == "waiting" or (stretch.state == "service" and not own.has(stretch.culprit)) {

@@ -27,18 +27,18 @@ pub OpenRefusal is Shown {
 // A breakdown is frozen so that each update of the findings shares it, and doesn't copy it.
 pub type OpenStatus = unfinished | excluded | measured(Frozen<Breakdown>)
 
-pub data Open { activity: Culprit, began_at: Time, status: OpenStatus = :unfinished }
+pub data Open { began_with: Culprit, began_at: Time, status: OpenStatus = :unfinished }
 
 pub data UnderWay {
   index: Size,  // the open's place in `Opens.all`
-  activity: Culprit,
+  began_with: Culprit,
   phase: Phase = :other,  // in the latest span of time
   so_far: Breakdown = Breakdown(),
 }
 
 fn UnderWay.owns(self, activity: Culprit, activities: Activities) -> Bool {
-  twin = activities.twin(@activity)
-  activity == @activity or activity == twin
+  twin = activities.twin(@began_with)
+  activity == @began_with or activity == twin
 }
 
 pub type Opens {
@@ -49,7 +49,9 @@ pub type Opens {
   claim @all.size <= 10_000 and @under_way.size <= 64
   // Each mark in use stands for an unfinished open of its own.
   claim every _, open in @under_way {
-    @all.get(open.index) is some(it) and it.activity == open.activity and it.status is :unfinished
+    @all.get(open.index) is some(it)
+      and it.began_with == open.began_with
+      and it.status is :unfinished
   }
   claim every mark, open in @under_way {
     every other_mark, other in @under_way { mark == other_mark or open.index != other.index }
@@ -63,7 +65,7 @@ pub type Opens {
 // or been excluded has changed at all.
 pub spec fn keeps_opens(before: [Open], after: [Open]) -> Bool {
   before.size <= after.size and every index, was in before {
-    after[index].activity == was.activity
+    after[index].began_with == was.began_with
       and after[index].began_at == was.began_at
       and (was.status is :unfinished or after[index] == was)
   }
@@ -93,7 +95,7 @@ pub fn Opens.advance(edit self, to: Time, device: Device, reads: Reads, activiti
   claim keeps_marks(old self, self)
   claim every mark, open in @under_way {
     was = (old @under_way)[mark].so_far
-    has_passed(was, open.so_far, reads.phase(activities, open.activity), device, to - device.now)
+    has_passed(was, open.so_far, reads.phase(activities, open.began_with), device, to - device.now)
   }
 
   // No open blames an activity that has nothing on the device.
@@ -108,15 +110,15 @@ pub fn Opens.advance(edit self, to: Time, device: Device, reads: Reads, activiti
   }
 
   if @under_way.is_empty() or to == device.now { return }
-  for _, edit open in @under_way { open.phase = reads.phase(activities, open.activity) }
+  for _, edit open in @under_way { open.phase = reads.phase(activities, open.began_with) }
 
   shares = device.shares(to - device.now)
   for culprit, share in shares {
     invariant keeps_marks(old self, self)
     invariant every mark, open in @under_way {
       was = (old @under_way)[mark]
-      open.activity == was.activity
-        and open.phase == reads.phase(activities, open.activity)
+      open.began_with == was.began_with
+        and open.phase == reads.phase(activities, open.began_with)
         and has_added(was.so_far, open.so_far, open.phase, shares[..culprit])
     }
 
@@ -129,7 +131,7 @@ fn Opens.add_share(edit self, culprit: Culprit, share: Nanos) {
   claim keeps_marks(old self, self)
   claim every mark, open in @under_way {
     was = (old @under_way)[mark]
-    open.activity == was.activity
+    open.began_with == was.began_with
       and open.phase == was.phase
       and has_one_more(was.so_far, open.so_far, open.phase, culprit, share)
   }
@@ -137,16 +139,16 @@ fn Opens.add_share(edit self, culprit: Culprit, share: Nanos) {
   for _, edit open in @under_way { open.so_far.add(open.phase, culprit, share) }
 }
 
-pub fn Opens.begin(edit self, mark: Mark, activity: Culprit, now: Time) {
+pub fn Opens.begin(edit self, mark: Mark, began_with: Culprit, now: Time) {
   proved require @check_begin(mark) returns _
-  claim @all == old @all + [Open { activity, began_at: now }]
+  claim @all == old @all + [Open { began_with, began_at: now }]
   claim @under_way[mark].index == old @all.size and @under_way[mark].so_far.length == 0
   claim every other: Mark {
     other == mark or @under_way.get(other) == (old @under_way).get(other)
   }
 
-  @under_way[mark] = UnderWay { index: @all.size, activity }
-  @all.push(Open { activity, began_at: now })
+  @under_way[mark] = UnderWay { index: @all.size, began_with }
+  @all.push(Open { began_with, began_at: now })
 }
 
 // Does nothing if the mark isn't in use.
@@ -185,13 +187,13 @@ pub fn Opens.exclude(edit self, activity: Culprit, activities: Activities) {
   claim @all.size == old @all.size
   claim every index, open in @all {
     was = (old @all)[index]
-    is_hit = was.status is :unfinished and is_own(activities.all, was.activity, activity)
+    is_hit = was.status is :unfinished and is_own(activities.all, was.began_with, activity)
     open == if is_hit { Open { ..was, status: :excluded } } else { was }
   }
 
   claim every mark: Mark {
     was = (old @under_way).get(mark)
-    is_hit = was is some(open) and is_own(activities.all, open.activity, activity)
+    is_hit = was is some(open) and is_own(activities.all, open.began_with, activity)
     @under_way.get(mark) == if is_hit { none } else { was }
   }
 

@@ -203,12 +203,12 @@ fn opens_table<E>(findings: Findings, decimals: Decimals, send: fn(Str) fails E)
       open = findings.opens[index]
       var row: List<Text> = [
         "{index + 1}",
-        label(findings, open.activity),
+        label(findings, open.began_with),
         open.status.name,
         milliseconds(open.began_at, decimals),
       ]
       row.append(match open.status {
-        :measured(breakdown) => breakdown_cells(findings, open.activity, breakdown, decimals)
+        :measured(breakdown) => breakdown_cells(findings, open.began_with, breakdown, decimals)
         :excluded | :unfinished => List.filled(5, "-")
       })
 

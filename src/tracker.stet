@@ -126,7 +126,7 @@ pub type Tracker {
 pub fn Tracker.new() -> Tracker { Tracker {} }
 
 // How many requests have been queued and haven't finished or been excluded.
-pub fn Tracker.open(self) -> Size { @requests.size }
+pub fn Tracker.unfinished(self) -> Size { @requests.size }
 
 // How much counts toward the limit on what's in flight.
 pub fn Tracker.in_flight(self) -> Size { @part_count + @strays_on_device.size }

@@ -37,7 +37,7 @@ test "merged requests finish together, even though one's tag has been reused" {
   tracker.queue(2, 0, archive)
   expect tracker.serve(1, 20).map(life => life.duration()) == [20, 15]
   expect tracker.serve(2, 30).map(life => life.job) == [archive]
-  expect tracker.open() == 0
+  expect tracker.unfinished() == 0
 }
 
 test "a split request finishes with its last piece, whichever that is" {
@@ -127,7 +127,7 @@ test "requests that have been excluded take no room" {
 
   for tag in 0..65_536 { tracker.admit(u32(tag)) }
 
-  expect tracker.excluded == 65_536 and tracker.open() == 65_536
+  expect tracker.excluded == 65_536 and tracker.unfinished() == 65_536
 }
 
 test "a loss excludes what's in flight, and its tags can be used again" {

@@ -66,7 +66,7 @@ fn compare(edit tracker: Tracker, edit activities: Activities, edit model: Model
   lives = follow(edit tracker, time, event, model)
   model.apply(record)
   expect lives.map(life => outcome_of(life)) == model.finished[finished_before..]
-  expect tracker.excluded == model.excluded and tracker.open() == model.open()
+  expect tracker.excluded == model.excluded and tracker.unfinished() == model.unfinished()
   expect tracker.stray_completions == model.stray_completions
   for activity in 2..model.culprits.size {
     expect tracker.reads.phase(activities, activity).name
