@@ -36,6 +36,24 @@ pub const opening = [
   Step { delay: 0, action: :declare(1, :maps, false) },
 ]
 
+// Returns the records of some likely steps, without those that should be refused, and the model
+// that has followed them. Each delay is multiplied by `scale`.
+pub fn accepted_stream(seed: Int, steps: Int, scale: Int = 1) -> (List<Record>, Model) {
+  var rng = random.new(u64(seed)), records = List<Record>(), model = Model {}
+  for at in 0..steps {
+    record: Record = match record_of(opening.get(at) else likely_step(edit rng, model), model) {
+      :event(time, event) => :event(model.now + max(time - model.now, 0) * scale, event)
+      declaration => declaration
+    }
+
+    if not model.allows(record) { continue }
+    model.apply(record)
+    records.push(record)
+  }
+
+  (records, model)
+}
+
 // Returns the record for a step that follows what the model has seen.
 pub fn record_of(step: Step, model: Model) -> Record {
   event: Event = match step.action {

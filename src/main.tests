@@ -1,11 +1,10 @@
 // These tests run the real main on a simulated network and clock.
-import random
 import runtime
 import sim
 import tasks
 import server/scenarios { checkpoint, close, send_sigterm, wait, write_bytes }
 import ./activities { Activity }
-import ./drawn { likely_step, opening, record_of }
+import ./drawn { accepted_stream }
 import ./encoding { encode }
 import ./model { Model }
 import ./model_reports as expected
@@ -192,19 +191,6 @@ test "phones that use the same tags at the same time don't affect each other" wi
   })
 }
 
-// Returns records that the server should accept, and the model that has followed them.
-fn drawn_capture(seed: u64) -> (List<Record>, Model) {
-  var rng = random.new(seed), records = List<Record>(), model = Model {}
-  for at in 0..600 {
-    record = record_of(opening.get(at) else likely_step(edit rng, model), model)
-    if not model.allows(record) { continue }
-    model.apply(record)
-    records.push(record)
-  }
-
-  (records, model)
-}
-
 fn expect_reports(id: Int, model: Model, phone: Str, status: Str, decimals: Int? = none) {
   ending = if decimals is some(digit) { " decimals {digit}" } else { "" }
   places = decimals else 6
@@ -223,7 +209,7 @@ fn expect_reports(id: Int, model: Model, phone: Str, status: Str, decimals: Int?
 }
 
 test "every request takes any decimals, which leave no trace in later answers" with scenarios {
-  (records, model) = drawn_capture(u64(each(1..=3)))
+  (records, model) = accepted_stream(seed: each(1..=3), steps: 600)
   with_server(() => {
     _ = send("a", whole_capture(records))
     for decimals in 0..=6 { expect_reports(1, model, "pixel", "ended", decimals) }
@@ -233,7 +219,7 @@ test "every request takes any decimals, which leave no trace in later answers" w
 }
 
 test "phones that stream different records at once each get the model's reports" with scenarios {
-  captures = [drawn_capture(1), drawn_capture(2), drawn_capture(3)]
+  captures = [1, 2, 3].map(seed => accepted_stream(seed, steps: 600))
 
   // They have the same name. One ends, one is refused and one stays live.
   endings: List<List<u8>> = [encode([:end]), encode([at(0, :tick)]), []]

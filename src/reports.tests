@@ -1,7 +1,7 @@
 // Gives drawn records to a collector, and compares all that engineers can read with the model.
 import random
 import ./collector { Collector }
-import ./drawn { Step, likely_step, opening, record_of }
+import ./drawn { Step, accepted_stream, likely_step, opening, record_of }
 import ./model { Model }
 import ./model_reports as expected
 import ./rounding { Decimals, all_decimals }
@@ -14,6 +14,17 @@ fn apply(edit collector: Collector, record: Record) {
     :event(time, event) => collector.apply(time, event)
     :end => {}
   }
+}
+
+fn capture_of(collector: Collector) -> Capture {
+  Capture { phone: "pixel", findings: Frozen.of(collector.findings()) }
+}
+
+fn capture_after(records: [Record]) -> Capture {
+  var collector = Collector()
+  for record in records { apply(edit collector, record) }
+
+  capture_of(collector)
 }
 
 // The collector carries on after a refusal here, so the reports would show any trace of one.
@@ -37,8 +48,7 @@ fn printed(report: Report, capture: Capture, decimals: Decimals) -> List<Text> {
   expected.lines_of(text_of(report, capture, decimals))
 }
 
-fn compare(collector: Collector, model: Model, decimals: Decimals) {
-  capture = Capture { phone: "pixel", findings: Frozen.of(collector.findings()) }
+fn compare(capture: Capture, model: Model, decimals: Decimals) {
   for report in Report.all {
     expect printed(report, capture, decimals) == match report {
       :summary => expected.summary(model, "pixel", "live", decimals)
@@ -62,7 +72,7 @@ test "the reports agree with the model after each of any records" (steps: List<S
   var collector = Collector(), model = Model {}
   for step in opening + steps {
     take_step(edit collector, edit model, step)
-    compare(collector, model, all_decimals)
+    compare(capture_of(collector), model, all_decimals)
   }
 }
 
@@ -72,36 +82,20 @@ test "the reports agree with the model on a long stream" {
 
   for count in 1..=1500 {
     take_step(edit collector, edit model, likely_step(edit rng, model))
-    if count % 100 == 0 { compare(collector, model, all_decimals) }
+    if count % 100 == 0 { compare(capture_of(collector), model, all_decimals) }
   }
 
   expect model.finished.count(one => one.waits.sum() > 0) > 20
   expect model.opens.count(open => open.status == "measured") > 5
 }
 
-// Returns what a likely stream leaves, with its delays multiplied by `scale`.
-fn after_stream(seed: Int, scale: Int) -> (Collector, Model) {
-  var rng = random.new(u64(seed)), collector = Collector(), model = Model {}
-  for at in 0..1000 {
-    record: Record = match record_of(opening.get(at) else likely_step(edit rng, model), model) {
-      :event(time, event) => :event(model.now + max(time - model.now, 0) * scale, event)
-      declaration => declaration
-    }
-
-    if not model.allows(record) { continue }
-    model.apply(record)
-    apply(edit collector, record)
-  }
-
-  (collector, model)
-}
-
 // At each scale, some number of decimals makes halves common, and others make most times zero.
 const scales = [1, 5, 500, 50_000]
 
 test "the reports agree with the model with any decimals" {
-  (collector, model) = after_stream(each(0..10), each(scales))
-  for decimals in 0..=6 { compare(collector, model, decimals) }
+  (records, model) = accepted_stream(seed: each(0..10), steps: 1000, scale: each(scales))
+  capture = capture_after(records)
+  for decimals in 0..=6 { compare(capture, model, decimals) }
 }
 
 // The tests below don't use the model's rounding. They only read what's printed.
@@ -116,8 +110,8 @@ fn rows_of(report: Report, capture: Capture, decimals: Decimals) -> List<List<Te
 }
 
 test "printed times add up with any decimals, within an answer and between answers" {
-  (collector, _) = after_stream(each(0..10), each(scales))
-  capture = Capture { phone: "pixel", findings: Frozen.of(collector.findings()) }
+  (records, _) = accepted_stream(seed: each(0..10), steps: 1000, scale: each(scales))
+  capture = capture_after(records)
   for decimals in 0..=6 {
     for report in [Report.worst, Report.worst_foreground_reads] {
       for row in rows_of(report, capture, decimals) {
@@ -164,8 +158,8 @@ fn expect_only_times_rounded(exact: Str, rounded: Str, decimals: Decimals) {
 }
 
 test "fewer decimals change only the times, and each by less than a unit" {
-  (collector, model) = after_stream(each(0..10), each(scales))
-  capture = Capture { phone: "pixel", findings: Frozen.of(collector.findings()) }
+  (records, model) = accepted_stream(seed: each(0..10), steps: 1000, scale: each(scales))
+  capture = capture_after(records)
   findings = capture.findings.value
   for decimals in 0..=6 {
     for report in Report.all {
@@ -181,21 +175,13 @@ test "fewer decimals change only the times, and each by less than a unit" {
 }
 
 test "marks change no other report than ticks in their place would" {
-  var rng = random.new(u64(each(0..10))), marked = Collector(), ticked = Collector()
-  var model = Model {}
-  for at in 0..1000 {
-    record = record_of(opening.get(at) else likely_step(edit rng, model), model)
-    if not model.allows(record) { continue }
-    model.apply(record)
-    apply(edit marked, record)
-    apply(edit ticked, match record {
-      :event(time, :begin_open(_, _) | :stop_open(_)) => :event(time, :tick)
-      else => record
-    })
-  }
+  (records, _) = accepted_stream(seed: each(0..10), steps: 1000)
+  with_marks = capture_after(records)
+  with_ticks = capture_after(records.map(record => match record {
+    :event(time, :begin_open(_, _) | :stop_open(_)) => Record.event(time, :tick)
+    else => record
+  }))
 
-  with_marks = Capture { phone: "pixel", findings: Frozen.of(marked.findings()) }
-  with_ticks = Capture { phone: "pixel", findings: Frozen.of(ticked.findings()) }
   for report in Report.all {
     is_same = text_of(report, with_marks, all_decimals) == text_of(report, with_ticks, all_decimals)
     expect is_same == (report is not :opens)
