@@ -3,13 +3,11 @@ import runtime
 import sim
 import tasks
 import server/scenarios { checkpoint, close, send_sigterm, wait, write_bytes }
-import ./activities { Activity }
 import ./drawn { accepted_stream }
 import ./encoding { encode }
 import ./model { Model }
 import ./model_reports as expected
 import ./shorthand
-import ./wire { Event, Record }
 
 fn with_server(scenario: fn()) {
   scenarios.run(main, settings: ["--listen", "127.0.0.1:8090"], scenario)
@@ -27,34 +25,27 @@ fn ask(question: Str) -> List<Text> {
   expected.lines_of(answer)
 }
 
-fn at(ms: Int, event: Event) -> Record { :event(ms * 1_000_000, event) }
+// The camera's reads are stuck behind a backup's split write, and an update's write is waiting too.
+const stuck_launch: List<Str> = [
+  "1000: A 4 update bg, Q 1 backup write 512, X 1 2 256, D 1",
+  "1100: Q 3 camera read 8 on 1, Q 4 camera read 8 on 1, M 4 3. 1200: Q 4 update write 768",
+  "1400: C 1, D 2",
+]
 
-// A camera's read is stuck behind a backup's split write, and then behind an update.
-fn slow_launch() -> List<Record> {
-  [
-    :declare(1, Activity { name: "camera", is_foreground: true }),
-    :declare(2, Activity { name: "backup", is_foreground: false }),
-    :declare(3, Activity { name: "update", is_foreground: false }),
-    at(1000, :queue(1, 0, 2, :write, 512)),
-    at(1000, :split(1, 2, 256)),
-    at(1000, :dispatch(1)),
-    at(1100, :queue(3, 1, 1, :read, 8)),
-    at(1100, :queue(4, 1, 1, :read, 8)),
-    at(1100, :merge(4, 3, :back)),
-    at(1200, :queue(4, 0, 3, :write, 768)),
-    at(1400, :complete(1)),
-    at(1400, :dispatch(2)),
-    at(1400, :dispatch(4)),
-    at(1800, :complete(2)),
-    at(1800, :complete(4)),
-    at(1850, :dispatch(3)),
-    at(2000, :complete(3)),
-  ]
+// The update then gets the device before the camera does.
+const slow_launch: List<Str> = stuck_launch + ["1400: D 4. 1800: C 2, C 4. 1850: D 3. 2000: C 3"]
+
+// The latest time that a phone can send.
+const latest_ms = "9223372036854.775807"
+
+fn bytes_of(moments: [Str]) -> List<u8> { encode(shorthand.records_of(moments)) }
+
+// What a phone sends to start a capture, declare the shorthand's activities and report the events.
+fn live_capture(moments: [Str]) -> List<u8> {
+  concat(["capture pixel\n", encode(shorthand.declarations), bytes_of(moments)])
 }
 
-fn whole_capture(records: [Record]) -> List<u8> {
-  concat(["capture pixel\n", encode(records), encode([:end])])
-}
+fn whole_capture(moments: [Str]) -> List<u8> { live_capture(moments) + encode([:end]) }
 
 test "a capture is listed, and is live until its phone disconnects" with scenarios {
   with_server(() => {
@@ -94,8 +85,8 @@ test "a shutdown doesn't wait for a quiet phone" with scenarios {
 
 test "a stream is summarized once it has ended" with scenarios {
   with_server(() => {
-    reply = write_bytes("a", whole_capture(slow_launch()), 1s)
-    expect reply.bytes() == "capture 1\nok 18 records\n" and reply.is_closed()
+    reply = write_bytes("a", whole_capture(slow_launch), 1s)
+    expect reply.bytes() == "capture 1\nok 19 records\n" and reply.is_closed()
     expect ask("summary 1") == [
       "phone pixel",
       "status ended",
@@ -117,7 +108,7 @@ test "a stream is summarized once it has ended" with scenarios {
 
 test "a stream may arrive a byte at a time" with scenarios {
   with_server(() => {
-    bytes = whole_capture(slow_launch())
+    bytes = whole_capture(slow_launch)
     _ = send("a", bytes)
     for byte in bytes { _ = write_bytes("b", [byte], 10ms) }
 
@@ -128,8 +119,8 @@ test "a stream may arrive a byte at a time" with scenarios {
 test "a capture can be read while it's live, and after it's cut off inside a record"
     with scenarios {
   with_server(() => {
-    bytes = encode(slow_launch())
-    _ = send("a", concat(["capture pixel\n", bytes[..bytes.size - 3]]))
+    bytes = live_capture(slow_launch)
+    _ = send("a", bytes[..bytes.size - 3])
     expect Set.of(ask("summary 1")).has_all(Set.of(["status live", "measured 2", "unfinished 2"]))
     close("a")
     wait(1s)
@@ -140,48 +131,41 @@ test "a capture can be read while it's live, and after it's cut off inside a rec
 test "a bad record ends its capture, and what came before it is kept" with scenarios {
   with_server(() => {
     (bad, reason) = each(
-      (encode([at(1999, :tick)]), "time went back"),
-      (encode([at(1999, :loss(1))]), "time went back"),
-      (encode([at(2000, :queue(1, 0, 9, :read, 8))]), "activity 9 hasn't been declared"),
+      (bytes_of(["1999: T"]), "time went back"),
+      (bytes_of(["1999: L 1"]), "time went back"),
+      (bytes_of(["2000: Q 1 #9 read 8"]), "activity 9 hasn't been declared"),
       (concat([[1], "Z"]), "kind 90 isn't known"),
       (List.filled(1, u8(0)), "the size is wrong"),
       (concat([[9], "T", [0xff; 8]]), "time is out of range"),
       (concat([[5], "A", [1, 0, 1], " "]), "the name isn't valid"),
-      (encode([at(2000, :merge(7, 7, :back))]), "tag 7 can't merge into itself"),
+      (bytes_of(["2000: M 7 7"]), "tag 7 can't merge into itself"),
     )
-    stream = concat(["capture pixel\n", encode(slow_launch()), bad, encode([at(3000, :tick)])])
+    stream = concat([live_capture(slow_launch), bad, bytes_of(["3000: T"])])
     reply = write_bytes("a", stream, 1s)
-    expect reply.bytes() == "capture 1\nerror: record 18: {reason}\n" and reply.is_closed()
-    expect ask("summary 1")[1..3] == ["status refused record 18: {reason}", "events 14"]
+    expect reply.bytes() == "capture 1\nerror: record 19: {reason}\n" and reply.is_closed()
+    expect ask("summary 1")[1..3] == ["status refused record 19: {reason}", "events 14"]
   })
 }
 
 test "a refused record's time doesn't dilute the depths" with scenarios {
   with_server(() => {
-    bad: Event = each(
-      :queue(3, 0, 1, :read, 8),
-      :queue(9, 0, 9, :read, 8),
-      :merge(3, 3, :back),
-      :split(3, 9, 16),
-      :dispatch(2),
-      :complete(3),
-    )
-    _ = send("a", whole_capture(slow_launch()[..13]))
-    reply = send("b", whole_capture(slow_launch()[..13] + [at(9_000_000, bad)]))
-    expect reply.contains("error: record 14")
+    bad = each("Q 3 camera read 8", "Q 9 #9 read 8", "M 3 3", "X 3 9 16", "D 2", "C 3")
+    _ = play(stuck_launch + ["1400: D 4"])
+    expect play(stuck_launch + ["1400: D 4", "9000000: {bad}"]).contains("error: record 15")
     expect ask("summary 2")[2..] == ask("summary 1")[2..]
     expect ask("depths 2") == ask("depths 1")
   })
 }
 
 test "phones that use the same tags at the same time don't affect each other" with scenarios {
+  records = shorthand.declarations + shorthand.records_of(slow_launch)
   with_server(() => {
-    _ = send("alone", whole_capture(slow_launch()))
+    _ = play(slow_launch)
     simulate(only: [], () => {
       _ = tasks.map_index(3, i => {
         name = "phone-{i}"
         _ = send(name, "capture pixel\n")
-        for records in slow_launch().chunks(5) { _ = write_bytes(name, encode(records), 10ms) }
+        for few in records.chunks(5) { _ = write_bytes(name, encode(few), 10ms) }
 
         send(name, encode([:end]))
       })
@@ -211,7 +195,7 @@ fn expect_reports(id: Int, model: Model, phone: Str, status: Str, decimals: Int?
 test "every request takes any decimals, which leave no trace in later answers" with scenarios {
   (records, model) = accepted_stream(seed: each(1..=3), steps: 600)
   with_server(() => {
-    _ = send("a", whole_capture(records))
+    _ = send("a", concat(["capture pixel\n", encode(records), encode([:end])]))
     for decimals in 0..=6 { expect_reports(1, model, "pixel", "ended", decimals) }
 
     expect_reports(1, model, "pixel", "ended")
@@ -222,7 +206,7 @@ test "phones that stream different records at once each get the model's reports"
   captures = [1, 2, 3].map(seed => accepted_stream(seed, steps: 600))
 
   // They have the same name. One ends, one is refused and one stays live.
-  endings: List<List<u8>> = [encode([:end]), encode([at(0, :tick)]), []]
+  endings: List<List<u8>> = [encode([:end]), bytes_of(["0: T"]), []]
   statuses = ["ended", "refused record {captures[1].0.size + 1}: time went back", "live"]
   with_server(() => {
     for i in 0..3 {
@@ -248,7 +232,7 @@ test "ticks keep a quiet phone connected" with scenarios {
     _ = send("a", "capture pixel\n")
     for minute in 0..4 {
       wait(45s)
-      _ = send("a", encode([at(minute, :tick)]))
+      _ = send("a", bytes_of(["{minute}: T"]))
     }
 
     expect ask("summary 1").has("status live")
@@ -259,7 +243,7 @@ test "ticks keep a quiet phone connected" with scenarios {
 
 test "the reports show who kept the foreground reads waiting" with scenarios {
   with_server(() => {
-    _ = send("a", whole_capture(slow_launch()))
+    _ = play(slow_launch)
     expect ask("blame 1") == [
       "waited_for wait_ms share",
       "bg:backup 800.000000 53.3%",
@@ -290,15 +274,7 @@ test "the reports show who kept the foreground reads waiting" with scenarios {
 test "a request that spans a loss is in no table, and its successor blames the unknown"
     with scenarios {
   with_server(() => {
-    after_loss: List<Record> = [
-      at(5000, :loss(40)),
-      at(5000, :dispatch(3)),
-      at(5000, :queue(1, 0, 1, :read, 8)),
-      at(5010, :complete(3)),
-      at(5010, :dispatch(1)),
-      at(5011, :complete(1)),
-    ]
-    _ = send("a", whole_capture(slow_launch()[..12] + after_loss))
+    _ = play(stuck_launch + ["5000: L 40, D 3, Q 1 camera read 8. 5010: C 3, D 1. 5011: C 1"])
     expect ask("summary 1")[4..8] == ["requests 5", "measured 1", "excluded 4", "unfinished 0"]
     expect ask("delays 1")[1..] == ["fg:camera read unknown 10.000000 100.0%"]
     expect ask("totals 1").size == 2 and ask("worst 1 all").size == 2
@@ -308,47 +284,31 @@ test "a request that spans a loss is in no table, and its successor blames the u
 test "a wait that goes on after unseen work has completed is blamed on who was there"
     with scenarios {
   with_server(() => {
-    records: List<Record> = [
-      at(0, :queue(1, 0, 1, :read, 8)),
-      at(1, :complete(9)),  // This was dispatched before the capture began.
-      at(1, :queue(2, 0, 2, :write, 512)),
-      at(1, :dispatch(2)),
-      at(1000, :complete(2)),
-      at(1000, :dispatch(1)),
-      at(1001, :complete(1)),
-    ]
-    _ = send("a", whole_capture(slow_launch()[..3] + records))
+    // Tag 9 was dispatched before the capture began.
+    _ = play(["0: Q 1 camera read 8. 1: C 9, Q 2 backup write 512, D 2. 1000: C 2, D 1. 1001: C 1"])
     expect ask("blame 1")[1..] == ["bg:backup 999.000000 99.9%", "unknown 1.000000 0.1%"]
   })
 }
 
 test "the latest time and the largest sizes and losses are reported exactly" with scenarios {
   with_server(() => {
-    last = Int.max_value()
     most = u32.max_value()
-    records: List<Record> = [
-      at(0, :loss(most)),
-      at(0, :loss(most)),
-      at(0, :queue(most, 255, 2, :write, most)),
-      at(0, :dispatch(most)),
-      at(0, :queue(1, 255, 1, :read, most)),
-      at(0, :queue(2, 255, 1, :read, most)),
-      at(0, :merge(2, 1, :front)),
-      :event(last, :dispatch(1)),
-      :event(last, :complete(1)),
-    ]
-    _ = send("a", whole_capture(slow_launch()[..3] + records))
-    (once, twice) = ("9223372036854.775807", "18446744073709.551614")
+    _ = play([
+      "0: L {most}, L {most}, Q {most} backup write {most} on 255, D {most}",
+      "0: Q 1 camera read {most} on 255, Q 2 camera read {most} on 255, F 2 1",
+      "{latest_ms}: D 1, C 1",
+    ])
+    twice = "18446744073709.551614"
     expect ask("summary 1").has("events_lost 8589934590")
     expect ask("blame 1")[1..] == ["bg:backup {twice} 100.0%"]
-    expect ask("totals 1")[1..] == ["fg:camera read 2 {twice} 0.000000 {twice} {once}"]
+    expect ask("totals 1")[1..] == ["fg:camera read 2 {twice} 0.000000 {twice} {latest_ms}"]
     expect ask("depths 1")[1..] == ["255 0 2 1.00 1 2 1.00"]
   })
 }
 
 test "a capture in which no time has passed has empty tables" with scenarios {
   with_server(() => {
-    _ = send("a", whole_capture(slow_launch()[..4]))
+    _ = play(["1000: Q 1 backup write 512"])
     for report in ["blame", "delays", "totals", "worst"] { expect ask("{report} 1").size == 1 }
 
     expect ask("depths 1")[1..] == ["0 1 1 - 0 0 -"]
@@ -362,7 +322,7 @@ test "a forgotten capture is gone, its phone is told, and its id isn't reused" w
     expect ask(each("forget 1", "summary 1")) == ["error: no such capture"]
     expect send("b", "capture pixel\n") == "capture 2\n"
 
-    reply = write_bytes("a", encode(slow_launch()), 1s)
+    reply = write_bytes("a", bytes_of(slow_launch), 1s)
     expect reply.bytes() == "error: the capture was forgotten\n" and reply.is_closed()
     expect ask("captures")[1..] == ["2 pixel live"]
   })
@@ -370,14 +330,18 @@ test "a forgotten capture is gone, its phone is told, and its id isn't reused" w
 
 test "of engineers who forget a capture at once, one succeeds" with scenarios {
   with_server(() => {
-    _ = send("a", whole_capture(slow_launch()))
+    _ = play(slow_launch)
     replies = simulate(only: [], () => tasks.map_index(3, i => send("engineer-{i}", "forget 1\n")))
     expect replies.count(reply => reply == "ok\n\n") == 1
   })
 }
 
-// Sends a whole capture, and returns what the phone is told.
-fn play(moments: [Str]) -> Text { send("a", whole_capture(shorthand.records_of(moments))) }
+// Sends a whole capture on a new connection, and returns what the phone is told.
+fn play(moments: [Str]) -> Text {
+  reply = send("player", whole_capture(moments))
+  close("player")
+  reply
+}
 
 // Returns an answer's rows without the headings, and with whole milliseconds written as `80`.
 fn rows(question: Str) -> List<Text> { ask(question)[1..].map(row => row.replace(".000000", "")) }
@@ -434,7 +398,6 @@ test "an open's culprit is whoever has the most of its waiting and its service, 
       ("{behind_backup}. 24: C 1, C 2", "24 16 8 0 idle"),
     ] {
       _ = play(["{events}, S 1"])
-      close("a")
       expect rows("opens {index + 1}") == ["1 fg:camera measured 0 {row}"]
     }
 
@@ -499,7 +462,7 @@ test "an open counts the reads of an app that comes to the foreground, but not o
   )
   with_server(() => {
     _ = play([
-      "0: A camera {first}, B 1 camera, A camera {then}, Q 1 backup write 8, D 1",
+      "0: A 1 camera {first}, B 1 camera, A 1 camera {then}, Q 1 backup write 8, D 1",
       "0: Q 2 camera read 8. 900: C 1, D 2. 901: C 2, S 1",
     ])
     expect rows("opens 1") == [row]
@@ -510,7 +473,7 @@ test "an open counts the reads of an app that comes to the foreground, but not o
 test "an open is excluded with a read that its app made after coming to the foreground"
     with scenarios {
   with_server(() => {
-    _ = play(["0: A camera bg, B 1 camera, A camera fg, Q 2 camera read 8. 1: M 2 9. 2: S 1"])
+    _ = play(["0: A 1 camera bg, B 1 camera, A 1 camera fg, Q 2 camera read 8. 1: M 2 9. 2: S 1"])
     expect rows("opens 1") == ["1 bg:camera excluded 0 - - - - -"]
   })
 }
@@ -555,14 +518,12 @@ test "a 10,001st open is refused" with scenarios {
 
 test "an open can be read as soon as it stops, and may last as long as the clock" with scenarios {
   with_server(() => {
-    records = shorthand.records_of(["0: B 4294967295 backup, Q 1 backup read 8"])
-    _ = send("a", concat(["capture pixel\n", encode(records)]))
+    _ = send("a", live_capture(["0: B 4294967295 backup, Q 1 backup read 8"]))
     expect ask("open 1 1") == ["error: the open is unfinished"]
 
-    _ = send("a", encode([:event(Int.max_value(), :stop_open(u32.max_value()))]))
-    longest = "9223372036854.775807"
-    expect rows("opens 1") == ["1 bg:backup measured 0 {longest} {longest} 0 0 idle"]
-    expect rows("open 1 1") == ["waiting idle {longest} 100.0%"]
+    _ = send("a", bytes_of(["{latest_ms}: S 4294967295"]))
+    expect rows("opens 1") == ["1 bg:backup measured 0 {latest_ms} {latest_ms} 0 0 idle"]
+    expect rows("open 1 1") == ["waiting idle {latest_ms} 100.0%"]
     expect ask("summary 1").has("status live")
   })
 }
@@ -626,7 +587,7 @@ test "a half goes to the even digit, and rounding may carry" with scenarios {
 
 test "the latest time can be rounded up" with scenarios {
   with_server(() => {
-    _ = play(["9223372036854.775807: B 1 camera"])
+    _ = play(["{latest_ms}: B 1 camera"])
     expect rows("opens 1 decimals 0") == ["1 fg:camera unfinished 9223372036855 - - - - -"]
     expect rows("opens 1 decimals 5") == ["1 fg:camera unfinished 9223372036854.77581 - - - - -"]
   })
