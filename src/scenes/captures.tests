@@ -5,7 +5,8 @@ import /src/encoding { encode }
 import /src/main { with_server }
 import /src/shorthand
 import ./helpers {
-  ask, bytes_of, live_capture, play, send, slow_launch, stuck_launch, whole_capture,
+  ask, bytes_of, expect_in_summary, live_capture, play, send, slow_launch, stuck_launch,
+  whole_capture,
 }
 
 test "a capture is listed, and is live until its phone disconnects" with scenarios {
@@ -63,10 +64,10 @@ test "a capture can be read while it's live, and after it's cut off inside a rec
   with_server(() => {
     bytes = live_capture(slow_launch)
     _ = send("a", bytes[..bytes.size - 3])
-    expect Set.of(ask("summary 1")).has_all(Set.of(["status live", "measured 2", "unfinished 2"]))
+    expect_in_summary(["status live", "measured 2", "unfinished 2"])
     close("a")
     wait(1s)
-    expect Set.of(ask("summary 1")).has_all(Set.of(["status disconnected", "measured 2"]))
+    expect_in_summary(["status disconnected", "measured 2"])
   })
 }
 
@@ -104,6 +105,20 @@ test "a bad record ends its capture, and what came before it is kept" with scena
     reply = write_bytes("a", stream, 1s)
     expect reply.bytes() == "capture 1\nerror: record 19: {reason}\n" and reply.is_closed()
     expect ask("summary 1")[1..3] == ["status refused record 19: {reason}", "events 14"]
+  })
+}
+
+test "an event that contradicts its tag ends the capture, and leaves the request unfinished"
+    with scenarios {
+  (events, error) = each(
+    ("Q 1 camera read 8", "record 5: tag 1 is in use"),
+    ("D 1, D 1", "record 6: tag 1 is already on the device"),
+    ("C 1", "record 5: tag 1 hasn't been dispatched"),
+    ("X 1 2 8", "record 5: tag 1 is too small to split there"),
+  )
+  with_server(() => {
+    expect play(["0: Q 1 camera read 8, {events}"]) == "capture 1\nerror: {error}\n"
+    expect_in_summary(["unfinished 1"])
   })
 }
 

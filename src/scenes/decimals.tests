@@ -88,6 +88,16 @@ test "times still add up where the nearest wouldn't" with scenarios {
   })
 }
 
+test "the true times name an open's culprit where the printed ones tie" with scenarios {
+  with_server(() => {
+    _ = play([
+      "0: B 1 camera, Q 2 camera read 8. 10.1: Q 1 backup write 8, D 1. 20.4: C 1, D 2, C 2, S 1",
+    ])
+    expect rows("opens 1 decimals 0") == ["1 fg:camera measured 0 20 20 0 0 bg:backup"]
+    expect rows("open 1 1 decimals 0") == ["waiting bg:backup 10 50.5%", "waiting idle 10 49.5%"]
+  })
+}
+
 test "errors are the same with decimals" with scenarios {
   with_server(() => {
     _ = play([three_unfinished_opens])

@@ -50,3 +50,9 @@ pub fn ask(question: Str) -> List<Text> {
 pub fn rows(question: Str) -> List<Text> {
   ask(question)[1..].map(row => row.replace(".000000", ""))
 }
+
+// Checks that the first capture's summary has these lines, among its others.
+pub fn expect_in_summary(lines: [Str]) {
+  summary = ask("summary 1")
+  for line in lines { expect summary.has(line) }
+}

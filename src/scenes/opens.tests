@@ -124,6 +124,17 @@ test "an open's culprit is whoever has the most of its waiting and its service, 
   })
 }
 
+test "neither of an open's own activities is named for its service" with scenarios {
+  with_server(() => {
+    _ = play([
+      "0: A 1 camera bg, B 1 #1, A 4 camera fg, Q 1 #4 read 8, D 1",
+      "5: C 1, Q 1 #1 read 8, D 1. 7: C 1, S 1",
+    ])
+    expect rows("opens 1") == ["1 bg:camera measured 0 7 0 7 0 -"]
+    expect rows("open 1 1") == ["service fg:camera 5 71.4%", "service bg:camera 2 28.6%"]
+  })
+}
+
 test "unseen work only changes an open that's under way" with scenarios {
   with_server(() => {
     _ = play([

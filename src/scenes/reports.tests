@@ -1,7 +1,7 @@
 // Checks the reports on requests against examples that were worked out by hand.
 import server/scenarios
 import /src/main { with_server }
-import ./helpers { ask, latest_ms, play, slow_launch, stuck_launch }
+import ./helpers { ask, expect_in_summary, latest_ms, play, rows, slow_launch, stuck_launch }
 
 test "the reports show who kept the foreground reads waiting" with scenarios {
   with_server(() => {
@@ -74,5 +74,35 @@ test "a wait that goes on after unseen work has completed is blamed on who was t
     // Tag 9 was dispatched before the capture began.
     _ = play(["0: Q 1 camera read 8. 1: C 9, Q 2 backup write 512, D 2. 1000: C 2, D 1. 1001: C 1"])
     expect ask("blame 1")[1..] == ["bg:backup 999.000000 99.9%", "unknown 1.000000 0.1%"]
+  })
+}
+
+test "a bystander keeps its blame if lost work only shows after the wait has ended" with scenarios {
+  with_server(() => {
+    _ = play([
+      "0: Q 1 backup write 2048, D 1. 1: L 1",
+      "2: B 1 camera, Q 2 maps write 1, D 2, Q 3 camera read 8",
+      "900: C 2, D 3. 901: C 3, S 1. 902: C 1",
+    ])
+    expect rows("blame 1") == ["fg:maps 898 100.0%"]
+    expect rows("opens 1") == ["1 fg:camera measured 2 899 898 1 0 fg:maps"]
+    expect_in_summary(["measured 2", "excluded 1", "stray_completions 1"])
+  })
+}
+
+test "a piece whose completion is never sent goes on being blamed" with scenarios {
+  with_server(() => {
+    _ = play(["0: Q 9 backup write 800, D 9. 1000: Q 1 camera read 8. 1100: D 1. 1101: C 1"])
+    expect rows("blame 1") == ["bg:backup 100 100.0%"]
+    expect_in_summary(["unfinished 1", "stray_completions 0"])
+  })
+}
+
+test "a completion that's repeated after its tag is reused finishes the new request"
+    with scenarios {
+  with_server(() => {
+    _ = play(["0: Q 1 backup write 8, D 1. 1: C 1, Q 1 camera read 8, D 1. 3: C 1. 900: C 1"])
+    expect rows("totals 1") == ["bg:backup write 1 0 1 1 0", "fg:camera read 1 0 2 2 0"]
+    expect_in_summary(["measured 2", "stray_completions 1"])
   })
 }
