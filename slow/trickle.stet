@@ -5,20 +5,8 @@
 import net
 import settings
 import tasks
-import /test/harness { Trace, begin, read_until, upload, wide_opens, with_activities, with_memory }
-
-// This nearly fills a share.
-fn large() -> Trace {
-  var trace = with_activities(1)
-  for tag in 0..4000 { trace.request(tag, 0) }
-
-  for tag in 0..4000 { trace.serve(tag) }
-
-  trace.declare(207)
-  for round in 0..2 * 207 { trace.use(round % 207) }
-
-  trace
-}
+import /test/harness { begin, read_until, upload, with_memory }
+import /test/traces { full_share, wide_opens }
 
 fn check_trickle(port: net.Port) {
   for _ in 0..9 { _ = upload(port, wide_opens(600)) }
@@ -27,7 +15,7 @@ fn check_trickle(port: net.Port) {
   for phone in phones { _ = begin(phone) }
 
   // A tick takes 10 bytes.
-  var trace = large()
+  var trace = full_share()
   first = trace.bytes.size + 4
   for _ in 0..9 { trace.event("T", []) }
 

@@ -5,19 +5,15 @@ import random
 import settings
 import tasks
 import ./harness {
-  Trace, ask, begin, check_line, max_activities, max_in_flight, max_opens, read_until,
-  send_and_await, timed, upload, wide_opens, with_activities, with_memory, with_server, word,
+  ask, begin, check_line, read_until, send_and_await, timed, upload, with_memory, with_server,
+}
+import ./traces {
+  Operation, Trace, after_burst, all_used, full_share, max_activities, max_opens, ordinary,
+  wide_opens, with_activities, word,
 }
 
 const no_room = "error: no room for another capture\n"
 const server_full = "error: the server is full\n"
-
-fn all_used(activities: Int, take trace: Trace = Trace { step: 0 }) -> Trace {
-  trace.declare(activities)
-  for round in 0..2 * activities { trace.use(round % activities) }
-
-  trace
-}
 
 // Bursts of requests among more and more activities. A few of each burst stay in flight, so the
 // allocator can't reuse the pages that they're on.
@@ -26,7 +22,7 @@ fn scattered(burst: Int, take trace: Trace = Trace {}) -> Trace {
   for round in 1..=15 {
     trace.use(4 * round - 1)
     first = 100_000 * round
-    for tag in first..first + burst { trace.request(tag, 0) }
+    for tag in first..first + burst { trace.queue(tag, 0, :read) }
 
     for tag in first..first + burst {
       if tag % (400 / (round + 3)) != 0 { trace.serve(tag) }
@@ -42,7 +38,7 @@ fn drawn_heavy(edit rng: random.Rng) -> Trace {
   burst = 3000 + rng.below(4400)
   is_strays = rng.below(3) == 0
   for tag in 0..burst {
-    if not is_strays { trace.request(tag, 0) }
+    if not is_strays { trace.queue(tag, 0, :read) }
     trace.event("D", word(tag))
   }
 
@@ -61,16 +57,6 @@ fn drawn_heavy(edit rng: random.Rng) -> Trace {
   }
 }
 
-fn after_burst(reads: Int) -> Trace {
-  var trace = Trace { step: 0 }
-  trace.declare(1)
-  for tag in 0..reads { trace.request(tag, 0) }
-
-  for tag in 0..reads { trace.serve(tag) }
-
-  trace
-}
-
 // Many requests in flight, and then many rows of totals.
 fn heavy() -> Trace {
   var trace = after_burst(7400)
@@ -83,26 +69,16 @@ fn heavy() -> Trace {
   trace
 }
 
-// What README.md says that a phone's 4 MB is enough for.
-fn ordinary() -> Trace {
-  var trace = Trace { step: 0 }
-  trace.declare(60)
-  trace.use(59)
-  for tag in 0..2500 { trace.request(tag, 0) }
-
-  trace
-}
-
 // Every activity's read and write wait 0.256 ms, while another write of each is on the device.
 fn all_delayed() -> Trace {
   var trace = Trace { step: 0 }
   trace.declare(max_activities)
   for activity in 0..max_activities {
-    trace.request(1000 + activity, activity, is_write: true)
+    trace.queue(1000 + activity, activity, :write)
     trace.event("D", word(1000 + activity))
   }
 
-  for tag in 0..2 * max_activities { trace.request(tag, tag / 2, is_write: tag % 2 == 1) }
+  for tag in 0..2 * max_activities { trace.queue(tag, tag / 2, Operation.all[tag % 2]) }
 
   trace.now = 256_000
   for activity in 0..max_activities { trace.event("C", word(1000 + activity)) }
@@ -229,7 +205,7 @@ fn check_drawn_crowd(port: net.Port, heavy_count: Int) {
 fn check_copies(port: net.Port) {
   phones = all_phones(port)
   fill_to_the_brim(port)
-  trace = all_used(207, after_burst(4000))
+  trace = full_share()
   var tick = Trace {}
   tick.event("T", [])
   for phone in phones { phone.add(trace.bytes) }
@@ -299,7 +275,7 @@ fn check_busy_engineers(port: net.Port) {
   check_ends_well(phones[0], 1)  // This leaves a place for the captures that fill the server.
   fill_to_the_brim(port)
 
-  trace = all_used(207, after_burst(4000))
+  trace = full_share()
   tasks.all(
     () => _ = tasks.map_index(3 * requests.size, number => {
       at = number % requests.size

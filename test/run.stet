@@ -4,17 +4,20 @@ import random
 import settings
 import tasks
 import ./harness {
-  Trace, ask, begin, check_line, max_activities, max_in_flight, max_opens, read_until,
-  send_and_await, stream, timed, upload, wide_opens, with_activities, with_memory, with_server,
-  word,
+  ask, begin, check_line, read_until, send_and_await, stream, timed, upload, with_memory,
+  with_server,
+}
+import ./traces {
+  Operation, Trace, backlog, max_activities, max_in_flight, max_opens, max_queues, wide_opens,
+  with_activities, word,
 }
 
 // A million events, in which each read waits 4 µs for a write, and 3 µs for an idle device.
 fn steady() -> Trace {
   var trace = with_activities(30)
   for round in 0..100_000 {
-    trace.queue(1, 1 + round % 29)
-    trace.queue(0, 0)
+    trace.queue(1, 1 + round % 29, :write, queue: 1)
+    trace.queue(0, 0, :read)
     trace.event("X", concat([word(1), word(2), word(4)]))
     trace.event("D", word(1))
     trace.event("D", word(2))
@@ -27,13 +30,16 @@ fn steady() -> Trace {
   trace
 }
 
-// As many requests as fit all wait at once, and every activity delays every other.
+// As many requests as fit all wait at once, on every queue. Every activity delays the reads and the
+// writes of every other.
 fn crowded(take trace: Trace = with_activities(max_activities)) -> Trace {
-  for tag in 0..max_activities { trace.queue(tag, tag) }
+  for tag in 0..max_activities { trace.queue(tag, tag, Operation.all[tag % 2], queue: tag) }
 
   for tag in 0..max_activities { trace.serve(tag) }
 
-  for tag in 0..max_in_flight { trace.queue(tag, tag / 2 % max_activities) }
+  for tag in 0..max_in_flight {
+    trace.queue(tag, tag / 2 % max_activities, Operation.all[tag % 2], queue: tag % max_queues)
+  }
 
   for tag in 0..max_in_flight { trace.serve(tag) }
 
@@ -44,8 +50,8 @@ fn crowded(take trace: Trace = with_activities(max_activities)) -> Trace {
 fn busy_opens(opens: Int, also_under_way: Int = 0) -> Trace {
   var trace = with_activities(max_activities)
   for activity in 0..max_activities {
-    trace.queue(2 * activity + 1, activity)
-    trace.event("D", word(2 * activity + 1))
+    trace.queue(1 + activity, activity, :write, queue: activity)
+    trace.event("D", word(1 + activity))
   }
 
   for mark in 0..also_under_way { trace.event("B", concat([word(mark), [0, 0]])) }
@@ -54,7 +60,7 @@ fn busy_opens(opens: Int, also_under_way: Int = 0) -> Trace {
 
   for mark in 0..also_under_way { trace.event("S", word(mark)) }
 
-  for activity in 0..max_activities { trace.event("C", word(2 * activity + 1)) }
+  for activity in 0..max_activities { trace.event("C", word(1 + activity)) }
 
   trace
 }
@@ -62,9 +68,9 @@ fn busy_opens(opens: Int, also_under_way: Int = 0) -> Trace {
 // Nearly as many requests as fit are merged into one piece, which is split and merged repeatedly.
 fn one_huge_piece() -> Trace {
   var trace = with_activities(1)
-  trace.queue(0, 0)
+  trace.queue(0, 0, :read)
   for _ in 2..max_in_flight {
-    trace.queue(2, 0)
+    trace.queue(2, 0, :read, queue: 2)
     trace.event("F", concat([word(2), word(0)]))
   }
 
@@ -80,9 +86,9 @@ fn one_huge_piece() -> Trace {
 // A large piece is split into its requests one at a time, and they all stay in flight.
 fn peeled(requests: Int) -> Trace {
   var trace = with_activities(1)
-  trace.queue(0, 0)
+  trace.queue(0, 0, :read)
   for _ in 1..requests {
-    trace.queue(2, 0)
+    trace.queue(2, 0, :read, queue: 2)
     trace.event("M", concat([word(2), word(0)]))
   }
 
@@ -97,25 +103,14 @@ fn peeled(requests: Int) -> Trace {
 fn lossy(rounds: Int) -> Trace {
   var trace = with_activities(1)
   for _ in 0..rounds {
-    trace.queue(0, 0)
+    trace.queue(0, 0, :read)
     trace.event("L", word(3))
   }
 
   for _ in 0..rounds {
-    trace.queue(0, 0)
+    trace.queue(0, 0, :read)
     trace.event("M", concat([word(0), word(9)]))
   }
-
-  trace
-}
-
-// Requests that all stay in flight, after the last activity has been on the device. Each of them
-// then keeps a time for every activity.
-fn greedy(activities: Int, requests: Int) -> Trace {
-  var trace = with_activities(activities)
-  trace.queue(0, activities - 1)
-  trace.serve(0)
-  for tag in 0..requests { trace.queue(tag, 0) }
 
   trace
 }
@@ -124,12 +119,12 @@ fn greedy(activities: Int, requests: Int) -> Trace {
 fn drawn_greedy(edit rng: random.Rng) -> Trace {
   room = max_in_flight >> rng.below(6)
   requests = room / 2 + rng.below(room / 2)
-  var trace = greedy(max_activities >> rng.below(3), requests)
+  var trace = backlog(max_activities >> rng.below(3), requests)
   for tag in requests..room {
     match rng.below(3) {
       0 => trace.event("X", concat([word(tag - requests), word(tag), word(4)]))
       1 => trace.event("D", word(tag))
-      else => trace.queue(tag, 0)
+      else => trace.queue(tag, 0, Operation.all[tag % 2], queue: tag % max_queues)
     }
   }
 
@@ -203,9 +198,7 @@ fn check_limits(port: net.Port) {
   check_line(port, "summary {id}", "excluded 200000")
   check_line(port, "summary {id}", "events_lost 300000")
 
-  var overfull = with_activities(1)
-  for tag in 0..=max_in_flight { overfull.queue(tag, 0) }
-
+  overfull = backlog(1, max_in_flight + 1)
   check_refused(port, overfull, "more than 65536 requests and pieces are in flight")
   check_refused(port, with_activities(max_activities + 1), "there are more than 256 activities")
 }
@@ -232,15 +225,15 @@ fn check_greedy_phones(port: net.Port) {
   var phones = List<net.Conn>()
   for requests in List.filled(8, max_in_flight) + List.filled(16, 4000) + List.filled(16, 800) {
     phone = net.connect("127.0.0.1", port)
-    _ = hold(port, phone, greedy(max_activities, requests))
+    _ = hold(port, phone, backlog(max_activities, requests))
     phones.push(phone)
   }
 
-  ordinary.add(greedy(60, 1000).bytes)
+  ordinary.add(backlog(60, 1000).bytes)
   ordinary.add([1, 'E'])
   if not read_until(ordinary, "\n").starts_with("ok ") { panic("the ordinary phone was refused") }
   check_line(port, "summary {id}", "unfinished 1000")
-  check_line(port, "summary {upload(port, greedy(60, 1000))}", "unfinished 1000")
+  check_line(port, "summary {upload(port, backlog(60, 1000))}", "unfinished 1000")
 }
 
 // Whatever the phones have in flight, each is either followed or told why not.
@@ -254,7 +247,7 @@ fn check_nobody_is_cut_off(port: net.Port) {
     }
 
     phones.push(phone)
-    _ = upload(port, greedy(60, 1000))
+    _ = upload(port, backlog(60, 1000))
   }
 }
 
