@@ -4,7 +4,9 @@ import exec
 import net
 import tasks
 import unix
-import ./traces { Trace }
+import ./traces { Trace, all_used }
+
+const no_room = "error: no room for another capture\n"
 
 pub fn read_until(client: net.Conn, ending: Str) -> Text {
   var bytes = List<u8>()
@@ -19,6 +21,37 @@ pub fn read_until(client: net.Conn, ending: Str) -> Text {
 pub fn begin(client: net.Conn) -> Int {
   client.add("capture pixel\n")
   read_until(client, "\n").trim().trim_prefix("capture ").to_int() else panic("no capture")
+}
+
+pub fn is_let_in(phone: net.Conn) -> Bool {
+  phone.add("capture pixel\n")
+  reply = read_until(phone, "\n")
+  if reply != no_room and not reply.starts_with("capture ") { panic("a phone was told: {reply}") }
+  reply != no_room
+}
+
+pub fn connect_phones(port: net.Port, count: Int) -> List<net.Conn> {
+  List.filled_by(count, _ => {
+    phone = net.connect("127.0.0.1", port)
+    _ = begin(phone)
+    phone
+  })
+}
+
+// Connects phones, which stay quiet, until one is told that there's no room.
+pub fn all_phones(port: net.Port) -> List<net.Conn> {
+  var phones = List<net.Conn>()
+  loop {
+    phone = net.connect("127.0.0.1", port)
+    if not is_let_in(phone) { return phones }
+    phones.push(phone)
+  }
+}
+
+pub fn check_ends_well(phone: net.Conn, records: Int) {
+  phone.add([1, 'E'])
+  reply = read_until(phone, "\n")
+  if reply != "ok {records} records\n" { panic("a phone was told: {reply}") }
 }
 
 // Sends a whole capture, and returns its id and the server's last line.
@@ -37,6 +70,26 @@ pub fn upload(port: net.Port, trace: Trace) -> Int {
   id
 }
 
+// Sends whole captures until there's no room for another.
+pub fn fill(port: net.Port, activities: Int = 200) {
+  trace = all_used(activities)
+  loop {
+    phone = net.connect("127.0.0.1", port)
+    if not is_let_in(phone) { return }
+    phone.add(trace.bytes)
+    check_ends_well(phone, trace.records + 1)
+  }
+}
+
+// The runtime takes a moment to give freed memory back, which makes room for a few more captures.
+pub fn fill_to_the_brim(port: net.Port) {
+  fill(port)
+  for _ in 0..2 {
+    _ = tasks.sleep(1200ms)
+    fill(port, activities: 60)
+  }
+}
+
 // Returns the lines of an answer, with one space between columns.
 pub fn ask(port: net.Port, request: Str) -> List<Text> {
   client = net.connect("127.0.0.1", port)
@@ -48,21 +101,15 @@ pub fn check_line(port: net.Port, request: Str, line: Str) {
   if not ask(port, request).has(line) { panic("`{request}` doesn't have `{line}`") }
 }
 
+pub fn check_size(port: net.Port, request: Str, rows: Int) {
+  found = ask(port, request).size - 1
+  if found != rows { panic("`{request}` has {found} rows") }
+}
+
 pub fn timed(what: Str, work: fn() fails error.Error) {
   start = Clock.monotonic()
   work()
   Console.print("{what}: {(Clock.monotonic() - start).ms()} ms")
-}
-
-// Sends a capture's first records, and returns its summary once the server has taken them all, or
-// has stopped taking them.
-pub fn send_and_await(port: net.Port, phone: net.Conn, id: Int, trace: Trace) -> List<Text> {
-  phone.add(trace.bytes) catch _ {}  // The summary says whether it was cut off.
-  loop {
-    summary = ask(port, "summary {id}")
-    if summary.has("events {trace.events}") or not summary.has("status live") { return summary }
-    _ = tasks.sleep(10ms)
-  }
 }
 
 pub fn with_server(port: net.Port, variables: List<exec.EnvVar>, work: fn() fails error.Error) {

@@ -92,12 +92,47 @@ pub fn backlog(
 // What README.md says that a phone's 4 MB is enough for.
 pub fn ordinary() -> Trace { backlog(60, 2500, operations: [:read], queues: 1) }
 
+// As many requests as fit all wait at once, on every queue. Every activity delays the reads and the
+// writes of every other.
+pub fn crowded(take trace: Trace = with_activities(max_activities)) -> Trace {
+  for tag in 0..max_activities { trace.queue(tag, tag, Operation.all[tag % 2], queue: tag) }
+
+  for tag in 0..max_activities { trace.serve(tag) }
+
+  for tag in 0..max_in_flight {
+    trace.queue(tag, tag / 2 % max_activities, Operation.all[tag % 2], queue: tag % max_queues)
+  }
+
+  for tag in 0..max_in_flight { trace.serve(tag) }
+
+  trace
+}
+
 // Each open keeps a time for every activity, so 600 of them nearly fill a share.
 pub fn wide_opens(opens: Int, take trace: Trace = Trace {}) -> Trace {
   trace.declare(max_activities)
   trace.queue(max_in_flight + 1, max_activities - 1, :write)
   trace.event("D", word(max_in_flight + 1))
   for _ in 0..opens { trace.open() }
+
+  trace
+}
+
+// Every activity is on the device throughout these opens, so each open keeps a time for them all.
+pub fn busy_opens(opens: Int, also_under_way: Int = 0) -> Trace {
+  var trace = with_activities(max_activities)
+  for activity in 0..max_activities {
+    trace.queue(1 + activity, activity, :write, queue: activity)
+    trace.event("D", word(1 + activity))
+  }
+
+  for mark in 0..also_under_way { trace.event("B", concat([word(mark), [0, 0]])) }
+
+  for _ in 0..opens { trace.open() }
+
+  for mark in 0..also_under_way { trace.event("S", word(mark)) }
+
+  for activity in 0..max_activities { trace.event("C", word(1 + activity)) }
 
   trace
 }
