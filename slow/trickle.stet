@@ -5,14 +5,13 @@
 import net
 import settings
 import tasks
-import /test/harness { begin, read_until, upload, with_memory }
+import /test/harness { connect_phones, read_until, upload, with_memory }
 import /test/traces { full_share, wide_opens }
 
 fn check_trickle(port: net.Port) {
   for _ in 0..9 { _ = upload(port, wide_opens(600)) }
 
-  phones = List.filled_by(26, _ => net.connect("127.0.0.1", port))
-  for phone in phones { _ = begin(phone) }
+  phones = connect_phones(port, 26)
 
   // A tick takes 10 bytes.
   var trace = full_share()

@@ -3,8 +3,8 @@ import net
 import settings
 import tasks
 import ./harness {
-  all_phones, ask, begin, check_ends_well, check_size, connect_phones, fill, fill_to_the_brim,
-  is_let_in, read_until, timed, upload, with_memory,
+  all_phones, ask, begin, check_ends_well, check_size, connect, connect_phones, fill,
+  fill_to_the_brim, is_let_in, read_until, timed, upload, with_memory,
 }
 import ./traces {
   Operation, Trace, crowded, full_share, max_activities, max_opens, wide_opens, with_activities,
@@ -44,13 +44,13 @@ fn read_answer(engineer: net.Conn) -> Text? {
 }
 
 fn answer_to(port: net.Port, request: Str) -> Text? {
-  engineer = net.connect("127.0.0.1", port)
+  engineer = connect(port)
   engineer.add("{request}\n")
   read_answer(engineer)
 }
 
 fn check_two_engineers(port: net.Port) {
-  engineers = [net.connect("127.0.0.1", port), net.connect("127.0.0.1", port)]
+  engineers = [connect(port), connect(port)]
   for (request, heading) in [("captures", "capture "), ("summary 1", "phone ")] {
     for engineer in engineers {
       engineer.add("{request}\n")
@@ -70,7 +70,7 @@ fn check_quiet_phones(port: net.Port) {
 // sending. Once they've all gone, the next crowd has the same room.
 fn check_crowds(port: net.Port) {
   for _ in 0..5 {
-    phones = List.filled_by(48, _ => net.connect("127.0.0.1", port))
+    phones = List.filled_by(48, _ => connect(port))
     let_in = tasks.map(phones, phone => is_let_in(phone))
     if let_in.count(is_in => is_in) != 16 { panic("these phones were let in: {let_in}") }
 
@@ -94,7 +94,7 @@ fn check_stalled_readers(port: net.Port) {
   id = upload(port, crowded())
   var engineers = List<net.Conn>()
   for _ in 0..40 {
-    engineer = net.connect("127.0.0.1", port)
+    engineer = connect(port)
     engineer.add("delays {id}\n")
     if engineer.next() is none { panic("an engineer was cut off") }
     engineers.push(engineer)
@@ -109,7 +109,7 @@ fn check_large_answer(port: net.Port) {
   phones = connect_phones(port, 24)
   fill(port)
   trace = wide_opens(600)
-  engineer = net.connect("127.0.0.1", port)
+  engineer = connect(port)
   engineer.add("delays 1\n")
   _ = tasks.sleep(20ms)
   for phone in phones { phone.add(trace.bytes) }
@@ -129,7 +129,7 @@ fn check_busy_engineers(port: net.Port) {
   for _ in 0..max_opens { many_opens.open() }
 
   _ = upload(port, many_opens)
-  live = net.connect("127.0.0.1", port)
+  live = connect(port)
   _ = begin(live)
   live.add(all_delayed().bytes)
   while not ask(port, "summary 3").has("measured 768") { _ = tasks.sleep(10ms) }

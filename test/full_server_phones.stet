@@ -5,8 +5,9 @@ import random
 import settings
 import tasks
 import ./harness {
-  all_phones, ask, begin, check_ends_well, check_line, check_size, connect_phones, fill,
-  fill_to_the_brim, read_until, timed, upload, with_memory, with_server,
+  all_phones, ask, begin, check_accepted, check_ends_well, check_line, check_size, connect,
+  connect_phones, fill, fill_to_the_brim, is_let_in, read_until, timed, upload, with_memory,
+  with_server,
 }
 import ./traces {
   Operation, Trace, after_burst, all_used, backlog, busy_opens, full_share, max_activities,
@@ -117,27 +118,26 @@ fn hold(port: net.Port, phone: net.Conn, trace: Trace) -> List<Text> {
 
 // Together, the greedy phones would need more memory than the server has.
 fn check_greedy_phones(port: net.Port) {
-  modest = net.connect("127.0.0.1", port)
+  modest = connect(port)
   id = begin(modest)
   var phones = List<net.Conn>()
   for requests in List.filled(8, max_in_flight) + List.filled(16, 4000) + List.filled(16, 800) {
-    phone = net.connect("127.0.0.1", port)
+    phone = connect(port)
     _ = hold(port, phone, backlog(max_activities, requests))
     phones.push(phone)
   }
 
-  modest.add(backlog(60, 1000).bytes)
-  modest.add([1, 'E'])
-  if not read_until(modest, "\n").starts_with("ok ") { panic("the ordinary phone was refused") }
+  small = backlog(60, 1000)
+  check_accepted(modest, small)
   check_line(port, "summary {id}", "unfinished 1000")
-  check_line(port, "summary {upload(port, backlog(60, 1000))}", "unfinished 1000")
+  check_line(port, "summary {upload(port, small)}", "unfinished 1000")
 }
 
 // Whatever the phones have in flight, each is either followed or told why not.
 fn check_nobody_is_cut_off(port: net.Port) {
   var rng = random.new(1), phones = List<net.Conn>()
   for _ in 0..60 {
-    phone = net.connect("127.0.0.1", port)
+    phone = connect(port)
     status = hold(port, phone, drawn_greedy(edit rng))[1]
     if status != "status live" and not status.ends_with("the server is short of memory") {
       panic("a phone has {status}")
@@ -151,13 +151,13 @@ fn check_nobody_is_cut_off(port: net.Port) {
 // Together, these phones' opens would need more memory than the server has. One that's told so
 // still has the reports that its accepted records give.
 fn check_greedy_opens(port: net.Port) {
-  modest = net.connect("127.0.0.1", port)
+  modest = connect(port)
   id = begin(modest)
   trace = busy_opens(max_opens)
   alone = ask(port, "opens {upload(port, trace)}")
   var phones = List<net.Conn>(), refused = 0
   for greedy_id in id + 2..id + 22 {
-    phone = net.connect("127.0.0.1", port)
+    phone = connect(port)
     summary = hold(port, phone, trace)
     phones.push(phone)
     if summary[1] != "status live" {
@@ -172,9 +172,7 @@ fn check_greedy_opens(port: net.Port) {
   }
 
   if refused == 0 { panic("the server was never short of memory") }
-  modest.add(busy_opens(12).bytes)
-  modest.add([1, 'E'])
-  if not read_until(modest, "\n").starts_with("ok ") { panic("the ordinary phone was refused") }
+  check_accepted(modest, busy_opens(12))
   check_size(port, "opens {id}", 12)
 }
 
@@ -186,16 +184,12 @@ fn check_shares_are_kept(port: net.Port) {
 
   var phones = List<net.Conn>()
   for _ in 0..15 {
-    phone = net.connect("127.0.0.1", port)
-    phone.add("capture pixel\n")
-    if read_until(phone, "\n") != "error: no room for another capture\n" { phones.push(phone) }
+    phone = connect(port)
+    if is_let_in(phone) { phones.push(phone) }
   }
 
   if phones.is_empty() { panic("no phone was let in") }
-  for phone in phones {
-    phone.add(concat([trace.bytes, [1, 'E']]))
-    if not read_until(phone, "\n").starts_with("ok ") { panic("a phone was refused its share") }
-  }
+  for phone in phones { check_accepted(phone, trace) }
 
   check_size(port, "opens {20 + phones.size}", 600)
 }

@@ -8,6 +8,8 @@ import ./traces { Trace, all_used }
 
 const no_room = "error: no room for another capture\n"
 
+pub fn connect(port: net.Port) -> net.Conn { net.connect("127.0.0.1", port) }
+
 pub fn read_until(client: net.Conn, ending: Str) -> Text {
   var bytes = List<u8>()
   while not bytes.ends_with(ending) {
@@ -32,7 +34,7 @@ pub fn is_let_in(phone: net.Conn) -> Bool {
 
 pub fn connect_phones(port: net.Port, count: Int) -> List<net.Conn> {
   List.filled_by(count, _ => {
-    phone = net.connect("127.0.0.1", port)
+    phone = connect(port)
     _ = begin(phone)
     phone
   })
@@ -42,7 +44,7 @@ pub fn connect_phones(port: net.Port, count: Int) -> List<net.Conn> {
 pub fn all_phones(port: net.Port) -> List<net.Conn> {
   var phones = List<net.Conn>()
   loop {
-    phone = net.connect("127.0.0.1", port)
+    phone = connect(port)
     if not is_let_in(phone) { return phones }
     phones.push(phone)
   }
@@ -54,19 +56,17 @@ pub fn check_ends_well(phone: net.Conn, records: Int) {
   if reply != "ok {records} records\n" { panic("a phone was told: {reply}") }
 }
 
-// Sends a whole capture, and returns its id and the server's last line.
-pub fn stream(port: net.Port, trace: Trace) -> (Int, Text) {
-  client = net.connect("127.0.0.1", port)
-  id = begin(client)
-  client.add(trace.bytes)
-  client.add([1, 'E'])
-  (id, read_until(client, "\n"))
+// Sends all of a capture that has been started, and ends it.
+pub fn check_accepted(phone: net.Conn, trace: Trace) {
+  phone.add(trace.bytes)
+  check_ends_well(phone, trace.records + 1)
 }
 
-// Sends a capture that should be accepted, and returns its id.
+// Sends a whole capture that should be accepted, and returns its id.
 pub fn upload(port: net.Port, trace: Trace) -> Int {
-  (id, reply) = stream(port, trace)
-  if reply != "ok {trace.records + 1} records\n" { panic("the capture failed: {reply}") }
+  phone = connect(port)
+  id = begin(phone)
+  check_accepted(phone, trace)
   id
 }
 
@@ -74,10 +74,9 @@ pub fn upload(port: net.Port, trace: Trace) -> Int {
 pub fn fill(port: net.Port, activities: Int = 200) {
   trace = all_used(activities)
   loop {
-    phone = net.connect("127.0.0.1", port)
+    phone = connect(port)
     if not is_let_in(phone) { return }
-    phone.add(trace.bytes)
-    check_ends_well(phone, trace.records + 1)
+    check_accepted(phone, trace)
   }
 }
 
@@ -92,7 +91,7 @@ pub fn fill_to_the_brim(port: net.Port) {
 
 // Returns the lines of an answer, with one space between columns.
 pub fn ask(port: net.Port, request: Str) -> List<Text> {
-  client = net.connect("127.0.0.1", port)
+  client = connect(port)
   client.add("{request}\n")
   read_until(client, "\n\n").trim().lines().map(line => line.words().list().join(" "))
 }

@@ -3,7 +3,8 @@ import net
 import settings
 import tasks
 import ./harness {
-  ask, check_line, check_size, read_until, stream, timed, upload, with_memory, with_server,
+  ask, begin, check_line, check_size, connect, is_let_in, read_until, timed, upload, with_memory,
+  with_server,
 }
 import ./traces {
   Trace, backlog, busy_opens, crowded, max_activities, max_in_flight, max_opens, with_activities,
@@ -124,7 +125,10 @@ fn check_largest_piece(port: net.Port) {
 }
 
 fn check_refused(port: net.Port, trace: Trace, reason: Str) {
-  (_, reply) = stream(port, trace)
+  phone = connect(port)
+  _ = begin(phone)
+  phone.add(concat([trace.bytes, [1, 'E']]))
+  reply = read_until(phone, "\n")
   if reply != "error: record {trace.records}: {reason}\n" { panic("the reply was: {reply}") }
 }
 
@@ -142,9 +146,7 @@ fn check_most_captures(port: net.Port) {
   for _ in ask(port, "captures").size - 1..10_000 { _ = upload(port, Trace {}) }
 
   check_size(port, "captures", 10_000)
-  client = net.connect("127.0.0.1", port)
-  client.add("capture pixel\n")
-  if read_until(client, "\n") != "error: no room for another capture\n" { panic("it had room") }
+  if is_let_in(connect(port)) { panic("it had room") }
 }
 
 // The largest capture fits, and once its phone has gone, the next has the same room.
