@@ -49,6 +49,23 @@ fn answer_to(port: net.Port, request: Str) -> Text? {
   read_answer(engineer)
 }
 
+// The engineers connect one at a time, and stay.
+fn check_most_engineers(port: net.Port, most: Int) {
+  engineers = List.filled_by(most, _ => {
+    engineer = connect(port)
+    check_is_answered(engineer)
+    engineer
+  })
+
+  if answer_to(port, "forget 1") is some(answer) { panic("one too many was told: {answer}") }
+  for engineer in engineers { check_is_answered(engineer) }
+}
+
+fn check_is_answered(engineer: net.Conn) {
+  engineer.add("forget 1\n")
+  if read_answer(engineer) != "error: no such capture\n\n" { panic("an engineer wasn't answered") }
+}
+
 fn check_two_engineers(port: net.Port) {
   engineers = [connect(port), connect(port)]
   for (request, heading) in [("captures", "capture "), ("summary 1", "phone ")] {
@@ -156,6 +173,7 @@ fn check_busy_engineers(port: net.Port) {
 
 fn main() {
   port = settings.port("PORT") else panic("PORT isn't set")
+  with_memory(port, "128M", () => timed("the most engineers", () => check_most_engineers(port, 64)))
   with_memory(port, "128M", () => timed("quiet phones", () => check_quiet_phones(port)))
   with_memory(port, "1G", () => timed("quiet phones", () => check_quiet_phones(port)))
   with_memory(port, "128M", () => timed("crowds", () => check_crowds(port)))

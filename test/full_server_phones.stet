@@ -194,6 +194,13 @@ fn check_shares_are_kept(port: net.Port) {
   check_size(port, "opens {20 + phones.size}", 600)
 }
 
+fn check_smallest_server(port: net.Port) {
+  phone = connect(port)
+  _ = begin(phone)
+  phone.add(ordinary().bytes)
+  check_ends_well(phone, 2567)
+}
+
 fn check_heavy_phones(port: net.Port, heavy_count: Int, ordinary_count: Int) {
   heavy_phones = connect_phones(port, heavy_count)
   ordinary_phones = connect_phones(port, ordinary_count)
@@ -268,6 +275,7 @@ fn check_copies(port: net.Port) {
 
 fn main() {
   port = settings.port("PORT") else panic("PORT isn't set")
+  with_memory(port, "24M", () => timed("the smallest server", () => check_smallest_server(port)))
   with_memory(port, "1G", () => timed("drawn phones", () => check_nobody_is_cut_off(port)))
   with_memory(port, "1G", () => timed("greedy phones", () => check_greedy_phones(port)))
   with_memory(port, "1G", () => timed("greedy opens", () => check_greedy_opens(port)))
