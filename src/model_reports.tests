@@ -1,6 +1,7 @@
 // What the model says that engineers should read. It works each answer out afresh from the finished
 // requests, and puts one space between columns.
 import ./model { Model, ModelOpen, Outcome, max_culprits }
+import ./reports { Report }
 
 const states = ["waiting", "service", "other"]
 
@@ -11,7 +12,38 @@ pub fn lines_of(answer: Str) -> List<Text> {
   answer.trim().lines().map(line => line.words().list().join(" "))
 }
 
-pub fn summary(model: Model, phone: Str, status: Str, places: Int) -> List<Text> {
+// Returns every report on the capture, including an open too low and one too high.
+pub fn every_report(model: Model) -> List<Report> {
+  var all: List<Report> = [
+    :summary,
+    :blame,
+    :delays,
+    :totals,
+    :worst_foreground_reads,
+    :worst,
+    :depths,
+    :opens,
+  ]
+  for number in 0..=model.opens.size + 1 { all.push(:open(number)) }
+
+  all
+}
+
+pub fn answer(model: Model, report: Report, status: Str, places: Int) -> List<Text> {
+  match report {
+    :summary => summary(model, "pixel", status, places)
+    :blame => blame(model, places)
+    :delays => delays(model, places)
+    :totals => totals(model, places)
+    :worst_foreground_reads => worst(model, foreground_reads(model), places)
+    :worst => worst(model, model.finished, places)
+    :depths => depths(model)
+    :opens => opens(model, places)
+    :open(number) => open(model, number, places)
+  }
+}
+
+fn summary(model: Model, phone: Str, status: Str, places: Int) -> List<Text> {
   reads = foreground_reads(model)
   [
     "phone {phone}",
@@ -30,11 +62,11 @@ pub fn summary(model: Model, phone: Str, status: Str, places: Int) -> List<Text>
   ]
 }
 
-pub fn blame(model: Model, places: Int) -> List<Text> {
+fn blame(model: Model, places: Int) -> List<Text> {
   ["waited_for wait_ms share"] + shares(model, foreground_reads(model), places)
 }
 
-pub fn delays(model: Model, places: Int) -> List<Text> {
+fn delays(model: Model, places: Int) -> List<Text> {
   var lines: List<Text> = ["activity operation waited_for wait_ms share"]
   for group in groups(model) {
     for share in shares(model, group, places) { lines.push("{owner(model, group[0])} {share}") }
@@ -43,7 +75,7 @@ pub fn delays(model: Model, places: Int) -> List<Text> {
   lines
 }
 
-pub fn totals(model: Model, places: Int) -> List<Text> {
+fn totals(model: Model, places: Int) -> List<Text> {
   var lines: List<Text> = [
     "activity operation requests wait_ms service_ms total_ms longest_wait_ms",
   ]
@@ -55,7 +87,7 @@ pub fn totals(model: Model, places: Int) -> List<Text> {
   lines
 }
 
-pub fn worst(model: Model, among: [Outcome], places: Int) -> List<Text> {
+fn worst(model: Model, among: [Outcome], places: Int) -> List<Text> {
   var lines: List<Text> = ["activity operation queued_at_ms wait_ms service_ms total_ms waited_for"]
   sorted = among.filter(one => one.waits.sum() > 0).sorted_by(one => -one.waits.sum())
   for one in sorted.first_items(20) {
@@ -67,7 +99,7 @@ pub fn worst(model: Model, among: [Outcome], places: Int) -> List<Text> {
   lines
 }
 
-pub fn depths(model: Model) -> List<Text> {
+fn depths(model: Model) -> List<Text> {
   var lines: List<Text> = ["queue waiting peak mean on_device peak mean"]
   for queue in model.histories.keys().sorted() {
     history = model.histories[queue]
@@ -82,7 +114,7 @@ pub fn depths(model: Model) -> List<Text> {
   lines
 }
 
-pub fn opens(model: Model, places: Int) -> List<Text> {
+fn opens(model: Model, places: Int) -> List<Text> {
   var measured = List<(Int, Int, Text)>(), others = List<Text>()
   for index, one in model.opens {
     start = "{index + 1} {model.culprits[one.began_with]} {one.status} {ms(one.began_at, places)}"
@@ -112,7 +144,7 @@ fn most_waited_for(model: Model, one: ModelOpen) -> Text {
   longest_first(model, times, times.sum(), 6).first()?.culprit else "-"
 }
 
-pub fn open(model: Model, number: Int, places: Int) -> List<Text> {
+fn open(model: Model, number: Int, places: Int) -> List<Text> {
   if number < 1 or number > model.opens.size { return ["error: no such open"] }
   one = model.opens[number - 1]
   if one.status != "measured" { return ["error: the open is {one.status}"] }
@@ -161,7 +193,7 @@ fn on_device(model: Model, one: ModelOpen, state: Str, places: Int) -> List<Row>
   longest_first(model, times, rounded_time_in(one, state, places), places)
 }
 
-pub fn foreground_reads(model: Model) -> List<Outcome> {
+fn foreground_reads(model: Model) -> List<Outcome> {
   model.finished.filter(one => owner(model, one).starts_with("fg:") and one.operation is :read)
 }
 

@@ -22,6 +22,7 @@ pub type Report =
   | worst
   | depths
   | opens
+  | open(number: Int)
 
 // Even with the longest names and times, a row is under 320 bytes.
 const rows_in_one_piece = long_table.piece_size / 320
@@ -34,7 +35,7 @@ pub fn memory_needed(report: Report, capture: Capture) -> Size {
   findings = capture.findings.value
   statistics = findings.statistics
   rows = match report {
-    :summary | :blame | :depths => return 0
+    :summary | :blame | :depths | :open(_) => return 0
     :delays => statistics.totals.map((_, totals) => totals.waits.count(wait => wait > 0)).sum()
     :totals => statistics.totals.size
     :worst_foreground_reads => rows_and_culprits(statistics.worst_foreground_reads)
@@ -81,6 +82,7 @@ pub fn lay_out<E>(
     :worst => worst(findings, statistics.worst, decimals, send)
     :depths => depths_table(findings.depths)
     :opens => opens_table(findings, decimals, send)
+    :open(number) => open_table(findings, number, decimals)
   }
 }
 
@@ -240,7 +242,7 @@ fn breakdown_cells(
 }
 
 // Where one open's time went, or why that can't be shown.
-pub fn open_table(findings: Findings, number: Int, decimals: Decimals) -> Text {
+fn open_table(findings: Findings, number: Int, decimals: Decimals) -> Text {
   open = findings.opens.get(number - 1) else return "error: no such open\n"
   :measured(breakdown) = open.status else return "error: the open is {open.status.name}\n"
   var rows: List<List<Text>> = [["state", "on_device", "time_ms", "share"]]

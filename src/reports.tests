@@ -44,27 +44,10 @@ fn text_of(report: Report, capture: Capture, decimals: Decimals) -> Text {
   sent + last
 }
 
-fn printed(report: Report, capture: Capture, decimals: Decimals) -> List<Text> {
-  expected.lines_of(text_of(report, capture, decimals))
-}
-
 fn compare(capture: Capture, model: Model, decimals: Decimals) {
-  for report in Report.all {
-    expect printed(report, capture, decimals) == match report {
-      :summary => expected.summary(model, "pixel", "live", decimals)
-      :blame => expected.blame(model, decimals)
-      :delays => expected.delays(model, decimals)
-      :totals => expected.totals(model, decimals)
-      :worst_foreground_reads => expected.worst(model, expected.foreground_reads(model), decimals)
-      :worst => expected.worst(model, model.finished, decimals)
-      :depths => expected.depths(model)
-      :opens => expected.opens(model, decimals)
-    }
-  }
-
-  for number in 0..=model.opens.size + 1 {
-    expect expected.lines_of(open_table(capture.findings.value, number, decimals))
-      == expected.open(model, number, decimals)
+  for report in expected.every_report(model) {
+    expect expected.lines_of(text_of(report, capture, decimals))
+      == expected.answer(model, report, "live", decimals)
   }
 }
 
@@ -134,7 +117,7 @@ test "printed times add up with any decimals, within an answer and between answe
     for row in rows_of(:opens, capture, decimals).filter(row => row[2] == "measured") {
       expect sum_of(row[5..8]) == nanos_of(row[4])
       number = row[0].to_int() else panic("{row[0]} isn't a number")
-      parts = cells(open_table(capture.findings.value, number, decimals))
+      parts = rows_of(:open(number), capture, decimals)
       for at, state in ["waiting", "service", "other"] {
         own = parts.filter(part => part[0] == state)
         expect own.sum(part => nanos_of(part[2])) == nanos_of(row[5 + at])
@@ -160,30 +143,25 @@ fn expect_only_times_rounded(exact: Str, rounded: Str, decimals: Decimals) {
 test "fewer decimals change only the times, and each by less than a unit" {
   (records, model) = accepted_stream(seed: each(0..10), steps: 1000, scale: each(scales))
   capture = capture_after(records)
-  findings = capture.findings.value
   for decimals in 0..=6 {
-    for report in Report.all {
+    for report in expected.every_report(model) {
       exact = text_of(report, capture, all_decimals)
       expect_only_times_rounded(exact, text_of(report, capture, decimals), decimals)
-    }
-
-    for number in 1..=model.opens.size {
-      exact = open_table(findings, number, all_decimals)
-      expect_only_times_rounded(exact, open_table(findings, number, decimals), decimals)
     }
   }
 }
 
 test "marks change no other report than ticks in their place would" {
-  (records, _) = accepted_stream(seed: each(0..10), steps: 1000)
+  (records, model) = accepted_stream(seed: each(0..10), steps: 1000)
   with_marks = capture_after(records)
   with_ticks = capture_after(records.map(record => match record {
     :event(time, :begin_open(_, _) | :stop_open(_)) => Record.event(time, :tick)
     else => record
   }))
 
-  for report in Report.all {
+  for report in expected.every_report(model) {
     is_same = text_of(report, with_marks, all_decimals) == text_of(report, with_ticks, all_decimals)
-    expect is_same == (report is not :opens)
+    shows_opens = report is :opens or (report is :open(number) and 1 <= number <= model.opens.size)
+    expect is_same == not shows_opens
   }
 }

@@ -34,7 +34,6 @@ type Command = capture(phone: Name) | engineer(Request)
 type Request =
   | captures
   | report(Report, capture_id: Int, decimals: Decimals)
-  | open(capture_id: Int, number: Int, decimals: Decimals)
   | forget(capture_id: Int)
 
 fn parse_command(line: [u8]) -> Command? {
@@ -61,7 +60,7 @@ fn parse_with_times(words: [Str], decimals: Decimals) -> Request? {
     ["worst", id] => :report(:worst_foreground_reads, try parse_id(id), decimals)
     ["worst", id, "all"] => :report(:worst, try parse_id(id), decimals)
     ["opens", id] => :report(:opens, try parse_id(id), decimals)
-    ["open", id, number] => :open(try parse_id(id), try parse_id(number), decimals)
+    ["open", id, number] => :report(:open(try parse_id(number)), try parse_id(id), decimals)
     else => none
   }
 }
@@ -99,10 +98,6 @@ fn answer(edit connection: listener.Connection, request: Request) -> Text {
       reports.captures(all, piece => connection.send(piece))
     }
     :report(report, id, decimals) => answer_with_report(edit connection, report, id, decimals)
-    :open(id, number, decimals) => {
-      capture = shared_state.read(Shared, state => state.capture(id)) else return no_such_capture
-      reports.open_table(capture.findings.value, number, decimals)
-    }
     :forget(id) => {
       was_there = shared_state.change(Shared, (state, _) => state.forget(id))
       if was_there { "ok\n" } else { no_such_capture }

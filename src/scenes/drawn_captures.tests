@@ -7,22 +7,28 @@ import /src/encoding { encode }
 import /src/main { with_server }
 import /src/model { Model }
 import /src/model_reports as expected
+import /src/reports { Report }
 import ./helpers { ask, bytes_of, send }
 
-fn expect_reports(id: Int, model: Model, phone: Str, status: Str, decimals: Int? = none) {
-  ending = if decimals is some(digit) { " decimals {digit}" } else { "" }
-  places = decimals else 6
-  expect ask("summary {id}{ending}") == expected.summary(model, phone, status, places)
-  expect ask("blame {id}{ending}") == expected.blame(model, places)
-  expect ask("delays {id}{ending}") == expected.delays(model, places)
-  expect ask("totals {id}{ending}") == expected.totals(model, places)
-  expect ask("worst {id}{ending}")
-    == expected.worst(model, expected.foreground_reads(model), places)
-  expect ask("worst {id} all{ending}") == expected.worst(model, model.finished, places)
-  expect ask("depths {id}") == expected.depths(model)
-  expect ask("opens {id}{ending}") == expected.opens(model, places)
-  for number in 0..=model.opens.size + 1 {
-    expect ask("open {id} {number}{ending}") == expected.open(model, number, places)
+fn request_for(report: Report, id: Int) -> Text {
+  match report {
+    :summary => "summary {id}"
+    :blame => "blame {id}"
+    :delays => "delays {id}"
+    :totals => "totals {id}"
+    :worst_foreground_reads => "worst {id}"
+    :worst => "worst {id} all"
+    :depths => "depths {id}"
+    :opens => "opens {id}"
+    :open(number) => "open {id} {number}"
+  }
+}
+
+fn expect_reports(id: Int, model: Model, status: Str, decimals: Int? = none) {
+  for report in expected.every_report(model) {
+    var request = request_for(report, id)
+    if decimals is some(digit) and report is not :depths { request.add(" decimals {digit}") }
+    expect ask(request) == expected.answer(model, report, status, decimals else 6)
   }
 }
 
@@ -30,9 +36,9 @@ test "every request takes any decimals, which leave no trace in later answers" w
   (records, model) = accepted_stream(seed: each(1..=3), steps: 600)
   with_server(() => {
     _ = send("a", concat(["capture pixel\n", encode(records), encode([:end])]))
-    for decimals in 0..=6 { expect_reports(1, model, "pixel", "ended", decimals) }
+    for decimals in 0..=6 { expect_reports(1, model, "ended", decimals) }
 
-    expect_reports(1, model, "pixel", "ended")
+    expect_reports(1, model, "ended")
   })
 }
 
@@ -57,6 +63,6 @@ test "phones that stream different records at once each get the model's reports"
     })
 
     wait(2s)
-    for i, (_, model) in captures { expect_reports(i + 1, model, "pixel", statuses[i]) }
+    for i, (_, model) in captures { expect_reports(i + 1, model, statuses[i]) }
   })
 }
