@@ -1,14 +1,15 @@
 // Lays out what engineers read.
-import unicode
+//
+// Every table is laid out a piece at a time. The last piece is returned, and any others go to
+// `send`.
 import ./activities { activity_of }
 import ./breakdown { Breakdown }
 import ./collector { Findings }
-import ./depths { Depths, Gauge }
-import ./long_table
+import ./depths { Depth, Depths, Gauge }
+import ./tables
 import ./opens { Open }
-import ./reads { Phase }
 import ./requests { Operation }
-import ./rounding { Decimals, apportion, nearest, open_times, request_times, unit_of }
+import ./rounding { Decimals, apportion, is_rounding, nearest, open_times, request_times, unit_of }
 import ./state { Capture, Listed }
 import ./statistics { Totals, Worst }
 import ./units { Culprit, Nanos, idle }
@@ -25,10 +26,10 @@ pub type Report =
   | open(number: Int)
 
 // Even with the longest names and times, a row is under 320 bytes.
-const rows_in_one_piece = long_table.piece_size / 320
+const rows_in_one_piece = tables.piece_size / 320
 
 // This covers a piece with room to spare, the connection's buffer, and the order of the rows.
-const memory_for_pieces = 5 * long_table.piece_size
+const memory_for_pieces = 5 * tables.piece_size
 
 // The bytes that a report holds while an engineer reads its pieces. It's 0 if there's only one.
 pub fn memory_needed(report: Report, capture: Capture) -> Size {
@@ -57,9 +58,8 @@ pub fn memory_needed_for_list(captures: Size) -> Size {
   if captures <= rows_in_one_piece { 0 } else { memory_for_pieces + 160 * captures }
 }
 
-// A table that can be long is laid out a piece at a time. All but its last piece go to `send`.
-pub fn captures<E>(all: [Listed], send: fn(Str) fails E) -> Text fails E {
-  long_table.lay_out([], send, add => {
+pub fn captures_table<E>(all: [Listed], send: fn(Str) fails E) -> Text fails E {
+  tables.lay_out([], send, add => {
     add(["capture", "phone", "status"])
     for capture in all { add(["{capture.id}", capture.phone, capture.status]) }
   })
@@ -74,80 +74,69 @@ pub fn lay_out<E>(
   findings = capture.findings.value
   statistics = findings.statistics
   match report {
-    :summary => summary(capture, decimals)
-    :blame => blame(findings, decimals)
-    :delays => delays(findings, decimals, send)
+    :summary => summary_table(capture, decimals, send)
+    :blame => blame_table(findings, decimals, send)
+    :delays => delays_table(findings, decimals, send)
     :totals => totals_table(findings, decimals, send)
-    :worst_foreground_reads => worst(findings, statistics.worst_foreground_reads, decimals, send)
-    :worst => worst(findings, statistics.worst, decimals, send)
-    :depths => depths_table(findings.depths)
+    :worst_foreground_reads =>
+      worst_table(findings, statistics.worst_foreground_reads, decimals, send)
+    :worst => worst_table(findings, statistics.worst, decimals, send)
+    :depths => depths_table(findings.depths, send)
     :opens => opens_table(findings, decimals, send)
-    :open(number) => open_table(findings, number, decimals)
+    :open(number) => open_table(findings, number, decimals, send)
   }
 }
 
-fn summary(capture: Capture, decimals: Decimals) -> Text {
+fn summary_table<E>(capture: Capture, decimals: Decimals, send: fn(Str) fails E) -> Text fails E {
   counts = capture.findings.counts
   reads = capture.findings.statistics.foreground_reads
   status = if capture.status is :refused(reason) { "refused {reason}" } else { capture.status.name }
-  unicode.format_table(
-    [
-      ["phone", capture.phone],
-      ["status", status],
-      ["events", "{counts.events}"],
-      ["observed_ms", milliseconds(capture.findings.depths.observed, decimals)],
-      ["requests", "{counts.queued}"],
-      ["measured", "{counts.measured}"],
-      ["excluded", "{counts.excluded}"],
-      ["unfinished", "{counts.unfinished}"],
-      ["losses", "{counts.losses}"],
-      ["events_lost", "{counts.events_lost}"],
-      ["stray_completions", "{counts.stray_completions}"],
-      ["foreground_reads", "{reads.requests}"],
-      ["foreground_read_wait_ms", milliseconds(reads.wait(), decimals)],
-    ],
-    [],
-  )
+  tables.lay_out([], send, add => {
+    add(["phone", capture.phone])
+    add(["status", status])
+    add(["events", "{counts.events}"])
+    add(["observed_ms", milliseconds(capture.findings.depths.observed, decimals)])
+    add(["requests", "{counts.queued}"])
+    add(["measured", "{counts.measured}"])
+    add(["excluded", "{counts.excluded}"])
+    add(["unfinished", "{counts.unfinished}"])
+    add(["losses", "{counts.losses}"])
+    add(["events_lost", "{counts.events_lost}"])
+    add(["stray_completions", "{counts.stray_completions}"])
+    add(["foreground_reads", "{reads.requests}"])
+    add(["foreground_read_wait_ms", milliseconds(reads.wait(), decimals)])
+  })
 }
 
 // Who kept foreground reads waiting.
-fn blame(findings: Findings, decimals: Decimals) -> Text {
+fn blame_table<E>(findings: Findings, decimals: Decimals, send: fn(Str) fails E) -> Text fails E {
   reads = findings.statistics.foreground_reads
-  var rows: List<List<Text>> = [["waited_for", "wait_ms", "share"]]
-  rounded = apportion(reads.waits, nearest(reads.wait(), decimals), decimals)
-  for (culprit, wait) in ranked(reads.waits) {
-    rows.push([
-      label(findings, culprit),
-      milliseconds(rounded[culprit], decimals),
-      percent(wait, reads.wait()),
-    ])
-  }
-
-  unicode.format_table(rows, [:left, :right, :right])
+  shares = shares_of_wait(reads, decimals)
+  tables.lay_out([:left, :right, :right], send, add => {
+    add(["waited_for", "wait_ms", "share"])
+    for share in shares {
+      cells = share_cells(findings, share, reads.wait(), decimals)
+      add([cells.culprit, cells.time, cells.percent])
+    }
+  })
 }
 
 // Who delayed whom.
-fn delays<E>(findings: Findings, decimals: Decimals, send: fn(Str) fails E) -> Text fails E {
-  long_table.lay_out([:left, :left, :left, :right, :right], send, add => {
+fn delays_table<E>(findings: Findings, decimals: Decimals, send: fn(Str) fails E) -> Text fails E {
+  tables.lay_out([:left, :left, :left, :right, :right], send, add => {
     add(["activity", "operation", "waited_for", "wait_ms", "share"])
     for (activity, operation) in by_longest_total_wait(findings) {
       totals = findings.statistics.totals[(activity, operation)]
-      rounded = apportion(totals.waits, nearest(totals.wait(), decimals), decimals)
-      for (culprit, wait) in ranked(totals.waits) {
-        add([
-          label(findings, activity),
-          operation.name,
-          label(findings, culprit),
-          milliseconds(rounded[culprit], decimals),
-          percent(wait, totals.wait()),
-        ])
+      for share in shares_of_wait(totals, decimals) {
+        cells = share_cells(findings, share, totals.wait(), decimals)
+        add([label(findings, activity), operation.name, cells.culprit, cells.time, cells.percent])
       }
     }
   })
 }
 
 fn totals_table<E>(findings: Findings, decimals: Decimals, send: fn(Str) fails E) -> Text fails E {
-  long_table.lay_out([:left, :left, :right, :right, :right, :right, :right], send, add => {
+  tables.lay_out([:left, :left, :right, :right, :right, :right, :right], send, add => {
     add([
       "activity", "operation", "requests", "wait_ms", "service_ms", "total_ms", "longest_wait_ms",
     ])
@@ -167,19 +156,20 @@ fn totals_table<E>(findings: Findings, decimals: Decimals, send: fn(Str) fails E
   })
 }
 
-fn worst<E>(findings: Findings, list: Worst, decimals: Decimals, send: fn(Str) fails E) -> Text
-    fails E {
-  long_table.lay_out([:left, :left, :right, :right, :right, :right], send, add => {
+fn worst_table<E>(
+  findings: Findings,
+  list: Worst,
+  decimals: Decimals,
+  send: fn(Str) fails E,
+) -> Text fails E {
+  tables.lay_out([:left, :left, :right, :right, :right, :right], send, add => {
     add([
       "activity", "operation", "queued_at_ms", "wait_ms", "service_ms", "total_ms", "waited_for",
     ])
     for life in list.lives {
       times = request_times(life.wait(), life.service, decimals)
-      waits = widened(life.waits)
-      rounded = apportion(waits, times.wait, decimals)
-      shares = ranked(waits).map(
-        ((culprit, _)) => "{label(findings, culprit)}={milliseconds(rounded[culprit], decimals)}"
-      )
+      shares = ranked_shares(widened(life.waits), times.wait, decimals)
+        .map(share => "{label(findings, share.culprit)}={milliseconds(share.rounded, decimals)}")
       add([
         label(findings, life.job.activity),
         life.job.operation.name,
@@ -196,7 +186,7 @@ fn worst<E>(findings: Findings, list: Worst, decimals: Decimals, send: fn(Str) f
 fn opens_table<E>(findings: Findings, decimals: Decimals, send: fn(Str) fails E) -> Text fails E {
   indexes = List.filled_by(findings.opens.size, index => index)
   in_order = indexes.sorted_by(index => place(findings.opens[index]))
-  long_table.lay_out([:left, :left, :left, :right, :right, :right, :right, :right], send, add => {
+  tables.lay_out([:left, :left, :left, :right, :right, :right, :right, :right], send, add => {
     add([
       "open", "activity", "status", "began_at_ms", "total_ms", "waiting_ms", "service_ms",
       "other_ms", "most_waited_for",
@@ -242,44 +232,51 @@ fn breakdown_cells(
 }
 
 // Where one open's time went, or why that can't be shown.
-fn open_table(findings: Findings, number: Int, decimals: Decimals) -> Text {
+fn open_table<E>(findings: Findings, number: Int, decimals: Decimals, send: fn(Str) fails E) -> Text
+    fails E {
   open = findings.opens.get(number - 1) else return "error: no such open\n"
   :measured(breakdown) = open.status else return "error: the open is {open.status.name}\n"
-  var rows: List<List<Text>> = [["state", "on_device", "time_ms", "share"]]
   times = open_times(breakdown, decimals)
-  for (phase, parts, whole) in [
-    (Phase.waiting, widened(breakdown.waiting), times.waiting),
-    (Phase.service, widened(breakdown.service), times.service),
-    (Phase.other, widened([breakdown.other]), times.other),
-  ] {
-    rounded = apportion(parts, whole, decimals)
-    for (culprit, time) in ranked(parts) {
-      rows.push([
-        phase.name,
-        if phase is :other { "-" } else { label(findings, culprit) },
-        milliseconds(rounded[culprit], decimals),
-        percent(time, breakdown.length),
+  waiting = ranked_shares(widened(breakdown.waiting), times.waiting, decimals)
+  service = ranked_shares(widened(breakdown.service), times.service, decimals)
+  tables.lay_out([:left, :left, :right, :right], send, add => {
+    add(["state", "on_device", "time_ms", "share"])
+    for (state, shares) in [("waiting", waiting[..]), ("service", service[..])] {
+      for share in shares {
+        cells = share_cells(findings, share, breakdown.length, decimals)
+        add([state, cells.culprit, cells.time, cells.percent])
+      }
+    }
+
+    if breakdown.other > 0 {
+      time = milliseconds(times.other, decimals)
+      add(["other", "-", time, percent(breakdown.other, breakdown.length)])
+    }
+  })
+}
+
+fn depths_table<E>(depths: Depths, send: fn(Str) fails E) -> Text fails E {
+  queues = depths.queues.keys().sorted()
+  tables.lay_out([:right; 7], send, add => {
+    add(["queue", "waiting", "peak", "mean", "on_device", "peak", "mean"])
+    for queue in queues {
+      Depth { waiting, on_device } = depths.queues[queue]
+      add([
+        "{queue}",
+        "{waiting.level}",
+        "{waiting.peak}",
+        mean_cell(depths, waiting),
+        "{on_device.level}",
+        "{on_device.peak}",
+        mean_cell(depths, on_device),
       ])
     }
-  }
-
-  unicode.format_table(rows, [:left, :left, :right, :right])
+  })
 }
 
-fn depths_table(depths: Depths) -> Text {
-  var rows: List<List<Text>> = [["queue", "waiting", "peak", "mean", "on_device", "peak", "mean"]]
-  for queue in depths.queues.keys().sorted() {
-    depth = depths.queues[queue]
-    cells = [depth.waiting, depth.on_device].flat_map(gauge => gauge_cells(depths, gauge))
-    rows.push(["{queue}"] + cells)
-  }
-
-  unicode.format_table(rows, [:right; 7])
-}
-
-fn gauge_cells(depths: Depths, gauge: Gauge) -> List<Text> {
-  mean = depths.mean(gauge).map(mean => "{mean / 100}.{(mean % 100).zero_pad(2)}")
-  ["{gauge.level}", "{gauge.peak}", mean else "-"]
+fn mean_cell(depths: Depths, gauge: Gauge) -> Text {
+  hundredths = depths.mean(gauge) else return "-"
+  "{hundredths / 100}.{(hundredths % 100).zero_pad(2)}"
 }
 
 fn by_longest_total_wait(findings: Findings) -> List<(Culprit, Operation)> {
@@ -287,14 +284,39 @@ fn by_longest_total_wait(findings: Findings) -> List<(Culprit, Operation)> {
   totals.keys().sorted_by(key => -totals[key].wait())
 }
 
-// Returns the culprits that were waited for at all, with the longest wait first.
-fn ranked(waits: [i128]) -> List<(Culprit, i128)> {
-  var found = List<(Culprit, i128)>()
-  for culprit, wait in waits {
-    if wait > 0 { found.push((culprit, wait)) }
+// A culprit's part of some time.
+data Share { culprit: Culprit, time: i128, rounded: i128 }
+
+// Returns the culprits that have any of the time, with the longest first. Their rounded times add
+// up to `rounded_sum`.
+fn ranked_shares(times: [i128], rounded_sum: i128, decimals: Decimals) -> List<Share> {
+  proved require is_rounding(rounded_sum, times.sum(), decimals)
+
+  rounded = apportion(times, rounded_sum, decimals)
+  var shares = List<Share>()
+  for culprit, time in times {
+    if time > 0 {
+      shares.push(Share { culprit, time, rounded: rounded[culprit] })
+    }
   }
 
-  found.sorted_by(((_, wait)) => -wait)
+  shares.sort_by(share => -share.time)
+  shares
+}
+
+fn shares_of_wait(totals: Totals, decimals: Decimals) -> List<Share> {
+  ranked_shares(totals.waits, nearest(totals.wait(), decimals), decimals)
+}
+
+// The cells that end a culprit's row.
+data ShareCells { culprit: Text, time: Text, percent: Text }
+
+fn share_cells(findings: Findings, share: Share, whole: i128, decimals: Decimals) -> ShareCells {
+  ShareCells {
+    culprit: label(findings, share.culprit),
+    time: milliseconds(share.rounded, decimals),
+    percent: percent(share.time, whole),
+  }
 }
 
 fn widened(times: [Nanos]) -> List<i128> { times.map(time => i128(time)) }

@@ -24,7 +24,7 @@ claim every decimals: Decimals { unit_of(decimals) == 10.pow(6 - decimals) }
 
 // Whether `rounded` has no more decimals than were asked for, and is less than a unit of its last
 // digit from the true time. So a time that fits is kept as it is.
-spec fn is_rounding(rounded: Int, time: Int, decimals: Decimals) -> Bool {
+pub spec fn is_rounding(rounded: Int, time: Int, decimals: Decimals) -> Bool {
   unit = unit_of(decimals)
   rounded % unit == 0 and time - unit < rounded < time + unit
 }

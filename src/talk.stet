@@ -95,7 +95,7 @@ fn answer(edit connection: listener.Connection, request: Request) -> Text {
       count = shared_state.read(Shared, state => state.count())
       _booking = wait_for_memory(edit connection, reports.memory_needed_for_list(count))
       all = shared_state.read(Shared, state => state.all())
-      reports.captures(all, piece => connection.send(piece))
+      reports.captures_table(all, piece => connection.send(piece))
     }
     :report(report, id, decimals) => answer_with_report(edit connection, report, id, decimals)
     :forget(id) => {
