@@ -31,12 +31,12 @@ const rows_in_one_piece = tables.piece_size / 320
 // This covers a piece with room to spare, the connection's buffer, and the order of the rows.
 const memory_for_pieces = 5 * tables.piece_size
 
-// The bytes that a report holds while an engineer reads its pieces. It's 0 if there's only one.
-pub fn memory_needed(report: Report, capture: Capture) -> Size {
+// The bytes that a report holds while an engineer reads its pieces. It's none if there's only one.
+pub fn memory_needed(report: Report, capture: Capture) -> Size? {
   findings = capture.findings.value
   statistics = findings.statistics
   rows = match report {
-    :summary | :blame | :depths | :open(_) => return 0
+    :summary | :blame | :depths | :open(_) => return none
     :delays => statistics.totals.map((_, totals) => totals.waits.count(wait => wait > 0)).sum()
     :totals => statistics.totals.size
     :worst_foreground_reads => rows_and_culprits(statistics.worst_foreground_reads)
@@ -44,7 +44,7 @@ pub fn memory_needed(report: Report, capture: Capture) -> Size {
     :opens => findings.opens.size
   }
 
-  if rows <= rows_in_one_piece { return 0 }
+  if rows <= rows_in_one_piece { return none }
 
   // Once a live capture has newer findings, only this answer keeps the old ones in memory.
   memory_for_pieces + (if capture.status is :live { findings.memory_per_copy } else { 0 })
@@ -54,8 +54,8 @@ fn rows_and_culprits(list: Worst) -> Int {
   list.lives.sum(life => 1 + life.waits.count(wait => wait > 0))
 }
 
-pub fn memory_needed_for_list(captures: Size) -> Size {
-  if captures <= rows_in_one_piece { 0 } else { memory_for_pieces + 160 * captures }
+pub fn memory_needed_for_list(captures: Size) -> Size? {
+  if captures <= rows_in_one_piece { none } else { memory_for_pieces + 160 * captures }
 }
 
 pub fn captures_table<E>(all: [Listed], send: fn(Str) fails E) -> Text fails E {

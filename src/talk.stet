@@ -91,12 +91,7 @@ pub fn handle_connection(edit connection: listener.Connection) {
 // this returns the last.
 fn answer(edit connection: listener.Connection, request: Request) -> Text {
   match request {
-    :captures => {
-      count = shared_state.read(Shared, state => state.count())
-      _booking = wait_for_memory(edit connection, reports.memory_needed_for_list(count))
-      all = shared_state.read(Shared, state => state.all())
-      reports.captures_table(all, piece => connection.send(piece))
-    }
+    :captures => answer_with_captures(edit connection)
     :report(report, id, decimals) => answer_with_report(edit connection, report, id, decimals)
     :forget(id) => {
       was_there = shared_state.change(Shared, (state, _) => state.forget(id))
@@ -105,29 +100,53 @@ fn answer(edit connection: listener.Connection, request: Request) -> Text {
   }
 }
 
+fn answer_with_captures(edit connection: listener.Connection) -> Text {
+  needed = reports.memory_needed_for_list(shared_state.read(Shared, state => state.count()))
+  _booking = needed.map(bytes => wait_for_memory(edit connection, bytes))
+  all = shared_state.read(Shared, state => state.all())
+  reports.captures_table(all, piece => connection.send(piece))
+}
+
 fn answer_with_report(
   edit connection: listener.Connection,
   report: Report,
   id: Int,
   decimals: Decimals,
 ) -> Text {
-  var booked: Size = 0
+  var attempt = try_report(edit connection, report, id, decimals, booked: 0)
   loop {
-    // Keeping the findings during the wait would take the memory that it's waiting for. So they're
-    // read afterward, and may have grown.
-    _booking = wait_for_memory(edit connection, booked)
-    capture = shared_state.read(Shared, state => state.capture(id)) else return no_such_capture
-    needed = reports.memory_needed(report, capture)
-    if needed <= booked {
-      return reports.lay_out(report, capture, decimals, piece => connection.send(piece))
+    match take attempt {
+      :answered(last_piece) => return last_piece
+      :needs(bytes) => {
+        _booking = wait_for_memory(edit connection, bytes)
+        attempt = try_report(edit connection, report, id, decimals, booked: bytes)
+      }
     }
-
-    booked = needed
   }
 }
 
-fn wait_for_memory(edit connection: listener.Connection, bytes: Size) -> memory.Booking? {
-  if bytes == 0 { return none }
+type Attempt = answered(last_piece: Text) | needs(bytes: Size)
+
+// Keeping the findings during a wait would take the memory that it's waiting for. So each attempt
+// reads them again, and may find that they've outgrown what was booked.
+fn try_report(
+  edit connection: listener.Connection,
+  report: Report,
+  id: Int,
+  decimals: Decimals,
+  booked: Size,
+) -> Attempt {
+  capture =
+    shared_state.read(Shared, state => state.capture(id)) else return :answered(no_such_capture)
+
+  if reports.memory_needed(report, capture) is some(bytes) and bytes > booked {
+    return :needs(bytes)
+  }
+
+  :answered(reports.lay_out(report, capture, decimals, piece => connection.send(piece)))
+}
+
+fn wait_for_memory(edit connection: listener.Connection, bytes: Size) -> memory.Booking {
   connection.flush()  // Earlier answers needn't wait for this one.
   memory.wait_to_book(:answer(bytes), max_wait_for_memory) else fail listener.EndReason.full
 }
