@@ -5,7 +5,7 @@ import ./units { Culprit, unknown }
 // This bounds a phone's memory, since each request in flight keeps a time for every activity.
 const max_activities = 256
 
-const first_culprit = unknown + 1
+pub const first_culprit = unknown + 1
 
 // An app that moves to the background becomes another activity with the same name.
 pub data Activity { name: Name, is_foreground: Bool }

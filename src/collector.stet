@@ -1,9 +1,10 @@
 // Applies one phone's records, and keeps what they show.
 part collector_terms
 
-import ./activities { Activities, Activity, activity_of }
+import ./activities { Activities, Activity, activity_of, first_culprit }
 import ./breakdown { Breakdown, has_passed, is_moved_to_unknown }
 import ./depths { Depths }
+import ./footprint { Footprint }
 import ./opens { Open, Opens, keeps_marks, keeps_opens }
 import ./pieces { Side }
 import ./requests { Job }
@@ -30,7 +31,7 @@ pub data Findings {
   depths: Depths = Depths(),
   statistics: Statistics = Statistics(),
   opens: List<Open> = [],
-  memory_per_copy: Size = 0,
+  size_of_copy: Size = 0,  // in bytes
 }
 
 pub type Collector {
@@ -244,28 +245,16 @@ fn Collector.complete(edit self, tag: Tag) {
   }
 }
 
-// An estimate, on the high side, of the bytes that it takes to carry on from here.
-//
-// Each request in flight has 8 bytes for every culprit, and each row of the totals has 16. Those
-// lists may have as much again to spare, and the rows are also copied into the findings.
-pub fn Collector.memory_needed(self) -> Size {
-  culprits = 2 + @activities.all.size
-  @tracker.in_flight() * (512 + 16 * culprits)
-    + @statistics.totals.size * 48 * culprits
-    + @opens.memory_needed(culprits)
-}
-
-// An estimate, on the high side, of the bytes that the findings take once they're published.
-pub fn Collector.memory_published(self) -> Size { @memory_per_copy() + @opens.memory_frozen() }
-
-// The same for each copy of the findings, which shares its opens' breakdowns with the others. Each
-// culprit has a name, and a time in each of the worst waits.
-pub fn Collector.memory_per_copy(self) -> Size {
-  culprits = 2 + @activities.all.size
-  @statistics.totals.size * (400 + 18 * culprits)
-    + 500 * culprits
-    + 160 * @tracker.depths.queues.size
-    + 40 * @opens.all.size
+pub fn Collector.footprint(self) -> Footprint {
+  Footprint {
+    culprits: first_culprit + @activities.all.size,
+    in_flight: @tracker.in_flight(),
+    rows_of_totals: @statistics.totals.size,
+    queues: @tracker.depths.queues.size,
+    opens: @opens.all.size,
+    opens_under_way: @opens.under_way.size,
+    breakdown_times: @opens.times_kept,
+  }
 }
 
 pub fn Collector.findings(self) -> Findings {
@@ -293,7 +282,7 @@ pub fn Collector.findings(self) -> Findings {
     depths: @tracker.depths,
     statistics: @statistics,
     opens: @opens.all,
-    memory_per_copy: @memory_per_copy(),
+    size_of_copy: @footprint().of_copy(),
   }
 }
 

@@ -2,7 +2,8 @@
 //
 // The runtime stops tasks once three quarters of the memory is in use, whoever's using it, and
 // `has_memory_for_growth` sees only what's shared or frozen. So a connection books what it will
-// need here, and is told beforehand if that wouldn't fit.
+// need here, and is told beforehand if that wouldn't fit. footprint.stet estimates how much that
+// is.
 import runtime
 import tasks
 import server/config

@@ -44,7 +44,7 @@ fn UnderWay.owns(self, activity: Culprit, activities: Activities) -> Bool {
 pub type Opens {
   pub readonly all: List<Open> = [],  // in the order of their numbers
   pub readonly under_way: Map<Mark, UnderWay> = Map(),
-  times_kept: Size = 0,  // how many times by culprit the measured opens have
+  pub readonly times_kept: Size = 0,  // how many times by culprit the measured opens have
 }
   claim @all.size <= 10_000 and @under_way.size <= 64
   // Each mark in use stands for an unfinished open of its own.
@@ -215,13 +215,3 @@ pub fn Opens.exclude_all(edit self) {
 
   @under_way.clear()
 }
-
-// An estimate, on the high side, of the bytes that the opens take. An open under way may get two
-// times for every culprit, and as much to spare.
-pub fn Opens.memory_needed(self, culprits: Size) -> Size {
-  @memory_frozen() + @all.size * 160 + @under_way.size * 32 * culprits
-}
-
-// The part of that which is in frozen breakdowns. A time takes 8 bytes, and the allocator adds less
-// than half of that.
-pub fn Opens.memory_frozen(self) -> Size { @all.size * 160 + @times_kept * 12 }

@@ -92,7 +92,7 @@ fn Stream.apply_all(edit self, edit input: List<u8>) -> Ending? {
     @records += 1
     {
       decoded = wire.decode(bytes)
-      if decoded is not :end { @make_room(@collector.memory_needed()) }
+      if decoded is not :end { @make_room(@collector.footprint().to_follow()) }
       match decoded {
         :declare(id, activity) => @collector.declare(id, activity)
         :event(time, event) => @collector.apply(time, event)
@@ -119,8 +119,8 @@ fn Stream.apply_all(edit self, edit input: List<u8>) -> Ending? {
 // earlier, in tables that have emptied and on pages that are partly free.
 fn Stream.memory_held(self) -> Int {
   // Publishing copies the findings twice, which the core's share may not cover.
-  copying = max(2 * @collector.memory_per_copy() - memory.share, 0)
-  memory.in_use() + @collector.memory_published() + copying - memory.overhead
+  copying = max(2 * @collector.footprint().of_copy() - memory.share, 0)
+  memory.in_use() + @collector.footprint().of_findings() + copying - memory.overhead
 }
 
 // Books a share at a time, so that few records take the lock.

@@ -6,12 +6,13 @@ import ./activities { activity_of }
 import ./breakdown { Breakdown }
 import ./collector { Findings }
 import ./depths { Depth, Depths, Gauge }
-import ./tables
+import ./footprint
 import ./opens { Open }
 import ./requests { Operation }
 import ./rounding { Decimals, apportion, is_rounding, nearest, open_times, request_times, unit_of }
 import ./state { Capture, Listed }
 import ./statistics { Totals, Worst }
+import ./tables
 import ./units { Culprit, Nanos, idle }
 
 pub type Report =
@@ -25,18 +26,12 @@ pub type Report =
   | opens
   | open(number: Int)
 
-// Even with the longest names and times, a row is under 320 bytes.
-const rows_in_one_piece = tables.piece_size / 320
-
-// This covers a piece with room to spare, the connection's buffer, and the order of the rows.
-const memory_for_pieces = 5 * tables.piece_size
-
 // The bytes that a report holds while an engineer reads its pieces. It's none if there's only one.
-pub fn memory_needed(report: Report, capture: Capture) -> Size? {
+pub fn bytes_to_book(report: Report, capture: Capture) -> Size? {
   findings = capture.findings.value
   statistics = findings.statistics
   rows = match report {
-    :summary | :blame | :depths | :open(_) => return none
+    :summary | :blame | :depths | :open(_) => return none  // Even the largest fits in one piece.
     :delays => statistics.totals.map((_, totals) => totals.waits.count(wait => wait > 0)).sum()
     :totals => statistics.totals.size
     :worst_foreground_reads => rows_and_culprits(statistics.worst_foreground_reads)
@@ -44,18 +39,12 @@ pub fn memory_needed(report: Report, capture: Capture) -> Size? {
     :opens => findings.opens.size
   }
 
-  if rows <= rows_in_one_piece { return none }
-
   // Once a live capture has newer findings, only this answer keeps the old ones in memory.
-  memory_for_pieces + (if capture.status is :live { findings.memory_per_copy } else { 0 })
+  footprint.of_answer(rows, if capture.status is :live { findings.size_of_copy } else { 0 })
 }
 
 fn rows_and_culprits(list: Worst) -> Int {
   list.lives.sum(life => 1 + life.waits.count(wait => wait > 0))
-}
-
-pub fn memory_needed_for_list(captures: Size) -> Size? {
-  if captures <= rows_in_one_piece { none } else { memory_for_pieces + 160 * captures }
 }
 
 pub fn captures_table<E>(all: [Listed], send: fn(Str) fails E) -> Text fails E {

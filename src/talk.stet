@@ -3,6 +3,7 @@ import net
 import shared_state
 import tasks
 import server/listener
+import ./footprint
 import ./memory
 import ./names { Name }
 import ./phone
@@ -101,7 +102,7 @@ fn answer(edit connection: listener.Connection, request: Request) -> Text {
 }
 
 fn answer_with_captures(edit connection: listener.Connection) -> Text {
-  needed = reports.memory_needed_for_list(shared_state.read(Shared, state => state.count()))
+  needed = footprint.of_captures_list(shared_state.read(Shared, state => state.count()))
   _booking = needed.map(bytes => wait_for_memory(edit connection, bytes))
   all = shared_state.read(Shared, state => state.all())
   reports.captures_table(all, piece => connection.send(piece))
@@ -139,7 +140,7 @@ fn try_report(
   capture =
     shared_state.read(Shared, state => state.capture(id)) else return :answered(no_such_capture)
 
-  if reports.memory_needed(report, capture) is some(bytes) and bytes > booked {
+  if reports.bytes_to_book(report, capture) is some(bytes) and bytes > booked {
     return :needs(bytes)
   }
 

@@ -156,7 +156,7 @@ pub fn after_burst(reads: Int) -> Trace {
   trace
 }
 
-// The server allows 48 bytes for each time in the totals. These activities have 414 rows of 209
+// footprint.stet allows 48 bytes for each time in the totals. These activities have 414 rows of 209
 // times, which is 99% of a share, and with one more the phone would have to book more memory.
 const most_used_in_a_share = 207
 
