@@ -6,7 +6,7 @@ import ./collector { Collector }
 import ./memory { Booking, Bookings }
 import ./names { Name }
 import ./state { Shared, Status }
-import ./wire
+import ./wire { Inbox, Record }
 
 const read_size = 64 << 10
 const no_room = "error: no room for another capture\n"
@@ -52,19 +52,19 @@ fn follow(edit connection: listener.Connection, phone: Name, max_phones: Int) ->
 
   // Half a record waits here, and not in the connection's buffer. The listener would take that for
   // a stalled request, and drop the phone if memory were short.
-  var input = List<u8>()
+  var inbox = Inbox()
   var stream = Stream { bookings: [share] }
   loop {
     connection.mark_idle()
-    input.append(connection.read_some(read_size))
-    ending = stream.apply_all(edit input)
+    inbox.add(connection.read_some(read_size))
+    ending = stream.apply_all(edit inbox)
     if not recording.publish(stream.collector) { return "error: the capture was forgotten\n" }
 
     match ending {
       none => {}
       some(:ended) => {
         end(recording.id, :ended)
-        return "ok {stream.records} records\n"
+        return "ok {stream.accepted} records\n"
       }
       some(:refused(reason)) => {
         end(recording.id, :refused(reason))
@@ -78,49 +78,59 @@ fn follow(edit connection: listener.Connection, phone: Name, max_phones: Int) ->
 // there can't affect another phone.
 type Stream {
   collector: Collector = Collector(),
-  records: Size = 0,
+  accepted: Size = 0,  // how many records it has taken
   bookings: List<Booking>,
   booked: Size = memory.share,
 }
 
 type Ending = ended | refused(reason: Text)
 
-// Applies and removes the records that have fully arrived. Returns none if the stream goes on.
-fn Stream.apply_all(edit self, edit input: List<u8>) -> Ending? {
-  var at = 0
-  while wire.first_record(input[at..]) is some(bytes) {
-    @records += 1
-    {
-      decoded = wire.decode(bytes)
-      if decoded is not :end { @make_room(@collector.footprint().to_follow()) }
-      match decoded {
-        :declare(id, activity) => @collector.declare(id, activity)
-        :event(time, event) => @collector.apply(time, event)
-        :end => return :ended
-      }
-    } catch e {
-      return :refused("record {@records}: {e}")
-    }
-
-    at += 1 + bytes.size
-    has_more = wire.first_record(input[at..]) is not none
-    if has_more and @records % records_per_turn != 0 { continue }
-
-    // The phone mustn't hold more than it has booked while others run.
-    @make_room(@memory_held()) catch e { return :refused("record {@records + 1}: {e}") }
+// Applies the records that have fully arrived, and lets other connections run between turns.
+// Returns none if the stream goes on.
+fn Stream.apply_all(edit self, edit inbox: Inbox) -> Ending? {
+  while inbox.has_record() {
+    has_ended = @take_turn(edit inbox) catch e { return :refused("record {@accepted + 1}: {e}") }
+    if has_ended { return :ended }
     if not tasks.yield_now() { fail listener.EndReason.aborted }
   }
 
-  input.remove_range(0, at)
   none
 }
 
-// The collector's estimate is of what it needs now. Only the runtime knows what's left over from
-// earlier, in tables that have emptied and on pages that are partly free.
-fn Stream.memory_held(self) -> Int {
+// Applies a few records, and returns whether the last of them ended the capture.
+fn Stream.take_turn(edit self, edit inbox: Inbox) -> Bool {
+  while inbox.next_record() is some(decoded) {
+    @apply(decoded)
+    if decoded is :end { return true }
+    if @accepted % records_per_turn == 0 { break }
+  }
+
+  // The phone mustn't hold more than it has booked while others run.
+  @make_room(@measured_size())
+  false
+}
+
+fn Stream.apply(edit self, decoded: Record) {
+  // The estimate covers what the record may add, such as a time in every request's list.
+  if decoded is not :end { @make_room(@collector.footprint().to_follow()) }
+  match decoded {
+    :declare(id, activity) => @collector.declare(id, activity)
+    :event(time, event) => @collector.apply(time, event)
+    :end => {}
+  }
+
+  @accepted += 1
+}
+
+// The bytes that the phone really holds. Its footprint is only of what it needs now, while the
+// runtime knows what's left over from earlier, in tables that have emptied and on pages that are
+// partly free.
+fn Stream.measured_size(self) -> Int {
+  footprint = @collector.footprint()
+
   // Publishing copies the findings twice, which the core's share may not cover.
-  copying = max(2 * @collector.footprint().of_copy() - memory.share, 0)
-  memory.in_use() + @collector.footprint().of_findings() + copying - memory.overhead
+  copying = max(2 * footprint.of_copy() - memory.share, 0)
+  memory.in_use() + footprint.of_findings() + copying - memory.overhead
 }
 
 // Books a share at a time, so that few records take the lock.

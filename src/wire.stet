@@ -34,8 +34,31 @@ pub Malformed is Shown {
   }
 }
 
+// Cuts what a phone sends into records, however it's split as it arrives.
+pub type Inbox {
+  bytes: List<u8> = [],
+  taken: Size = 0,  // how many of the bytes are in records that have been returned
+}
+
+pub fn Inbox.new() -> Inbox { Inbox {} }
+
+pub fn Inbox.add(edit self, take arrived: List<u8>) {
+  @bytes.remove_range(0, @taken)
+  @taken = 0
+  @bytes.append(arrived)
+}
+
+pub fn Inbox.has_record(self) -> Bool { first_record(@bytes[@taken..]) is not none }
+
+// Returns none if the next record hasn't all arrived, and fails if it's malformed.
+pub fn Inbox.next_record(edit self) -> Record? {
+  bytes = try first_record(@bytes[@taken..])
+  @taken += 1 + bytes.size
+  decode(bytes)
+}
+
 // Returns the first record in a buffer, without its size byte, or none if it hasn't all arrived.
-pub fn first_record(buffer: [u8]) -> [u8]? {
+fn first_record(buffer: [u8]) -> [u8]? {
   claim never panics
 
   size = try buffer.first()
