@@ -1,5 +1,6 @@
 // Reads a connection's commands, which are lines of text, and answers them.
 import net
+import runtime
 import shared_state
 import tasks
 import server/listener
@@ -15,19 +16,27 @@ const max_line_size = 256
 const max_wait_for_memory = 30s
 const no_such_capture = "error: no such capture\n"
 
+// The server takes one connection for each 2 MB of its memory, and one phone for each 8 MB. The
+// other connections take little memory. They're for engineers, and for phones that are being turned
+// away.
+const server_memory_per_connection = 2 << 20
+const server_memory_per_phone = 8 << 20
+
+// Phones leave these even if it's the file descriptors that run out first.
+const connections_for_engineers = 2
+
 pub const options: listener.Options = listener.Options {
   shutdown_timeout: 4s,
   files_per_connection: 0,
-  // Only a quarter of the connections can be phones. The rest take little memory.
-  memory_per_connection: memory.share / 4,
+  // The listener divides only half of the memory by this.
+  memory_per_connection: server_memory_per_connection / 2,
   limits: tasks.Limits { cpu: :per_slice(10s), memory: memory.max_per_connection },
 }
 
-// The other connections are for engineers, and for phones that are being turned away. Two are left
-// even if it's the file descriptors that run out first.
 fn max_phones() -> Int {
-  only_phones = listener.Options { ..options, memory_per_connection: memory.share }
-  min(only_phones.effective_max_connections(), options.effective_max_connections() - 2)
+  connections = options.effective_max_connections() - connections_for_engineers
+  limit = runtime.read(:memory_limit) else return connections
+  min(limit / server_memory_per_phone, connections)
 }
 
 type Command = capture(phone: Name) | engineer(Request)
