@@ -25,7 +25,9 @@ pub ActivityRefusal is Shown {
 pub type Activities {
   pub readonly all: List<Activity> = [],
   by_id: Map<u16, Culprit> = Map(),
-  twins: List<Culprit> = [],  // in the same order as `all`
+  // Each activity's twin, in the same order as `all`. `is_own` compares names, which is too slow to
+  // do for every open at every event, so the answer is worked out when an activity is declared.
+  twins: List<Culprit> = [],
 }
   claim @all.size <= max_activities and @twins.size == @all.size
   claim every at in 0..@all.size {
@@ -74,6 +76,7 @@ spec fn is_twin(all: [Activity], began_with: Culprit, twin: Culprit) -> Bool {
 }
 
 // An open's own activities are the one that it began with, and the foreground one of the same name.
+// Claims and reports use this definition. Events use `Activities.twin`, which is proved to agree.
 pub fn is_own(all: [Activity], began_with: Culprit, culprit: Culprit) -> Bool {
   first = all.get(began_with - first_culprit) else return false
   other = all.get(culprit - first_culprit) else return false

@@ -32,10 +32,14 @@ pub data Open { began_with: Culprit, began_at: Time, status: OpenStatus = :unfin
 pub data UnderWay {
   index: Size,  // the open's place in `Opens.all`
   began_with: Culprit,
-  phase: Phase = :other,  // in the latest span of time
+  // This only means something during `Opens.advance`, which works it out once for each event. Doing
+  // that again for each culprit's share would slow a capture with many opens under way.
+  phase: Phase = :other,
   so_far: Breakdown = Breakdown(),
 }
 
+// Gives the same answer as `is_own` without comparing names, since a merge may ask this of every
+// open for thousands of reads.
 fn UnderWay.owns(self, activity: Culprit, activities: Activities) -> Bool {
   twin = activities.twin(@began_with)
   activity == @began_with or activity == twin
