@@ -9,7 +9,7 @@ import ./opens { Open, Opens, keeps_marks, keeps_opens }
 import ./pieces { Side }
 import ./requests { Job }
 import ./statistics { Statistics }
-import ./tracker { Tag, Tracker, drops_read, is_read_of }
+import ./tracker { Completion, Tag, Tracker, drops_read, is_read_of }
 import ./units { Time, entry, unknown }
 import ./wire { Event }
 
@@ -234,9 +234,8 @@ fn Collector.complete(edit self, tag: Tag) {
     }
   }
 
-  revision = @tracker.device.revision
-  lives = @tracker.complete(tag)
-  if @tracker.device.revision != revision { @opens.blame_unknown() }  // It was unseen work.
+  Completion { lives, was_unseen } = @tracker.complete(tag)
+  if was_unseen { @opens.blame_unknown() }
   for at, life in lives {
     invariant @statistics.requests() + lives.size - at == @tracker.finished
 

@@ -393,8 +393,13 @@ fn Tracker.dispatch_stray(edit self, tag: Tag) {
   @device.add_stray()
 }
 
-// Frees the tag, and returns the lives of the requests that have no other piece left.
-pub fn Tracker.complete(edit self, tag: Tag) -> List<Life> {
+pub data Completion {
+  lives: List<Life> = [],    // of the requests that have no other piece left
+  was_unseen: Bool = false,  // whether it was of work that wasn't seen being dispatched
+}
+
+// Frees the tag.
+pub fn Tracker.complete(edit self, tag: Tag) -> Completion {
   proved require @check_complete(tag) returns _
 
   // A completion removes just its own piece.
@@ -403,25 +408,26 @@ pub fn Tracker.complete(edit self, tag: Tag) -> List<Life> {
     other == tag or @pieces.get(other) == (old @pieces).get(other)
   }
 
-  claim @finished == old @finished + result.size
-  claim every life in result { life.queued_at >= @lost_until }
+  claim @finished == old @finished + result.lives.size
+  claim every life in result.lives { life.queued_at >= @lost_until }
 
   // A request finishes when no piece holds any of it, and no sooner.
   claim every id, _ in old @requests { @requests.has(id) == (held(@pieces, id) > 0) }
 
   // The lives are those of the requests that finished, and no others.
-  claim every life in result {
+  claim every life in result.lives {
     any id, request in old @requests {
       not @requests.has(id) and (old self).is_life_of(request, life)
     }
   }
 
   claim every id, request in old @requests {
-    @requests.has(id) or any life in result { (old self).is_life_of(request, life) }
+    @requests.has(id) or any life in result.lives { (old self).is_life_of(request, life) }
   }
 
   // Work that wasn't seen being dispatched puts the waits so far in doubt, and nothing else does.
   claim @device.now == old @device.now
+  claim result.was_unseen == not (old self).is_in_use(tag)
   claim (@device.revision == old @device.revision) == (old self).is_in_use(tag)
   claim if (old self).is_in_use(tag) {
     keeps_times(old self, self)
@@ -431,11 +437,7 @@ pub fn Tracker.complete(edit self, tag: Tag) -> List<Life> {
 
   claim @stray_completions == old @stray_completions + if (old @pieces).has(tag) { 0 } else { 1 }
 
-  piece = @pieces.swap_remove(tag) else {
-    @complete_stray(tag)
-    return []
-  }
-
+  piece = @pieces.swap_remove(tag) else return @complete_stray(tag)
   @part_count -= piece.parts.size
   @depths.add(piece.queue, on_device: -1)
   var lives = List<Life>()
@@ -493,17 +495,19 @@ pub fn Tracker.complete(edit self, tag: Tag) -> List<Life> {
     lives.push(life)
   }
 
-  lives
+  Completion { lives }
 }
 
-fn Tracker.complete_stray(edit self, tag: Tag) {
+fn Tracker.complete_stray(edit self, tag: Tag) -> Completion {
   @stray_completions += 1
   if @strays_on_device.has(tag) {
     @strays_on_device.swap_remove(tag)
     @device.remove_stray()
+    Completion {}
   } else {
     // It has been on the device all along, so the waits so far were charged to the wrong people.
     @device.blame_unknown()
+    Completion { was_unseen: true }
   }
 }
 

@@ -7,7 +7,7 @@ const archive = Job { activity: backup, operation: :write, sectors: 24 }
 fn Tracker.serve(edit self, tag: Tag, until: Time) -> List<Life> {
   @dispatch(tag)
   @advance(until)
-  @complete(tag)
+  @complete(tag).lives
 }
 
 // Queues a read, and fails if it's refused.
@@ -160,7 +160,7 @@ test "a completion that wasn't seen being dispatched shows that the device wasn'
   tracker.lose(10)
   tracker.queue(1, 0, photo)
   tracker.advance(900)
-  expect tracker.complete(9).is_empty()
+  expect tracker.complete(9) == Completion { lives: [], was_unseen: true }
   tracker.queue(2, 0, photo)
   expect tracker.serve(1, 910).map(life => life.waits) == [[0, 890, 0]]
   expect tracker.serve(2, 920).map(life => life.waits) == [[0, 0, 10]]

@@ -31,7 +31,7 @@ fn follow(edit tracker: Tracker, time: Time, event: Event, model: Model) -> List
     :merge(tag, into, side) => _ = tracker.merge(tag, into, side)
     :split(tag, new_tag, kept) => tracker.split(tag, new_tag, kept)
     :dispatch(tag) => tracker.dispatch(tag)
-    :complete(tag) => return tracker.complete(tag)
+    :complete(tag) => return tracker.complete(tag).lives
     :loss(_) => tracker.lose(time)
     :tick | :begin_open(_, _) | :stop_open(_) => {}
   }
