@@ -110,7 +110,7 @@ spec fn cuts_a_part(whole: [Part], first: [Part], rest: [Part]) -> Bool {
 
 // Keeps the first `kept` sectors, and returns the rest.
 pub fn Piece.split(edit self, kept: Sectors) -> Piece {
-  require kept < @sectors()
+  proved require kept < @sectors()
   claim @parts.sum(part => part.sectors) == kept
   claim @is_on_device == old @is_on_device and not result.is_on_device
   claim is_split(old self, kept, self, result)
