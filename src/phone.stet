@@ -110,7 +110,7 @@ fn Stream.take_turn(edit self, edit inbox: Inbox) -> Bool {
   false
 }
 
-fn Stream.apply(edit self, decoded: Record) {
+inline fn Stream.apply(edit self, decoded: Record) {
   // The estimate covers what the record may add, such as a time in every request's list.
   if decoded is not :end { @make_room(@collector.footprint().to_follow()) }
   match decoded {

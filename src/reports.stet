@@ -158,7 +158,6 @@ fn worst_table<E>(
     for life in list.lives {
       times = request_times(life.wait(), life.service, decimals)
       shares = ranked_shares(widened(life.waits), times.wait, decimals)
-        .map(share => "{label(findings, share.culprit)}={milliseconds(share.rounded, decimals)}")
       add([
         label(findings, life.job.activity),
         life.job.operation.name,
@@ -166,10 +165,20 @@ fn worst_table<E>(
         milliseconds(times.wait, decimals),
         milliseconds(times.service, decimals),
         milliseconds(times.total, decimals),
-        shares.join(" "),
+        waited_for_cell(findings, shares, decimals),
       ])
     }
   })
+}
+
+fn waited_for_cell(findings: Findings, shares: [Share], decimals: Decimals) -> Text {
+  var cell: Text = ""
+  for share in shares {
+    if not cell.is_empty() { cell.push(' ') }
+    cell.add("{label(findings, share.culprit)}={milliseconds(share.rounded, decimals)}")
+  }
+
+  cell
 }
 
 fn opens_table<E>(findings: Findings, decimals: Decimals, send: fn(Str) fails E) -> Text fails E {

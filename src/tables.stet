@@ -33,7 +33,7 @@ pub fn lay_out<E>(
   piece
 }
 
-fn add_row(edit text: Text, cells: [Text], widths: [Size], alignments: [Align]) {
+inline fn add_row(edit text: Text, cells: [Text], widths: [Size], alignments: [Align]) {
   for column, cell in cells {
     padding = widths[column] - cell.size
     is_right = alignments.get(column) is some(:right)

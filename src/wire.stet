@@ -51,7 +51,7 @@ pub fn Inbox.add(edit self, take arrived: List<u8>) {
 pub fn Inbox.has_record(self) -> Bool { first_record(@bytes[@taken..]) is not none }
 
 // Returns none if the next record hasn't all arrived, and fails if it's malformed.
-pub fn Inbox.next_record(edit self) -> Record? {
+pub inline fn Inbox.next_record(edit self) -> Record? {
   bytes = try first_record(@bytes[@taken..])
   @taken += 1 + bytes.size
   decode(bytes)
