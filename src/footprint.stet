@@ -20,7 +20,7 @@ const breakdown_size = 160
 const breakdown_time_size = time_size + 4  // The allocator adds less than half.
 
 // What each of these takes in a copy of the findings.
-const copied_totals_size = 400            // a row of totals, without its times
+const copied_row_size = 400               // a row of totals, without its times
 const copied_total_size = total_size + 2  // one of those times, with the allocator's rounding
 const copied_culprit_size = 500           // a name, and a time in each of the 40 worst waits
 const copied_queue_size = 160             // a queue's two gauges
@@ -60,7 +60,7 @@ pub fn Footprint.of_findings(self) -> Size { @of_copy() + @of_breakdowns() }
 
 // What each further copy of the findings takes.
 pub fn Footprint.of_copy(self) -> Size {
-  @rows_of_totals * (copied_totals_size + copied_total_size * @culprits)
+  @rows_of_totals * (copied_row_size + copied_total_size * @culprits)
     + @culprits * copied_culprit_size
     + @queues * copied_queue_size
     + @opens * copied_open_size
