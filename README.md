@@ -1,31 +1,50 @@
 # Storage Wait Attribution
 
-A server that collects storage request events from test phones, and shows which background work kept
-foreground reads waiting. It follows each request through merges, splits and reused tags, and shares
-its waiting time among the activities that occupied the device.
+This server helps a phone's storage team find out why opening an app sometimes takes an extra second.
+Test phones send it an event whenever a storage request is queued, merged, split, dispatched or
+completed. It works out how long each request waited, and shares that wait among the *activities*,
+such as apps and background jobs, that were using the storage device. Engineers then ask it which
+background work kept foreground reads waiting.
 
 ## Running it
+
+You need `stet` to build the server, and Python 3 for the demo's two scripts. In the project's
+folder, build the server and start it:
 
     stet build
     tmp/main --listen 127.0.0.1:9000
 
-Phones and engineers use the same port. There's no sign-in, so listen only on a network that you
-trust. Captures are kept in memory, and are gone after a restart.
+It prints `listening on 127.0.0.1:9000`, and holds that terminal until you stop it with Ctrl-C.
+Phones and engineers use the same port. There's no sign-in, so anyone who can reach it can send, read
+and forget captures. Listen only on a network that you trust.
 
-demo/phone.py plays a phone whose camera opens slowly, and demo/ask.py sends one request:
+Open a second terminal in the same folder, and play a phone whose camera opens slowly:
 
     $ demo/phone.py 127.0.0.1 9000
     capture 1
     ok 25 records
+
+The server has kept what the phone sent as capture 1. Captures are kept in memory, and are gone after
+a restart. Ask who kept that capture's foreground reads waiting:
+
     $ demo/ask.py 127.0.0.1 9000 blame 1
     waited_for      wait_ms  share
     bg:update   1035.000000  52.3%
     bg:backup    935.000000  47.2%
     idle          10.000000   0.5%
+
+Times are in milliseconds. A name begins with `bg:` for a background activity, and with `fg:` for one
+in the foreground. So the foreground reads waited 1,980 ms between them, of which the update caused
+52.3% and the backup 47.2%. For the `idle` 10 ms, nothing was on the device. Next, list the reads
+that waited longest:
+
     $ demo/ask.py 127.0.0.1 9000 worst 1
     activity   operation  queued_at_ms     wait_ms  service_ms     total_ms  waited_for
     fg:camera  read        1100.000000  995.000000    5.000000  1000.000000  bg:update=517.500000 bg:backup=472.500000 idle=5.000000
     fg:camera  read        1110.000000  985.000000    5.000000   990.000000  bg:update=517.500000 bg:backup=462.500000 idle=5.000000
+
+Each row is one read. The first was queued at 1,100 ms on the phone's clock, and waited 995 ms before
+the device served it in 5 ms. The last column shares those 995 ms among the *culprits*.
 
 The phone also marks where each app open begins and stops, so one slow open can be picked out:
 
@@ -33,6 +52,11 @@ The phone also marks where each app open begins and stops, so one slow open can 
     open  activity   status    began_at_ms     total_ms  waiting_ms  service_ms   other_ms  most_waited_for
     1     fg:camera  measured  1080.000000  1050.000000  995.000000    5.000000  50.000000  bg:update
     2     fg:camera  excluded  2190.000000            -           -           -          -  -
+
+The first open took 1,050 ms, and had a read waiting for 995 ms of that. Its two reads waited side by
+side, which is why `blame` shows about twice as much. The phone lost some events during the second
+open, so that one has no times. Ask where the time went in capture 1's first open:
+
     $ demo/ask.py 127.0.0.1 9000 open 1 1
     state    on_device     time_ms  share
     waiting  bg:update  517.500000  49.3%
@@ -40,6 +64,23 @@ The phone also marks where each app open begins and stops, so one slow open can 
     waiting  idle         5.000000   0.5%
     service  fg:camera    5.000000   0.5%
     other    -           50.000000   4.8%
+
+That explains the extra second: the camera waited 517.5 ms for the update and 472.5 ms for the
+backup. Its own reads were on the device for just 5 ms, and for the `other` 50 ms it had none in
+flight.
+
+## What you can rely on
+
+These promises matter most, and are proved for any events:
+- A request's attributed waits and its service time add up exactly to its duration, and the parts of
+  an app open add up exactly to its length.
+- An activity is only blamed for time when the phone's events show it on the device.
+- A split request finishes only when its last piece does.
+- A request or an open that spans a reported loss of events is excluded, and is never measured.
+
+Reading the phone's bytes, passing each finished request on to the statistics, printing the answers
+and sharing out the server's memory are only tested. The full lists are at the end, from
+[What's proved](#whats-proved) on.
 
 ## What engineers can ask
 
@@ -248,5 +289,9 @@ A slow model follows every sector and every open, and works out each report for 
 records, it's compared with each request's life, with every line of every report, and with the whole
 server while three phones stream at once. The reports are compared with every number of decimals,
 and their printed times are added up. Example tests cover the wire format, the extreme values and
-the commands. test/run.stet runs the built server at its limits, and test/full_server.stet runs it
-with no room left. slow/trickle.stet takes 100 seconds, so it's run by hand, as its first lines say.
+the commands. Those in src/scenes/ run the whole server on a simulated network. The scripts in test/
+run the built server at its limits, with little or no memory left, and on the example above.
+slow/trickle.stet takes 100 seconds, so it's run by hand, as its first lines say.
+
+To check the proofs and run the tests, use `stet prove --thorough` and
+`stet test --thorough --scripts`.
